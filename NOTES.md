@@ -1,0 +1,19 @@
+# Notes
+
+## Open questions
+- **Does one leading zero rule out integer for the whole column?** SPEC.md says that such digit
+  strings are "never proposed as integers". They could be mere exceptions, within the tolerance. But
+  an importer doesn't reject `02134`: it silently stores 2134. So one such value rules out integer,
+  decimal and float at any tolerance, and the report shows the value.
+- **Which way round is the tolerance?** It's taken as the least share that has to fit, such as 0.99,
+  and not as the share that may fail.
+
+## What must always hold
+1. A column is given a type only when the share of its nonblank values that fit meets my tolerance.
+2. No narrower type would have done, unless leading zeros rule it out.
+3. Digit strings with leading zeros are never proposed as integers.
+4. Pattern counts plus blanks equal the row count exactly, even after generalizing and merging.
+5. Every value is counted under a pattern that it matches.
+6. The exceptions that I'm shown are the first rows that would fail the proposed type.
+7. Merging the profiles of a table's parts gives the same types, blanks, lengths and exceptions as
+   one pass over the whole table.
