@@ -1,0 +1,100 @@
+// The types that a column can be given, and which values fit them.
+
+import time
+
+pub type Type = boolean | integer | decimal | float | date | datetime | timestamp | time | text
+
+// Whether every value that fits `other` fits this type too.
+pub fn Type.includes(self, other: Type) -> Bool {
+  match self {
+    :text => true
+    :float => other is :integer | :decimal | :float
+    :decimal => other is :integer | :decimal
+    :datetime => other is :date | :datetime
+    :boolean | :integer | :date | :timestamp | :time => other == self
+  }
+}
+
+pub fn Type.is_narrower_than(self, other: Type) -> Bool { self != other and other.includes(self) }
+
+pub fn Type.is_number(self) -> Bool { Type.float.includes(self) }
+
+// Whether a value could be imported as this type. Spaces around the value count as part of it.
+pub fn Type.fits(self, value: Str) -> Bool { @includes(narrowest_type(value)) }
+
+pub fn narrowest_type(value: Str) -> Type {
+  claim if is_zero_padded_digits(value) { not result.is_number() }
+
+  if read_numeral(value) is some(numeral) { return number_type(value, numeral) }
+  if is_boolean(value) { return :boolean }
+  if time.TimeOfDay.parse(value) is not none { return :time }
+  calendar_type(value) else :text
+}
+
+// Whether a value looks like a number, but would lose a zero from its front if it were read as one.
+// Spaces around it are ignored here, since many importers trim them.
+pub fn has_leading_zero(value: Str) -> Bool {
+  claim if is_zero_padded_digits(value) { result }
+
+  read_numeral(value.trim()) is some(numeral) and numeral.has_leading_zero
+}
+
+// SPEC.md's "digit strings with leading zeros".
+pub spec fn is_zero_padded_digits(value: [u8]) -> Bool {
+  value.size >= 2 and value[0] == '0' and every byte in value { '0' <= byte <= '9' }
+}
+
+// How a number is written.
+data Numeral { has_leading_zero: Bool, has_exponent: Bool }
+
+const digits = ascii_set("0123456789")
+
+// Reads an optional sign, digits with an optional point, and an optional exponent.
+fn read_numeral(value: [u8]) -> Numeral? {
+  start = skip_sign(value, 0)
+  whole_end = value.skip(start, digits)
+  has_point = value.get(whole_end) == '.'
+  end = if has_point { value.skip(whole_end + 1, digits) } else { whole_end }
+  if end - start == Int(has_point) { return none }
+
+  has_exponent = end < value.size
+  if has_exponent and not is_exponent(value[end..]) { return none }
+  Numeral { has_leading_zero: whole_end - start > 1 and value[start] == '0', has_exponent }
+}
+
+fn is_exponent(rest: [u8]) -> Bool {
+  if rest.first() is not some('e' | 'E') { return false }
+  start = skip_sign(rest, 1)
+  start < rest.size and rest.skip(start, digits) == rest.size
+}
+
+fn skip_sign(value: [u8], at: Size) -> Int {
+  if value.get(at) is some('+' | '-') { at + 1 } else { at }
+}
+
+// A number with no exponent needs more digits than this to be too large for an F64.
+const safe_float_digits = 308
+
+fn number_type(value: Str, numeral: Numeral) -> Type {
+  if numeral.has_leading_zero { return :text }
+  if value.to_int() is not none { return :integer }
+
+  may_overflow = numeral.has_exponent or value.size > safe_float_digits
+  if may_overflow and value.to_float() is none { return :text }
+  if numeral.has_exponent { :float } else { :decimal }
+}
+
+const boolean_words: [Str; 8] = ["true", "false", "t", "f", "yes", "no", "y", "n"]
+
+fn is_boolean(value: Str) -> Bool { boolean_words.any(word => value.equals_no_case_ascii(word)) }
+
+const date_size = "YYYY-MM-DD".size
+
+// Returns the type of a value that starts with a date, or none if it has no such type.
+fn calendar_type(value: [u8]) -> Type? {
+  _ = try time.Date.parse(try value.slice(0, date_size))
+  separator = value.get(date_size) else return :date
+  if separator is not 'T' | 't' | ' ' { return none }
+  if time.TimeOfDay.parse(value[date_size + 1..]) is not none { return :datetime }
+  if time.parse(value) is not none { :timestamp } else { none }
+}

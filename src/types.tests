@@ -1,0 +1,96 @@
+test narrowest_type {
+  "true"                        => :boolean
+  "No"                          => :boolean
+  "F"                           => :boolean
+  "truely"                      => :text
+  "0"                           => :integer
+  "1"                           => :integer
+  "-0"                          => :integer
+  "+17"                         => :integer
+  "9223372036854775807"         => :integer
+  "-9223372036854775808"        => :integer
+  "9223372036854775808"         => :decimal
+  "-9223372036854775809"        => :decimal
+  "0.50"                        => :decimal
+  "-.5"                         => :decimal
+  "5."                          => :decimal
+  "1e5"                         => :float
+  "-1.5E-07"                    => :float
+  "0e0"                         => :float
+  "1e999"                       => :text
+  "NaN"                         => :text
+  "007"                         => :text
+  "-01"                         => :text
+  "00.5"                        => :text
+  ""                            => :text
+  "-"                           => :text
+  "."                           => :text
+  "+.e1"                        => :text
+  "1e"                          => :text
+  "1e+"                         => :text
+  "1.2.3"                       => :text
+  "1,000"                       => :text
+  " 42"                         => :text
+  "٤٢"                          => :text
+  "2024-02-29"                  => :date
+  "2023-02-29"                  => :text
+  "2024-2-9"                    => :text
+  "2024-02-2é"                  => :text
+  "2024-02-29 "                 => :text
+  "2024-02-29 08:30"            => :datetime
+  "2024-02-29T08:30:15.123456"  => :datetime
+  "2024-02-29_08:30"            => :text
+  "2024-02-29T25:00"            => :text
+  "2024-02-29T08:30:15Z"        => :timestamp
+  "2024-02-29 08:30:15.5+01:00" => :timestamp
+  "2024-02-29 08:30:15+00"      => :timestamp
+  "08:30"                       => :time
+  "23:59:59.999"                => :time
+  "24:00"                       => :text
+}
+
+test has_leading_zero {
+  "007"                    => true
+  "00"                     => true
+  "-01"                    => true
+  " 02134 "                => true
+  "01.10"                  => true
+  "0123456789012345678901" => true
+  "0"                      => false
+  "0.5"                    => false
+  "100"                    => false
+  "08:30"                  => false
+  "01-A"                   => false
+}
+
+test "a number has to be within a float's range" {
+  expect narrowest_type("9".repeat(308)) == :decimal
+  expect narrowest_type("1" + "0".repeat(308)) == :decimal
+  expect narrowest_type("9".repeat(309)) == :text
+  expect narrowest_type("0." + "3".repeat(400)) == :decimal
+}
+
+test "every Int is an integer, until it's padded" (number: Int) {
+  expect narrowest_type("{number}") == :integer
+  expect Type.all.filter(each => each.fits("0{number}")) == [:text]
+}
+
+test "short numerals agree with the standard parsers" {
+  alphabet = ["", "0", "7", "-", "+", ".", "e"]
+  for a in alphabet {
+    for b in alphabet {
+      for c in alphabet {
+        for d in alphabet {
+          value = "{a}{b}{c}{d}"
+          unsigned = value.trim_chars(ascii_set("+-"))
+          is_padded = unsigned.starts_with("00") or unsigned.starts_with("07")
+          is_float = value.to_float() is not none
+          expect has_leading_zero(value) == (is_float and is_padded)
+          expect Type.integer.fits(value) == (value.to_int() is not none and not is_padded)
+          expect Type.decimal.fits(value) == (is_float and not is_padded and not value.has('e'))
+          expect Type.float.fits(value) == (is_float and not is_padded)
+        }
+      }
+    }
+  }
+}
