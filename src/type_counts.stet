@@ -1,0 +1,64 @@
+// Counts a column's nonblank values by type, and proposes a type for the column.
+
+import ./sample { Sample }
+import ./types { Type, has_leading_zero, narrowest_type }
+
+// The least share of a column's nonblank values that have to fit its type. 1 allows no exceptions.
+pub type Tolerance = Share where 0 < it <= 1
+
+type Share = Decimal(9)
+
+const whole = Share(1).units
+
+// Each value is counted once, under its narrowest type. Every type keeps examples, since which
+// values are exceptions isn't known until the last row has gone by.
+pub type TypeCounts {
+  by_type: [Sample; Type.all.size] = [Sample {}; Type.all.size],
+  pub readonly leading_zeros: Sample = Sample {},
+  pub readonly total: Size = 0,
+}
+
+pub fn TypeCounts.new() -> TypeCounts { TypeCounts {} }
+
+pub fn TypeCounts.add(edit self, row: Size, value: Str, max_examples: Size) {
+  @by_type[Int(narrowest_type(value))].add(row, value, max_examples)
+  if has_leading_zero(value) { @leading_zeros.add(row, value, max_examples) }
+  @total += 1
+}
+
+// How many of the values fit a type.
+pub fn TypeCounts.fitting(self, candidate: Type) -> Int {
+  Type.all.sum(each => if candidate.includes(each) { @by_type[Int(each)].count } else { 0 })
+}
+
+// The values that don't fit a type.
+pub fn TypeCounts.exceptions(self, candidate: Type, max_examples: Size) -> Sample {
+  var exceptions = Sample {}
+  for each in Type.all {
+    if not candidate.includes(each) { exceptions.merge(@by_type[Int(each)], max_examples) }
+  }
+
+  exceptions
+}
+
+// Returns the narrowest type that's allowed, or none if there are no values to go by.
+pub fn TypeCounts.propose(self, tolerance: Tolerance) -> Type? {
+  if @total == 0 { return none }
+  allowed = Type.all.filter(each => @allows(each, tolerance))
+  narrowest = allowed.filter(each => not allowed.any(other => other.is_narrower_than(each)))
+
+  // At a tolerance of a half or less, unrelated types such as integer and date can both be left.
+  narrowest.max_by(each => @fitting(each))
+}
+
+fn TypeCounts.allows(self, candidate: Type, tolerance: Tolerance) -> Bool {
+  // No tolerance excuses a leading zero. An import wouldn't reject the value, but silently change
+  // it.
+  if candidate.is_number() and @leading_zeros.count > 0 { return false }
+  meets(tolerance, @fitting(candidate), @total)
+}
+
+// This compares whole numbers, so that a share that's exactly at the tolerance meets it.
+fn meets(tolerance: Tolerance, fitting: Int, total: Int) -> Bool {
+  i128(fitting) * whole >= i128(total) * tolerance.units
+}
