@@ -3,6 +3,68 @@
 
 pub module
 
+import ./src/column
+import ./src/report
+import ./src/sample
+import ./src/type_counts
 import ./src/types
 
+pub type Share = type_counts.Share
+
 pub type Type = types.Type
+pub type Tolerance = type_counts.Tolerance
+pub type Options = column.Options
+pub type Report = report.Report
+pub type ColumnReport = report.ColumnReport
+pub type Candidate = report.Candidate
+pub type LengthCount = report.LengthCount
+pub type Sample = sample.Sample
+pub type Example = sample.Example
+
+// What's known about the rows that have gone by. It doesn't keep the rows themselves.
+pub type Profile {
+  options: Options,
+  columns: List<column.Column>,
+  pub readonly rows: Size,
+  pub readonly skipped_rows: Size,
+}
+
+// A row with too few or too many cells. There's no telling which columns its cells belong to.
+pub data WrongWidth { row: Int, cells: Size, columns: Size }
+
+WrongWidth is Shown {
+  fn text(self) -> Text {
+    "row {@row} has {@cells.with_noun("cell", "cells")}, and should have {@columns}"
+  }
+}
+
+// Starts a profile of a table whose columns have these names, which may be blank or repeated.
+pub fn Profile.new(names: [Text], take options: Options = Options {}) -> Profile {
+  Profile { options, columns: names.map(name => column.Column.new(name)), rows: 0, skipped_rows: 0 }
+}
+
+// Counts the next row. A row that's refused changes nothing, so to go on without it, call `skip`.
+pub fn Profile.add(edit self, cells: [Text]) fails WrongWidth {
+  row = @last_row() + 1
+  if cells.size != @columns.size {
+    fail WrongWidth { row, cells: cells.size, columns: @columns.size }
+  }
+
+  for index, cell in cells { @columns[index].add(row, cell, @options) }
+  @rows += 1
+}
+
+// Passes over a row, such as a header or a broken one, so that later rows keep their numbers.
+pub fn Profile.skip(edit self) { @skipped_rows += 1 }
+
+fn Profile.last_row(self) -> Int { @rows + @skipped_rows }
+
+// Reports on the rows so far. `tolerance` is the least share of a column's nonblank values that
+// have to fit its type, such as 0.99. You can ask again with another, or add more rows.
+pub fn Profile.report(self, tolerance: Tolerance) -> Report {
+  Report {
+    rows: @rows,
+    skipped_rows: @skipped_rows,
+    columns: @columns.map(each => each.report(@options, tolerance)),
+  }
+}

@@ -6,7 +6,7 @@ import ./types { Type, has_leading_zero, narrowest_type }
 // The least share of a column's nonblank values that have to fit its type. 1 allows no exceptions.
 pub type Tolerance = Share where 0 < it <= 1
 
-type Share = Decimal(9)
+pub type Share = Decimal(9)
 
 const whole = Share(1).units
 

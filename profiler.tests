@@ -1,0 +1,56 @@
+fn one_column(values: [Text], options: Options = Options {}) -> Profile {
+  var profile = Profile.new(["only"], options)
+  for value in values { profile.add([value]) }
+  profile
+}
+
+test "each column gets its own type, and the rows that would fail it" {
+  var profile = Profile.new(["count", "zip", "note"])
+  for row in [["3", "90210", ""], ["n/a", "02134", " "], ["", "10001", ""], ["12", "60601", ""]] {
+    profile.add([row[0], row[1], row[2]])
+  }
+
+  report = profile.report(0.6)
+  expect report.rows == 4
+  expect report.columns.map(each => each.proposal?.kind) == [some(Type.integer), some(:text), none]
+  expect report.columns.map(each => each.blanks) == [1, 0, 4]
+  expect report.columns[0].proposal?.exceptions
+    == Sample { count: 1, first: [Example { row: 2, value: "n/a" }] }
+  expect report.columns[1].leading_zeros.first == [Example { row: 2, value: "02134" }]
+  expect profile.report(0.7).columns[0].proposal?.kind == :text
+}
+
+test "whitespace and the user's markers are blank" {
+  values: List<Text> = ["", " \t", "\u{a0}", "NULL", "null", "1"]
+  expect one_column(values).report(1).columns[0].blanks == 3
+  expect one_column(values, Options { blank_markers: ["NULL"] }).report(1).columns[0].blanks == 4
+}
+
+test "lengths count the characters of nonblank values" {
+  expect one_column(["héllo", "", "ab", "  ", "world"]).report(1).columns[0].lengths
+    == [LengthCount { length: 2, count: 1 }, LengthCount { length: 5, count: 2 }]
+}
+
+test "a row of the wrong width changes nothing, and can be skipped" {
+  var profile = one_column(["1", "2"])
+  before = profile.report(1)
+  expect profile.add(["3", "4"]) fails WrongWidth { row: 3, cells: 2, columns: 1 }
+  expect profile.add([]) fails WrongWidth { row: 3, cells: 0, columns: 1 }
+  expect profile.report(1) == before
+
+  profile.skip()
+  profile.add(["oops"])
+  report = profile.report(0.5)
+  expect report.rows == 3 and report.skipped_rows == 1
+  expect report.columns[0].proposal?.exceptions.first == [Example { row: 4, value: "oops" }]
+}
+
+test "a table can have no rows, or no columns" {
+  expect one_column([]).report(1).columns[0].proposal is none
+
+  var profile = Profile.new([])
+  profile.add([])
+  expect profile.report(1) == Report { rows: 1, skipped_rows: 0, columns: [] }
+}
+
+expect "{WrongWidth { row: 7, cells: 1, columns: 3 }}" == "row 7 has 1 cell, and should have 3"

@@ -1,0 +1,61 @@
+// What's known about one column, and its part of the report.
+
+import ./report { Candidate, ColumnReport, LengthCount }
+import ./type_counts { Tolerance, TypeCounts }
+import ./types { Type }
+
+// What a profile collects. The examples and patterns that it keeps decide how much memory it takes.
+pub data Options {
+  // How many failing rows are kept for each type.
+  max_examples: Size = 5,
+
+  // Values that count as blank, such as "NULL". An empty value or mere whitespace always does.
+  blank_markers: List<Text> = [],
+}
+
+pub type Column {
+  pub readonly name: Text,
+  pub readonly blanks: Size,
+  lengths: Map<Int, Int>,  // From a length in characters to the number of values that have it.
+  types: TypeCounts,
+}
+
+pub fn Column.new(name: Str) -> Column {
+  Column { name, blanks: 0, lengths: Map(), types: TypeCounts.new() }
+}
+
+pub fn Column.add(edit self, row: Size, value: Str, options: Options) {
+  if is_blank(value, options) {
+    @blanks += 1
+    return
+  }
+
+  @lengths.increment(value.char_count())
+  @types.add(row, value, options.max_examples)
+}
+
+fn is_blank(value: Str, options: Options) -> Bool {
+  value.is_blank() or options.blank_markers.any(marker => marker == value)
+}
+
+pub fn Column.report(self, options: Options, tolerance: Tolerance) -> ColumnReport {
+  ColumnReport {
+    name: @name,
+    blanks: @blanks,
+    nonblanks: @types.total,
+    proposal: @types.propose(tolerance).map(kind => @candidate(kind, options)),
+    candidates: Type.all.map(kind => @candidate(kind, options)),
+    leading_zeros: @types.leading_zeros,
+    lengths: @lengths
+      .map((length, count) => LengthCount { length, count })
+      .sorted_by(each => each.length),
+  }
+}
+
+fn Column.candidate(self, kind: Type, options: Options) -> Candidate {
+  Candidate {
+    kind,
+    fitting: @types.fitting(kind),
+    exceptions: @types.exceptions(kind, options.max_examples),
+  }
+}
