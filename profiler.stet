@@ -4,6 +4,8 @@
 pub module
 
 import ./src/column
+import ./src/pattern
+import ./src/pattern_counts
 import ./src/report
 import ./src/sample
 import ./src/type_counts
@@ -18,6 +20,10 @@ pub type Report = report.Report
 pub type ColumnReport = report.ColumnReport
 pub type Candidate = report.Candidate
 pub type LengthCount = report.LengthCount
+pub type PatternCount = pattern_counts.PatternCount
+pub type PatternLimit = pattern_counts.PatternLimit
+pub type Pattern = pattern.Pattern
+pub type Detail = pattern.Detail
 pub type Sample = sample.Sample
 pub type Example = sample.Example
 
@@ -61,10 +67,12 @@ fn Profile.last_row(self) -> Int { @rows + @skipped_rows }
 
 // Reports on the rows so far. `tolerance` is the least share of a column's nonblank values that
 // have to fit its type, such as 0.99. You can ask again with another, or add more rows.
-pub fn Profile.report(self, tolerance: Tolerance) -> Report {
+//
+// If a column has more than `max_patterns` patterns, the rare ones are generalized.
+pub fn Profile.report(self, tolerance: Tolerance, max_patterns: PatternLimit = 8) -> Report {
   Report {
     rows: @rows,
     skipped_rows: @skipped_rows,
-    columns: @columns.map(each => each.report(@options, tolerance)),
+    columns: @columns.map(each => each.report(@options, tolerance, max_patterns)),
   }
 }

@@ -31,6 +31,15 @@ test "lengths count the characters of nonblank values" {
     == [LengthCount { length: 2, count: 1 }, LengthCount { length: 5, count: 2 }]
 }
 
+test "rare patterns are generalized, and blanks have none" {
+  profile = one_column(["AB1234", "", "CD5678", "x-1", "EF9012", "yy-22"])
+  expect profile.report(1).columns[0].patterns.map(line => "{line.count} {line.pattern}")
+    == ["3 AA9999", "1 A-9", "1 AA-99"]
+  expect profile.report(1, max_patterns: 2).columns[0].patterns
+      .map(line => "{line.count} {line.pattern}")
+    == ["3 AA9999", "2 A+-9+"]
+}
+
 test "a row of the wrong width changes nothing, and can be skipped" {
   var profile = one_column(["1", "2"])
   before = profile.report(1)

@@ -1,5 +1,6 @@
 // What's known about one column, and its part of the report.
 
+import ./pattern_counts { PatternCounts, PatternLimit }
 import ./report { Candidate, ColumnReport, LengthCount }
 import ./type_counts { Tolerance, TypeCounts }
 import ./types { Type }
@@ -8,6 +9,9 @@ import ./types { Type }
 pub data Options {
   // How many failing rows are kept for each type.
   max_examples: Size = 5,
+
+  // How many patterns each column keeps count of. Past this, the rare ones are generalized.
+  max_tracked_patterns: PatternLimit = 256,
 
   // Values that count as blank, such as "NULL". An empty value or mere whitespace always does.
   blank_markers: List<Text> = [],
@@ -18,10 +22,11 @@ pub type Column {
   pub readonly blanks: Size,
   lengths: Map<Int, Int>,  // From a length in characters to the number of values that have it.
   types: TypeCounts,
+  patterns: PatternCounts,
 }
 
 pub fn Column.new(name: Str) -> Column {
-  Column { name, blanks: 0, lengths: Map(), types: TypeCounts.new() }
+  Column { name, blanks: 0, lengths: Map(), types: TypeCounts.new(), patterns: PatternCounts.new() }
 }
 
 pub fn Column.add(edit self, row: Size, value: Str, options: Options) {
@@ -32,13 +37,19 @@ pub fn Column.add(edit self, row: Size, value: Str, options: Options) {
 
   @lengths.increment(value.char_count())
   @types.add(row, value, options.max_examples)
+  @patterns.add(row, value, options.max_tracked_patterns)
 }
 
 fn is_blank(value: Str, options: Options) -> Bool {
   value.is_blank() or options.blank_markers.any(marker => marker == value)
 }
 
-pub fn Column.report(self, options: Options, tolerance: Tolerance) -> ColumnReport {
+pub fn Column.report(
+  self,
+  options: Options,
+  tolerance: Tolerance,
+  max_patterns: PatternLimit,
+) -> ColumnReport {
   ColumnReport {
     name: @name,
     blanks: @blanks,
@@ -49,6 +60,7 @@ pub fn Column.report(self, options: Options, tolerance: Tolerance) -> ColumnRepo
     lengths: @lengths
       .map((length, count) => LengthCount { length, count })
       .sorted_by(each => each.length),
+    patterns: @patterns.summary(max_patterns),
   }
 }
 

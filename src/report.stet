@@ -1,5 +1,6 @@
 // What a profile has found, as plain data.
 
+import ./pattern_counts { PatternCount }
 import ./sample { Sample }
 import ./types { Type }
 
@@ -13,10 +14,11 @@ pub data ColumnReport {
   name: Text,
   blanks: Size,
   nonblanks: Size,
-  proposal: Candidate?,         // This is none if every value was blank.
-  candidates: List<Candidate>,  // One for each of `Type.all`, whether or not it would do.
-  leading_zeros: Sample,        // Any of these rules out integer, decimal and float.
-  lengths: List<LengthCount>,   // Of the nonblank values, shortest first.
+  proposal: Candidate?,          // This is none if every value was blank.
+  candidates: List<Candidate>,   // One for each of `Type.all`, whether or not it would do.
+  leading_zeros: Sample,         // Any of these rules out integer, decimal and float.
+  lengths: List<LengthCount>,    // Of the nonblank values, shortest first.
+  patterns: List<PatternCount>,  // Commonest first. Each nonblank value is counted under just one.
 }
 
 // How well a type suits a column. A blank neither fits nor is an exception.

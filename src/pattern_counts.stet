@@ -1,0 +1,131 @@
+// Counts a column's nonblank values by pattern, in bounded memory.
+//
+// Each value is counted under exactly one pattern. When there are too many patterns, the rare ones
+// hand their counts on to more general ones, so the total is always exact.
+
+import ./pattern { Detail, Pattern }
+import ./sample { Example }
+
+// The most general pattern matches everything, so any column can be described by one.
+pub type PatternLimit = Size where it >= 1
+
+pub data PatternCount {
+  pattern: Pattern,
+  count: Size,
+
+  // Up to this many more values that belong here were counted under a more general pattern, because
+  // this one was rare when they went by. It's 0 if the column never had too many patterns to track.
+  max_missed: Size,
+
+  example: Example,  // The first of the values that are counted here.
+}
+
+data Tally { count: Size, max_missed: Size, example: Example }
+
+// Rarity is judged by this and not by the count, as in the Lossy Counting algorithm. Otherwise a
+// pattern that first turns up late would always be the rarest, however common it then became.
+fn Tally.max_count(self) -> Int { @count + @max_missed }
+
+pub type PatternCounts {
+  tallies: Map<Pattern, Tally>,
+  max_missed: Size,  // The same bound, for every pattern that has no tally.
+}
+
+pub fn PatternCounts.new() -> PatternCounts { PatternCounts { tallies: Map(), max_missed: 0 } }
+
+pub fn PatternCounts.add(edit self, row: Size, value: Str, limit: PatternLimit) {
+  pattern = Pattern.of(value)
+  if edit @tallies.get(pattern) is some(tally) {
+    tally.count += 1
+    return
+  }
+
+  @tallies.put(pattern, Tally {
+    count: 1,
+    max_missed: @max_missed,
+    example: Example { row, value },
+  })
+
+  @shrink_to(limit)
+}
+
+// Generalizes the rarer half of the patterns at a time, so that this is seldom needed.
+fn PatternCounts.shrink_to(edit self, limit: PatternLimit) {
+  while @tallies.size > limit {
+    counts = @tallies
+      .filter_map((pattern, tally) => {
+        if pattern.detail == :anything { none } else { tally.max_count() }
+      })
+      .sorted()
+
+    median = counts[(counts.size - 1) / 2]
+    @generalize(tally => tally.max_count() <= median)
+    @max_missed = max(@max_missed, median)
+  }
+}
+
+// The most detailed patterns go first, since several rare ones may add up to a common one.
+fn PatternCounts.generalize(edit self, is_rare: fn(Tally) -> Bool) {
+  for detail in [Detail.exact, :runs, :classes] {
+    rare = @tallies.filter_map((pattern, tally) => {
+      if pattern.detail == detail and is_rare(tally) { pattern } else { none }
+    })
+
+    for pattern in rare {
+      tally = @tallies.swap_remove(pattern) else panic("a pattern is listed once")
+      @absorb(pattern.generalized(), tally)
+    }
+  }
+}
+
+// Counts the values of a more detailed pattern under this one.
+fn PatternCounts.absorb(edit self, take pattern: Pattern, take detailed: Tally) {
+  if edit @tallies.get(pattern) is some(tally) {
+    tally.count += detailed.count
+    if detailed.example.row < tally.example.row { tally.example = detailed.example }
+    return
+  }
+
+  max_missed = if pattern.detail == :anything { 0 } else { @max_missed }
+  @tallies.put(pattern, Tally { ..detailed, max_missed })
+}
+
+// Returns at most `limit` patterns that account for every value, with the commonest first.
+pub fn PatternCounts.summary(self, limit: PatternLimit) -> List<PatternCount> {
+  var lines = @with_counts_above(@cutoff(limit)).tallies.map((pattern, tally) => {
+    PatternCount {
+      pattern,
+      count: tally.count,
+      max_missed: tally.max_missed,
+      example: tally.example,
+    }
+  })
+
+  lines.sort_by(line => (-line.count, line.example.row))
+  lines
+}
+
+// Finds a low count such that few enough patterns are left once all up to it are generalized. Each
+// try starts afresh. Generalizing one pattern at a time would send each all the way to `*` before
+// the others like it had joined it.
+fn PatternCounts.cutoff(self, limit: PatternLimit) -> Int {
+  if @tallies.size <= limit { return 0 }
+
+  var too_low = 0, enough = @tallies.values().sum(tally => tally.count)
+  while enough - too_low > 1 {
+    middle = (too_low + enough) / 2
+    if @with_counts_above(middle).tallies.size <= limit {
+      enough = middle
+    } else {
+      too_low = middle
+    }
+  }
+
+  enough
+}
+
+fn PatternCounts.with_counts_above(self, cutoff: Int) -> PatternCounts {
+  var counts = self
+  counts.generalize(tally => tally.count <= cutoff)
+  counts
+}

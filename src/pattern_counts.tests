@@ -1,0 +1,56 @@
+fn counts_of(values: [Text], tracked: PatternLimit) -> PatternCounts {
+  var counts = PatternCounts.new()
+  for index, value in values { counts.add(index + 1, value, tracked) }
+  counts
+}
+
+fn summarized(values: Str, limit: PatternLimit) -> Text {
+  counts = counts_of(values.words().map(word => Text(word)), 100)
+  counts.summary(limit).map(line => "{line.count} {line.pattern} @{line.example.row}").join(", ")
+}
+
+test summarized {
+  "", 1                                  => ""
+  "x1 AB1234 CD5678", 2                  => "2 AA9999 @2, 1 A9 @1"
+  "x1 AB1234 CD5678", 1                  => "3 A+9+ @1"
+  "AB12 AB12 AB12 x1 x22 x333", 2        => "3 AA99 @1, 3 A+9+ @4"
+  "AB12 AB12 AB12 1x x1x 1x1", 2         => "3 AA99 @1, 3 [A9]+ @4"
+  "AB12 AB12 AB12 - 1 x", 2              => "3 AA99 @1, 3 * @4"
+  "a a a a a a a 1 22 22 333 333 333", 2 => "7 A @1, 6 9+ @8"
+}
+
+// A different pattern of runs for each number.
+fn noise(number: Int) -> Text {
+  number.to_radix(2, 1).replace("0", "-").replace("1", ".") + "x"
+}
+
+test "a pattern that's common from the start is counted exactly" {
+  values = List.filled_by(600, index => if index % 3 == 0 { Text("AB1234") } else { noise(index) })
+  counts = counts_of(values, 16)
+  line = counts.summary(16).first_where(each => each.pattern.detail == :exact and each.count > 9)
+  expect line == PatternCount {
+    pattern: Pattern.of("AB1234"),
+    count: 200,
+    max_missed: 0,
+    example: Example { row: 1, value: "AB1234" },
+  }
+}
+
+test "a pattern that becomes common late still shows" {
+  // The table is full of patterns that have each been seen 20 times when the new one turns up.
+  early = List.filled_by(320, index => noise(index % 16))
+  late = List.filled_by(2000, index => if index % 2 == 0 { Text("AB1234") } else { noise(index) })
+  line = counts_of(early + late, 16).summary(3).first_where(each => "{each.pattern}" == "AA9999")
+    else panic("the late pattern is missing")
+  expect 900 <= line.count <= 1000 and line.count + line.max_missed >= 1000
+}
+
+test "no more patterns are kept than the limit" {
+  limit = each(1, 2, 7)
+  var counts = PatternCounts.new()
+  for row in 1..=200 {
+    counts.add(row, noise(row % 50), limit)
+    expect counts.tallies.size <= limit
+    expect counts.summary(limit).sum(line => line.count) == row
+  }
+}
