@@ -44,6 +44,19 @@ WrongWidth is Shown {
   }
 }
 
+// Why two profiles can't be merged. With different options, they may disagree on what's blank, or
+// one may have kept too few examples to tell which rows fail first.
+pub type Mismatch = different_columns | different_options
+
+Mismatch is Shown {
+  fn text(self) -> Text {
+    match self {
+      :different_columns => "the profiles don't have the same columns in the same order"
+      :different_options => "the profiles were made with different options"
+    }
+  }
+}
+
 // Starts a profile of a table whose columns have these names, which may be blank or repeated.
 pub fn Profile.new(names: [Text], take options: Options = Options {}) -> Profile {
   Profile { options, columns: names.map(name => column.Column.new(name)), rows: 0, skipped_rows: 0 }
@@ -62,6 +75,20 @@ pub fn Profile.add(edit self, cells: [Text]) fails WrongWidth {
 
 // Passes over a row, such as a header or a broken one, so that later rows keep their numbers.
 pub fn Profile.skip(edit self) { @skipped_rows += 1 }
+
+// Adds a profile of the rows that come next, and renumbers them to follow this one's. A merge
+// that's refused changes nothing.
+pub fn Profile.merge(edit self, later: Profile) fails Mismatch {
+  if @names() != later.names() { fail :different_columns }
+  if @options != later.options { fail :different_options }
+
+  earlier_rows = @last_row()
+  for index, other in later.columns { @columns[index].merge(other, earlier_rows, @options) }
+  @rows += later.rows
+  @skipped_rows += later.skipped_rows
+}
+
+pub fn Profile.names(self) -> List<Text> { @columns.map(each => each.name) }
 
 fn Profile.last_row(self) -> Int { @rows + @skipped_rows }
 

@@ -54,6 +54,42 @@ test "a row of the wrong width changes nothing, and can be skipped" {
   expect report.columns[0].proposal?.exceptions.first == [Example { row: 4, value: "oops" }]
 }
 
+test "merged rows are numbered after the earlier ones" {
+  var profile = one_column(["1", "", "oops"])
+  profile.skip()
+  profile.merge(one_column(["2", "3", "later"]))
+  profile.add(["last"])
+
+  report = profile.report(0.5)
+  expect report.rows == 7 and report.skipped_rows == 1
+  expect report.columns[0].proposal?.exceptions.first.map(each => each.row) == [3, 7, 8]
+  expect report.columns[0].patterns.map(line => "{line.count} {line.pattern} @{line.example.row}")
+    == ["3 9 @1", "2 AAAA @3", "1 AAAAA @7"]
+}
+
+test "a leading zero in either profile rules out integer" {
+  plain = one_column(["10001", "90210", "60601"])
+  padded = one_column(["02134"])
+  var merged = copy each(plain, padded)
+  merged.merge(if merged.rows == 1 { plain } else { padded })
+  expect merged.report(0.5).columns[0].proposal?.kind == :text
+}
+
+test "a profile can be merged with itself" {
+  var profile = one_column(["1", "", "x"])
+  profile.merge(profile)
+  expect profile.report(0.5) == one_column(["1", "", "x", "1", "", "x"]).report(0.5)
+}
+
+test "profiles of different tables or options aren't merged" {
+  var profile = one_column(["1"])
+  before = profile.report(1)
+  expect profile.merge(Profile.new(["other"])) fails :different_columns
+  expect profile.merge(Profile.new(["only", "only"])) fails :different_columns
+  expect profile.merge(one_column(["2"], Options { max_examples: 1 })) fails :different_options
+  expect profile.report(1) == before
+}
+
 test "a table can have no rows, or no columns" {
   expect one_column([]).report(1).columns[0].proposal is none
 

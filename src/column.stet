@@ -44,6 +44,14 @@ fn is_blank(value: Str, options: Options) -> Bool {
   value.is_blank() or options.blank_markers.any(marker => marker == value)
 }
 
+// Adds the counts of rows that come after the first `earlier_rows`.
+pub fn Column.merge(edit self, later: Column, earlier_rows: Size, options: Options) {
+  @blanks += later.blanks
+  for length, count in later.lengths { @lengths.get_or_insert(length, 0) += count }
+  @types.merge(later.types, earlier_rows, options.max_examples)
+  @patterns.merge(later.patterns, earlier_rows, options.max_tracked_patterns)
+}
+
 pub fn Column.report(
   self,
   options: Options,

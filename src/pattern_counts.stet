@@ -49,6 +49,34 @@ pub fn PatternCounts.add(edit self, row: Size, value: Str, limit: PatternLimit) 
   @shrink_to(limit)
 }
 
+// Adds the counts of rows that come after the first `earlier_rows`.
+pub fn PatternCounts.merge(
+  edit self,
+  later: PatternCounts,
+  earlier_rows: Size,
+  limit: PatternLimit,
+) {
+  // A side that has no tally for a pattern may still have seen it, and generalized it.
+  for pattern, edit tally in @tallies { tally.max_missed += later.max_missed_of(pattern) }
+
+  for pattern, other in later.tallies {
+    if edit @tallies.get(pattern) is some(tally) {
+      tally.count += other.count
+    } else {
+      max_missed = @max_missed_of(pattern) + other.max_missed
+      example = other.example.after(earlier_rows)
+      @tallies.put(pattern, Tally { count: other.count, max_missed, example })
+    }
+  }
+
+  @max_missed += later.max_missed
+  @shrink_to(limit)
+}
+
+fn PatternCounts.max_missed_of(self, pattern: Pattern) -> Size {
+  if pattern.detail == :anything { 0 } else { @tallies.get(pattern)?.max_missed else @max_missed }
+}
+
 // Generalizes the rarer half of the patterns at a time, so that this is seldom needed.
 fn PatternCounts.shrink_to(edit self, limit: PatternLimit) {
   while @tallies.size > limit {
@@ -86,7 +114,7 @@ fn PatternCounts.absorb(edit self, take pattern: Pattern, take detailed: Tally) 
     return
   }
 
-  max_missed = if pattern.detail == :anything { 0 } else { @max_missed }
+  max_missed = @max_missed_of(pattern)
   @tallies.put(pattern, Tally { ..detailed, max_missed })
 }
 

@@ -26,6 +26,16 @@ pub fn TypeCounts.add(edit self, row: Size, value: Str, max_examples: Size) {
   @total += 1
 }
 
+// Adds the counts of rows that come after the first `earlier_rows`.
+pub fn TypeCounts.merge(edit self, later: TypeCounts, earlier_rows: Size, max_examples: Size) {
+  for index, sample in later.by_type {
+    @by_type[index].merge(sample.after(earlier_rows), max_examples)
+  }
+
+  @leading_zeros.merge(later.leading_zeros.after(earlier_rows), max_examples)
+  @total += later.total
+}
+
 // How many of the values fit a type.
 pub fn TypeCounts.fitting(self, candidate: Type) -> Int {
   Type.all.sum(each => if candidate.includes(each) { @by_type[Int(each)].count } else { 0 })
