@@ -1,7 +1,9 @@
-// What a profile has found, as plain data.
+// What a profile has found, as plain data, and as text for a person to read.
 
+import unicode
+import ./pattern { visible }
 import ./pattern_counts { PatternCount }
-import ./sample { Sample }
+import ./sample { Example, Sample }
 import ./types { Type }
 
 pub data Report {
@@ -26,3 +28,106 @@ pub data Candidate { kind: Type, fitting: Int, exceptions: Sample }
 
 // The length is in Unicode code points.
 pub data LengthCount { length: Int, count: Int }
+
+// For a column that's left as text, returns the type that fits most of its values, if one does.
+// Its exceptions are what stands in the way.
+pub fn ColumnReport.near_miss(self) -> Candidate? {
+  if @proposal?.kind != :text { return none }
+  @candidates
+    .filter(each => each.kind != :text and each.fitting > each.exceptions.count)
+    .max_by(each => each.fitting)
+}
+
+pub Report is Shown {
+  fn text(self) -> Text {
+    var text = "{@rows.with_noun("row", "rows")}, {@columns.size.with_noun("column", "columns")}"
+    if @skipped_rows > 0 {
+      text.add(" ({@skipped_rows.with_noun("row", "rows")} skipped)")
+    }
+
+    for column in @columns { text.add("\n\n{column}") }
+    text
+  }
+}
+
+pub ColumnReport is Shown {
+  fn text(self) -> Text {
+    var text = "{quoted(@name)}: {@proposal?.kind.name else "no type, since it has no values"}"
+    add_section(edit text, "blanks", [@blanks.with_commas()])
+    add_section(edit text, "lengths", length_lines(@lengths))
+    if @proposal is some(proposal) {
+      add_section(edit text, "exceptions", exception_lines(proposal, @nonblanks))
+    }
+
+    if @near_miss() is some(candidate) {
+      add_section(edit text, "near miss", exception_lines(candidate, @nonblanks))
+    }
+
+    add_section(edit text, "leading 0", leading_zero_lines(@leading_zeros))
+    add_section(edit text, "patterns", pattern_lines(@patterns))
+    text
+  }
+}
+
+const label_width = 12
+
+// A section with no lines is left out.
+fn add_section(edit text: Text, label: Str, lines: [Text]) {
+  for index, line in lines {
+    text.add("\n  {(if index == 0 { label } else { "" }).pad_end(label_width)}{line}")
+  }
+}
+
+fn length_lines(lengths: [LengthCount]) -> List<Text> {
+  commonest = lengths.max_by(each => each.count) else return []
+  if lengths.size == 1 { return ["always {commonest.length}"] }
+  ["{lengths[0].length} to {lengths[lengths.size - 1].length}, most often {commonest.length}"]
+}
+
+fn exception_lines(candidate: Candidate, nonblanks: Size) -> List<Text> {
+  count = candidate.exceptions.count
+  if count == 0 { return [] }
+  heading = "{count.with_commas()} of {nonblanks.with_commas()} would fail {candidate.kind}"
+  sample_lines(heading, candidate.exceptions)
+}
+
+fn leading_zero_lines(sample: Sample) -> List<Text> {
+  if sample.count == 0 { return [] }
+  sample_lines("{sample.count.with_noun("value", "values")} would lose zeros as a number", sample)
+}
+
+fn sample_lines(heading: Str, sample: Sample) -> List<Text> {
+  var lines: List<Text> = [heading]
+  for example in sample.first { lines.push(example_text(example)) }
+  lines
+}
+
+fn pattern_lines(patterns: [PatternCount]) -> List<Text> {
+  rows: List<List<Text>> = patterns.map(line => {
+    [line.count.with_commas(), shortened("{line.pattern}"), example_text(line.example)]
+  })
+
+  var lines = unicode.format_table(rows, [:right]).lines().map(line => Text(line))
+  if patterns.map(line => line.max_missed).max() is some(missed) and missed > 0 {
+    lines.push(
+      "(a count may be up to {missed.with_commas()} short, if some were generalized early)"
+    )
+  }
+
+  lines
+}
+
+fn example_text(example: Example) -> Text { "row {example.row}: {quoted(example.value)}" }
+
+// Only the printed report cuts values and patterns short. Its data has them whole.
+const max_shown_chars = 40
+
+fn shortened(text: Str) -> Text { unicode.truncate(text, max_shown_chars) }
+
+// The table may come from anywhere, so nothing in it may break a line or control the terminal.
+fn quoted(value: Str) -> Text {
+  chars = value.char_list()
+  shown = chars.first_items(max_shown_chars)
+    .map(char => if char is '"' | '\\' { "\\{char}" } else { visible(char) })
+  "\"{shown.join("")}\"{if chars.size > max_shown_chars { "…" } else { "" }}"
+}

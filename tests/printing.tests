@@ -1,0 +1,65 @@
+import profiler { Options, Profile, Tolerance }
+
+fn printed(values: [Text], tolerance: Tolerance, options: Options = Options {}) -> Text {
+  var profile = Profile.new(["cell"], options)
+  for value in values { profile.add([value]) }
+  "{profile.report(tolerance).columns[0]}"
+}
+
+test "a type is shown with the rows that would fail it" {
+  expect printed(["10", "", "n/a", "25", "7"], 0.75) == """
+    "cell": integer
+      blanks      1
+      lengths     1 to 3, most often 2
+      exceptions  1 of 4 would fail integer
+                  row 3: "n/a"
+      patterns    2  99   row 1: "10"
+                  1  A/A  row 3: "n/a"
+                  1  9    row 5: "7"
+    """
+}
+
+test "a text column shows what kept it from a narrower type" {
+  expect printed(["90210", "02134", "60601"], 0.5) == """
+    "cell": text
+      blanks      0
+      lengths     always 5
+      near miss   1 of 3 would fail integer
+                  row 2: "02134"
+      leading 0   1 value would lose zeros as a number
+                  row 2: "02134"
+      patterns    3  99999  row 1: "90210"
+    """
+}
+
+test "a blank column has no type" {
+  var profile = Profile.new(["unused"])
+  profile.skip()
+  profile.add([""])
+  expect "{profile.report(1)}" == """
+    1 row, 1 column (1 row skipped)
+
+    "unused": no type, since it has no values
+      blanks      1
+    """
+}
+
+test "counts that may be short say so" {
+  text = printed(["a", "1", "-", "ab", "ab", "ab"], 1, Options { max_tracked_patterns: 2 })
+  expect text.contains("may be up to 1 short")
+}
+
+test "a long value is cut short" {
+  text = printed(["a1".repeat(500)], 1)
+  expect text.ends_with("{"A9".repeat(19)}A…  row 1: \"{"a1".repeat(20)}\"…")
+}
+
+test "no name or value can control the terminal" (value: Text) {
+  cell = value + each("", "\u{1b}[2J", "\r\n", "\u{202e}")
+  var profile = Profile.new([cell])
+  profile.add([cell])
+  lines = "{profile.report(1).columns[0]}".split('\n').map(line => Text(line))
+  expect lines.size
+    == if cell.is_blank() { 2 } else { 4 + 2 * profile.report(1).columns[0].leading_zeros.count }
+  expect lines.all(line => not line.chars.any(char => char.is_unsafe_to_print()))
+}
