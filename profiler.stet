@@ -34,6 +34,7 @@ pub type Profile {
   pub readonly rows: Size,
   pub readonly skipped_rows: Size,
 }
+  claim every each in @columns { each.rows() == @rows }
 
 // A row with too few or too many cells. There's no telling which columns its cells belong to.
 pub data WrongWidth { row: Int, cells: Size, columns: Size }
@@ -59,11 +60,16 @@ Mismatch is Shown {
 
 // Starts a profile of a table whose columns have these names, which may be blank or repeated.
 pub fn Profile.new(names: [Text], take options: Options = Options {}) -> Profile {
+  claim result.rows == 0
+
   Profile { options, columns: names.map(name => column.Column.new(name)), rows: 0, skipped_rows: 0 }
 }
 
 // Counts the next row. A row that's refused changes nothing, so to go on without it, call `skip`.
 pub fn Profile.add(edit self, cells: [Text]) fails WrongWidth {
+  claim fails == (cells.size != old @columns.size)
+  claim if succeeds { @rows == old @rows + 1 } else { identical(self, old self) }
+
   row = @last_row() + 1
   if cells.size != @columns.size {
     fail WrongWidth { row, cells: cells.size, columns: @columns.size }
@@ -79,6 +85,8 @@ pub fn Profile.skip(edit self) { @skipped_rows += 1 }
 // Adds a profile of the rows that come next, and renumbers them to follow this one's. A merge
 // that's refused changes nothing.
 pub fn Profile.merge(edit self, later: Profile) fails Mismatch {
+  claim if succeeds { @rows == old @rows + later.rows } else { identical(self, old self) }
+
   if @names() != later.names() { fail :different_columns }
   if @options != later.options { fail :different_options }
 
@@ -97,6 +105,11 @@ fn Profile.last_row(self) -> Int { @rows + @skipped_rows }
 //
 // If a column has more than `max_patterns` patterns, the rare ones are generalized.
 pub fn Profile.report(self, tolerance: Tolerance, max_patterns: PatternLimit = 8) -> Report {
+  claim result.rows == @rows and result.columns.size == @columns.size
+  claim every each in result.columns {
+    each.patterns.sum(line => line.count) + each.blanks == result.rows
+  }
+
   Report {
     rows: @rows,
     skipped_rows: @skipped_rows,

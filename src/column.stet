@@ -24,12 +24,19 @@ pub type Column {
   types: TypeCounts,
   patterns: PatternCounts,
 }
+  claim @patterns.total() == @types.total
+
+pub spec fn Column.rows(self) -> Int { @blanks + @types.total }
 
 pub fn Column.new(name: Str) -> Column {
+  claim result.rows() == 0
+
   Column { name, blanks: 0, lengths: Map(), types: TypeCounts.new(), patterns: PatternCounts.new() }
 }
 
 pub fn Column.add(edit self, row: Size, value: Str, options: Options) {
+  claim @rows() == (old self).rows() + 1
+
   if is_blank(value, options) {
     @blanks += 1
     return
@@ -46,6 +53,8 @@ fn is_blank(value: Str, options: Options) -> Bool {
 
 // Adds the counts of rows that come after the first `earlier_rows`.
 pub fn Column.merge(edit self, later: Column, earlier_rows: Size, options: Options) {
+  claim @rows() == (old self).rows() + later.rows()
+
   @blanks += later.blanks
   for length, count in later.lengths { @lengths.get_or_insert(length, 0) += count }
   @types.merge(later.types, earlier_rows, options.max_examples)
@@ -58,6 +67,8 @@ pub fn Column.report(
   tolerance: Tolerance,
   max_patterns: PatternLimit,
 ) -> ColumnReport {
+  claim result.patterns.sum(line => line.count) + result.blanks == @rows()
+
   ColumnReport {
     name: @name,
     blanks: @blanks,

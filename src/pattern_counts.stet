@@ -31,9 +31,18 @@ pub type PatternCounts {
   max_missed: Size,  // The same bound, for every pattern that has no tally.
 }
 
-pub fn PatternCounts.new() -> PatternCounts { PatternCounts { tallies: Map(), max_missed: 0 } }
+// How many values have been counted.
+pub spec fn PatternCounts.total(self) -> Int { @tallies.values().sum(tally => tally.count) }
+
+pub fn PatternCounts.new() -> PatternCounts {
+  claim result.total() == 0
+
+  PatternCounts { tallies: Map(), max_missed: 0 }
+}
 
 pub fn PatternCounts.add(edit self, row: Size, value: Str, limit: PatternLimit) {
+  claim @total() == (old self).total() + 1
+
   pattern = Pattern.of(value)
   if edit @tallies.get(pattern) is some(tally) {
     tally.count += 1
@@ -56,6 +65,8 @@ pub fn PatternCounts.merge(
   earlier_rows: Size,
   limit: PatternLimit,
 ) {
+  claim @total() == (old self).total() + later.total()
+
   // A side that has no tally for a pattern may still have seen it, and generalized it.
   for pattern, edit tally in @tallies { tally.max_missed += later.max_missed_of(pattern) }
 
@@ -79,6 +90,8 @@ fn PatternCounts.max_missed_of(self, pattern: Pattern) -> Size {
 
 // Generalizes the rarer half of the patterns at a time, so that this is seldom needed.
 fn PatternCounts.shrink_to(edit self, limit: PatternLimit) {
+  claim @total() == (old self).total()
+
   while @tallies.size > limit {
     counts = @tallies
       .filter_map((pattern, tally) => {
@@ -94,6 +107,8 @@ fn PatternCounts.shrink_to(edit self, limit: PatternLimit) {
 
 // The most detailed patterns go first, since several rare ones may add up to a common one.
 fn PatternCounts.generalize(edit self, is_rare: fn(Tally) -> Bool) {
+  claim @total() == (old self).total()
+
   for detail in [Detail.exact, :runs, :classes] {
     rare = @tallies.filter_map((pattern, tally) => {
       if pattern.detail == detail and is_rare(tally) { pattern } else { none }
@@ -108,6 +123,8 @@ fn PatternCounts.generalize(edit self, is_rare: fn(Tally) -> Bool) {
 
 // Counts the values of a more detailed pattern under this one.
 fn PatternCounts.absorb(edit self, take pattern: Pattern, take detailed: Tally) {
+  claim @total() == (old self).total() + old detailed.count
+
   if edit @tallies.get(pattern) is some(tally) {
     tally.count += detailed.count
     if detailed.example.row < tally.example.row { tally.example = detailed.example }
@@ -120,6 +137,8 @@ fn PatternCounts.absorb(edit self, take pattern: Pattern, take detailed: Tally) 
 
 // Returns at most `limit` patterns that account for every value, with the commonest first.
 pub fn PatternCounts.summary(self, limit: PatternLimit) -> List<PatternCount> {
+  claim result.sum(line => line.count) == @total()
+
   var lines = @with_counts_above(@cutoff(limit)).tallies.map((pattern, tally) => {
     PatternCount {
       pattern,
@@ -153,6 +172,8 @@ fn PatternCounts.cutoff(self, limit: PatternLimit) -> Int {
 }
 
 fn PatternCounts.with_counts_above(self, cutoff: Int) -> PatternCounts {
+  claim result.total() == @total()
+
   var counts = self
   counts.generalize(tally => tally.count <= cutoff)
   counts
