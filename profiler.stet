@@ -11,9 +11,8 @@ import ./src/sample
 import ./src/type_counts
 import ./src/types
 
-pub type Share = type_counts.Share
-
 pub type Type = types.Type
+pub type Share = type_counts.Share
 pub type Tolerance = type_counts.Tolerance
 pub type Options = column.Options
 pub type Report = report.Report
@@ -35,6 +34,11 @@ pub type Profile {
   pub readonly skipped_rows: Size,
 }
   claim every each in @columns { each.rows() == @rows }
+
+// Every nonblank value that a column has been given. Only proofs can see these.
+pub spec fn Profile.values(self, index: Int) -> [Text] {
+  if 0 <= index < @columns.size { @columns[index].values() } else { [] }
+}
 
 // A row with too few or too many cells. There's no telling which columns its cells belong to.
 pub data WrongWidth { row: Int, cells: Size, columns: Size }
@@ -60,7 +64,8 @@ Mismatch is Shown {
 
 // Starts a profile of a table whose columns have these names, which may be blank or repeated.
 pub fn Profile.new(names: [Text], take options: Options = Options {}) -> Profile {
-  claim result.rows == 0
+  claim result.rows == 0 and result.columns.size == names.size
+  claim every index in 0..names.size { result.values(index) == [] }
 
   Profile { options, columns: names.map(name => column.Column.new(name)), rows: 0, skipped_rows: 0 }
 }
@@ -69,6 +74,12 @@ pub fn Profile.new(names: [Text], take options: Options = Options {}) -> Profile
 pub fn Profile.add(edit self, cells: [Text]) fails WrongWidth {
   claim fails == (cells.size != old @columns.size)
   claim if succeeds { @rows == old @rows + 1 } else { identical(self, old self) }
+  claim if succeeds {
+    every index, cell in cells {
+      @values(index)
+        == (old self).values(index) + if column.is_blank(cell, @options) { [] } else { [cell] }
+    }
+  }
 
   row = @last_row() + 1
   if cells.size != @columns.size {
@@ -80,12 +91,22 @@ pub fn Profile.add(edit self, cells: [Text]) fails WrongWidth {
 }
 
 // Passes over a row, such as a header or a broken one, so that later rows keep their numbers.
-pub fn Profile.skip(edit self) { @skipped_rows += 1 }
+pub fn Profile.skip(edit self) {
+  claim identical(self, Profile { ..old self, skipped_rows: @skipped_rows })
+
+  @skipped_rows += 1
+}
 
 // Adds a profile of the rows that come next, and renumbers them to follow this one's. A merge
 // that's refused changes nothing.
 pub fn Profile.merge(edit self, later: Profile) fails Mismatch {
+  claim fails == ((old self).names() != later.names() or old @options != later.options)
   claim if succeeds { @rows == old @rows + later.rows } else { identical(self, old self) }
+  claim if succeeds {
+    every index in 0..@columns.size {
+      @values(index) == (old self).values(index) + later.values(index)
+    }
+  }
 
   if @names() != later.names() { fail :different_columns }
   if @options != later.options { fail :different_options }
@@ -108,6 +129,24 @@ pub fn Profile.report(self, tolerance: Tolerance, max_patterns: PatternLimit = 8
   claim result.rows == @rows and result.columns.size == @columns.size
   claim every each in result.columns {
     each.patterns.sum(line => line.count) + each.blanks == result.rows
+  }
+
+  claim every index, each in result.columns {
+    type_counts.is_right_proposal(each.proposal?.kind, @values(index), tolerance)
+  }
+
+  // Whatever the tolerance, following a proposal never strips the zeros from a code such as 02134.
+  claim every index, each in result.columns {
+    if each.proposal?.kind is some(:integer | :decimal | :float) {
+      every value in @values(index) { not types.is_zero_padded_digits(value) }
+    }
+  }
+
+  // At a tolerance of 1, following a proposal loses no row.
+  claim every index, each in result.columns {
+    if tolerance == 1 and each.proposal is some(proposal) {
+      every value in @values(index) { proposal.kind.includes(types.type_of(value)) }
+    }
   }
 
   Report {

@@ -2,7 +2,7 @@
 
 import ./pattern_counts { PatternCounts, PatternLimit }
 import ./report { Candidate, ColumnReport, LengthCount }
-import ./type_counts { Tolerance, TypeCounts }
+import ./type_counts { Tolerance, TypeCounts, is_right_proposal }
 import ./types { Type }
 
 // What a profile collects. The examples and patterns that it keeps decide how much memory it takes.
@@ -28,14 +28,18 @@ pub type Column {
 
 pub spec fn Column.rows(self) -> Int { @blanks + @types.total }
 
+// Every nonblank value that has gone by.
+pub spec fn Column.values(self) -> [Text] { @types.values }
+
 pub fn Column.new(name: Str) -> Column {
-  claim result.rows() == 0
+  claim result.rows() == 0 and result.values() == []
 
   Column { name, blanks: 0, lengths: Map(), types: TypeCounts.new(), patterns: PatternCounts.new() }
 }
 
 pub fn Column.add(edit self, row: Size, value: Str, options: Options) {
   claim @rows() == (old self).rows() + 1
+  claim @values() == (old self).values() + if is_blank(value, options) { [] } else { [value] }
 
   if is_blank(value, options) {
     @blanks += 1
@@ -47,13 +51,14 @@ pub fn Column.add(edit self, row: Size, value: Str, options: Options) {
   @patterns.add(row, value, options.max_tracked_patterns)
 }
 
-fn is_blank(value: Str, options: Options) -> Bool {
+pub fn is_blank(value: Str, options: Options) -> Bool {
   value.is_blank() or options.blank_markers.any(marker => marker == value)
 }
 
 // Adds the counts of rows that come after the first `earlier_rows`.
 pub fn Column.merge(edit self, later: Column, earlier_rows: Size, options: Options) {
   claim @rows() == (old self).rows() + later.rows()
+  claim @values() == (old self).values() + later.values()
 
   @blanks += later.blanks
   for length, count in later.lengths { @lengths.get_or_insert(length, 0) += count }
@@ -68,6 +73,7 @@ pub fn Column.report(
   max_patterns: PatternLimit,
 ) -> ColumnReport {
   claim result.patterns.sum(line => line.count) + result.blanks == @rows()
+  claim is_right_proposal(result.proposal?.kind, @values(), tolerance)
 
   ColumnReport {
     name: @name,

@@ -24,6 +24,8 @@ pub fn Type.fits(self, value: Str) -> Bool { @includes(narrowest_type(value)) }
 
 pub fn narrowest_type(value: Str) -> Type {
   claim if is_zero_padded_digits(value) { not result.is_number() }
+  claim never panics
+  claim terminates
 
   if read_numeral(value) is some(numeral) { return number_type(value, numeral) }
   if is_boolean(value) { return :boolean }
@@ -35,8 +37,19 @@ pub fn narrowest_type(value: Str) -> Type {
 // Spaces around it are ignored here, since many importers trim them.
 pub fn has_leading_zero(value: Str) -> Bool {
   claim if is_zero_padded_digits(value) { result }
+  claim never panics
+  claim terminates
 
   read_numeral(value.trim()) is some(numeral) and numeral.has_leading_zero
+}
+
+// The texts in a proof have no size limit, and real ones do. These two answer for any size.
+pub spec fn type_of(value: Text) -> Type {
+  if value.size <= Size.max_items() { narrowest_type(value) } else { :text }
+}
+
+pub spec fn would_lose_zero(value: Text) -> Bool {
+  value.size > Size.max_items() or has_leading_zero(value)
 }
 
 // SPEC.md's "digit strings with leading zeros".
