@@ -17,3 +17,18 @@
 6. The exceptions that I'm shown are the first rows that would fail the proposed type.
 7. Merging the profiles of a table's parts gives the same types, blanks, lengths and exceptions as
    one pass over the whole table.
+
+## Other rules
+- Values aren't trimmed, so ` 42` is text, and its pattern shows the space. A leading zero is still
+  noticed behind ASCII whitespace or a sign, and in a number such as `01.5`.
+- A blank marker has to equal the whole value, in the same case.
+- A number that's too large for a 64-bit float is text, and so are `NaN`, `inf` and `1,000`.
+- `0` and `1` are integers, and not booleans.
+- If unrelated types both meet a low tolerance, the one that fits more values is proposed. A tie goes
+  to the one that's first in README.md's table.
+- Rows are numbered from 1. A skipped row takes a number, and is in no count but `skipped_rows`.
+- Lengths are in Unicode code points, and leave out blanks. A combining mark counts as a letter.
+- Equally rare patterns are generalized together, so a report may have fewer than `max_patterns`.
+- Patterns are listed commonest first, and ties go by their examples' rows.
+- The printed report cuts names, values and patterns at 40 characters, and escapes what's invisible
+  or could control a terminal. The report's data has them whole.
