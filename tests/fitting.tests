@@ -1,0 +1,105 @@
+// Compares which types a value fits, as a user sees it in a report, with tests/reference.tests.
+
+import profiler { Profile, Type }
+import ./reference
+
+fn check_value(value: Str) {
+  var profile = Profile.new(["only"])
+  profile.add([value])
+  report = profile.report(1)
+  column = report.columns[0]
+  if column.blanks == 1 {
+    expect value.is_blank()
+    return
+  }
+
+  // The value is on both sides so that a failure shows it.
+  fitting = column.candidates.filter(each => each.fitting == 1).map(each => each.kind)
+  expect (value, fitting) == (value, Type.all.filter(kind => reference.fits(kind, value)))
+  expect (value, column.leading_zeros.count == 1) == (value, reference.is_padded(value))
+}
+
+// Checks a value, each way to cut it short, and each value that's one typing mistake away.
+fn check_neighbors(value: Str) {
+  for at in 0..=value.size {
+    (before, after) = (value[..at], value[at..])
+    rest = after[min(1, after.size)..]
+    check_value(before)
+    check_value(after)
+    check_value("{before}{rest}")
+    for char in "0123469+-.,:/_ \teETtZzxé".chars {
+      check_value("{before}{char}{after}")
+      check_value("{before}{char}{rest}")
+    }
+  }
+}
+
+test "values that are nearly numbers" {
+  check_neighbors(
+    each("0", "-17", "+3", "19.99", "-.5", "5.", "1.5e-7", " -01.5 ", "0x1F", "1_000")
+  )
+}
+
+test "numbers at the ends of their ranges" {
+  check_neighbors(
+    each(
+      "9223372036854775807",
+      "-9223372036854775808",
+      "1.7976931348623158e308",
+      "-0.01E+310",
+      "0e999",
+      "1e-999",
+    )
+  )
+}
+
+test "values that are nearly dates or times" {
+  check_neighbors(
+    each("2024-02-29", "09:30", "23:59:59.25", "2027-01-06 09:30", "2027-11-30T20:00:00.5")
+  )
+}
+
+test "values that are nearly timestamps" {
+  check_neighbors(
+    each(
+      "2027-01-06T09:30:00Z",
+      "2027-01-06 09:30:00.25+01:00",
+      "2027-01-06t09:30:00-2359",
+      "2016-12-31T23:59:60Z",
+      "2015-07-01T00:59:60+01",
+      "0000-01-01T01:00:00+01",
+      "9999-12-31T22:59:59-01",
+    )
+  )
+}
+
+test "a date and a separator don't make a timestamp of what follows" {
+  rest =
+    each("and then some words", "09:30:00 UTC", "09:30:00 +01:00", "09:30+01:00", "09:30:00 AM")
+  var profile = Profile.new(["only"])
+  profile.add(["2027-01-06{each(" ", "T")}{rest}"])
+  expect profile.report(1).columns[0].proposal?.kind == :text
+}
+
+test "only the days that exist are dates" {
+  year = each("1900", "2000", "2024", "2027")
+  for month in 0..=13 {
+    for day in 0..=32 { check_value("{year}-{month.zero_pad(2)}-{day.zero_pad(2)}") }
+  }
+}
+
+test "only the listed words are booleans" {
+  letters = "abcdefghijklmnopqrstuvwxyz"
+  for first in letters.chars {
+    check_value("{first}")
+    for second in letters.chars { check_value("{first}{second}") }
+  }
+
+  for word in "T F Y N NO off ON oui non nil null none enabled disabled yeſ".words() {
+    check_value(word)
+  }
+
+  for word in ["true", "FALSE", "Yes"] { check_neighbors(word) }
+}
+
+test "any text fits the same types as in the reference" (value: Text) { check_value(value) }

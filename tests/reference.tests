@@ -1,0 +1,124 @@
+// Which values fit each type, written from README.md and NOTES.md. It's slow and plain, and uses
+// neither the package's code nor the parsers of numbers and times that the package calls.
+
+import profiler { Type }
+
+pub fn fits(kind: Type, value: Str) -> Bool {
+  match kind {
+    :boolean => value.lower_ascii() is "true" | "false" | "t" | "f" | "yes" | "no" | "y" | "n"
+    :integer => fits(:float, value) and is_digits(unsigned(value)) and is_within_64_bits(value)
+    :decimal => fits(:float, value) and not value.lower_ascii().has('e')
+    :float => is_numeral(value) and not is_padded(value) and is_within_float(value)
+    :date => is_date(value)
+    :datetime => is_date(value) or (after_date(value) is some(rest) and is_time(rest))
+    :timestamp => is_timestamp(value)
+    :time => is_time(value)
+    :text => true
+  }
+}
+
+// Whether a value is a number with a leading zero, perhaps with ASCII whitespace around it.
+pub fn is_padded(value: Str) -> Bool {
+  trimmed = value.trim_chars(ascii_set(" \t\n\r\u{c}"))
+  is_numeral(trimmed) and unsigned(trimmed).bytes is ['0', '0'..='9', ..]
+}
+
+fn unsigned(value: Str) -> Str { value.strip_prefix("-") else value.trim_prefix("+") }
+
+fn is_digits(value: [u8]) -> Bool { value.size > 0 and value.all(byte => byte is '0'..='9') }
+
+// In a shape, 9 stands for any digit.
+fn has_shape(value: [u8], shape: [u8]) -> Bool {
+  value.map(byte => if byte is '0'..='9' { u8('9') } else { byte }) == shape
+}
+
+// Any number past a million is as good as a million here, even as an exponent.
+fn number(digits: [u8]) -> Int {
+  var total = 0
+  for digit in digits { total = min(10 * total + Int(digit - '0'), 1_000_000) }
+  total
+}
+
+fn is_numeral(value: Str) -> Bool {
+  lower = unsigned(value).lower_ascii()
+  (mantissa, exponent) = lower.cut('e')
+  (whole, fraction) = mantissa.cut('.')
+  is_digits("{whole}{fraction else ""}") and is_digits(unsigned(exponent else "0"))
+}
+
+fn is_within_64_bits(value: Str) -> Bool {
+  limit = if value.starts_with("-") { "9223372036854775808" } else { "9223372036854775807" }
+  digits = unsigned(value)
+  digits.size < limit.size or (digits.size == limit.size and digits <= limit)
+}
+
+// The first of the 309 digits of 2^1024 - 2^970, the least number that rounds to infinity.
+const overflow_digits = "1797693134862315807937289714053034150799"
+
+fn is_within_float(value: Str) -> Bool {
+  lower = unsigned(value).lower_ascii()
+  (mantissa, written_exponent) = lower.cut('e')
+  exponent = written_exponent else "0"
+  digits = mantissa.replace(".", "")
+  zeros = digits.skip(0, "0")
+  shift = number(unsigned(exponent)) * if exponent.starts_with("-") { -1 } else { 1 }
+  whole_digits = mantissa.find_or_end('.') - zeros + shift
+  zeros == digits.size
+    or whole_digits < 309
+    or (whole_digits == 309 and digits[zeros..] <= overflow_digits)
+}
+
+fn is_date(value: [u8]) -> Bool {
+  if not has_shape(value, "9999-99-99") { return false }
+  year = number(value[..4])
+  days = match number(value[5..7]) {
+    1 | 3 | 5 | 7 | 8 | 10 | 12 => 31
+    4 | 6 | 9 | 11 => 30
+    2 => if year % 400 == 0 or (year % 4 == 0 and year % 100 != 0) { 29 } else { 28 }
+    else => 0
+  }
+
+  1 <= number(value[8..]) <= days
+}
+
+// Returns what follows a date and its separator.
+fn after_date(value: [u8]) -> [u8]? {
+  if value.size > 10 and is_date(value[..10]) and "Tt ".has(value[10]) { value[11..] } else { none }
+}
+
+fn is_time(value: [u8]) -> Bool {
+  (clock, fraction) = value.cut('.')
+  if fraction is some(digits) and not (clock.size == 8 and is_digits(digits)) { return false }
+  if not has_shape(clock, "99:99") and not has_shape(clock, "99:99:99") { return false }
+  number(clock[..2]) < 24 and clock.split(':').all(field => number(field) < 60)
+}
+
+// Returns a zone's minutes east of UTC.
+fn zone_minutes(zone: [u8]) -> Int? {
+  if zone is ['Z' | 'z'] { return 0 }
+  if zone is not ['+' | '-', ..] { return none }
+  if not ["99", "9999", "99:99"].any(shape => has_shape(zone[1..], shape)) { return none }
+  (hours, minutes) = (number(zone[1..3]), number(zone[3..].last_items(2)))
+  if hours > 23 or minutes > 59 { return none }
+  (60 * hours + minutes) * if zone[0] == '-' { -1 } else { 1 }
+}
+
+fn is_timestamp(value: Str) -> Bool {
+  rest = after_date(value) else return false
+  zone_start = rest.find_where(byte => byte is 'Z' | 'z' | '+' | '-') else return false
+  offset = zone_minutes(rest[zone_start..]) else return false
+  var clock = copy rest[..zone_start]
+  if clock.size < 8 { return false }
+
+  is_leap_second = clock[6..].starts_with("60")
+  if is_leap_second { clock[6] = '5' }
+  if not is_time(clock) { return false }
+
+  // In UTC, it has to be in the years 0 to 9999, and a leap second has to end June or December.
+  utc_minute = 60 * number(clock[..2]) + number(clock[3..5]) - offset + Int(is_leap_second)
+  if value.starts_with("0000-01-01") and utc_minute < 0 { return false }
+  if value.starts_with("9999-12-31") and utc_minute >= 1440 { return false }
+  not is_leap_second
+    or (utc_minute == 1440 and value[5..10] is "06-30" | "12-31")
+    or (utc_minute == 0 and value[5..10] is "07-01" | "01-01")
+}
