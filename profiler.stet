@@ -142,6 +142,13 @@ pub fn Profile.report(self, tolerance: Tolerance, max_patterns: PatternLimit = 8
     }
   }
 
+  // Nor from one that has a sign, a fraction, an exponent or spaces around it.
+  claim every index, each in result.columns {
+    if each.proposal?.kind is some(:integer | :decimal | :float) {
+      every value in @values(index) { not types.is_zero_padded_number(value.trim()) }
+    }
+  }
+
   // At a tolerance of 1, following a proposal loses no row.
   claim every index, each in result.columns {
     if tolerance == 1 and each.proposal is some(proposal) {

@@ -75,6 +75,13 @@ test "a leading zero in either profile rules out integer" {
   expect merged.report(0.5).columns[0].proposal?.kind == :text
 }
 
+test "a leading zero rules out numbers, however it's written" (tolerance: Tolerance) {
+  padded = each("02134", "-01", "+01", " 02134", "02134\r\n", "01.5", "00.", "01e3", "\t-00.5E+1 ")
+  found = one_column(["1", "2", padded, "3"]).report(tolerance)
+  expect found.columns[0].proposal?.kind == :text
+  expect found.columns[0].leading_zeros.first == [Example { row: 3, value: padded }]
+}
+
 test "a profile can be merged with itself" {
   var profile = one_column(["1", "", "x"])
   profile.merge(profile)

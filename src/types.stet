@@ -1,5 +1,7 @@
 // The types that a column can be given, and which values fit them.
 
+part spelling
+
 import time
 
 pub type Type = boolean | integer | decimal | float | date | datetime | timestamp | time | text
@@ -23,7 +25,21 @@ pub fn Type.is_number(self) -> Bool { Type.float.includes(self) }
 pub fn Type.fits(self, value: Str) -> Bool { @includes(narrowest_type(value)) }
 
 pub fn narrowest_type(value: Str) -> Type {
+  claim (result == :boolean) == spells_boolean(value)
+  claim (result == :integer) == spells_integer(value)
+  claim if result.is_number() { spells_number(value) }
+  claim if result == :decimal { spells_mantissa(unsigned(value)) }
+  claim if result == :float { not spells_mantissa(unsigned(value)) }
+  claim if spells_number(value) and not is_zero_padded_number(value) {
+    result.is_number() or value.to_float() is none
+  }
+
+  claim (result == :date) == spells_date(value)
+  claim (result == :datetime) == spells_date_and_time(value)
+  claim (result == :timestamp) == time.is_valid_timestamp(value)
+  claim (result == :time) == spells_time(value)
   claim if is_zero_padded_digits(value) { not result.is_number() }
+  claim if is_zero_padded_number(value) { not result.is_number() }
   claim never panics
   claim terminates
 
@@ -37,6 +53,7 @@ pub fn narrowest_type(value: Str) -> Type {
 // Spaces around it are ignored here, since many importers trim them.
 pub fn has_leading_zero(value: Str) -> Bool {
   claim if is_zero_padded_digits(value) { result }
+  claim result == is_zero_padded_number(value.trim())
   claim never panics
   claim terminates
 
@@ -52,11 +69,6 @@ pub spec fn would_lose_zero(value: Text) -> Bool {
   value.size > Size.max_items() or has_leading_zero(value)
 }
 
-// SPEC.md's "digit strings with leading zeros".
-pub spec fn is_zero_padded_digits(value: [u8]) -> Bool {
-  value.size >= 2 and value[0] == '0' and every byte in value { '0' <= byte <= '9' }
-}
-
 // How a number is written.
 data Numeral { has_leading_zero: Bool, has_exponent: Bool }
 
@@ -64,6 +76,9 @@ const digits = ascii_set("0123456789")
 
 // Reads an optional sign, digits with an optional point, and an optional exponent.
 fn read_numeral(value: [u8]) -> Numeral? {
+  claim (result is not none) == spells_number(value)
+  claim (result is some(numeral) and numeral.has_leading_zero) == is_zero_padded_number(value)
+
   start = skip_sign(value, 0)
   whole_end = value.skip(start, digits)
   has_point = value.get(whole_end) == '.'

@@ -1,0 +1,80 @@
+// How each type's values are spelled, for the claims in types.stet. No code uses these.
+
+part of types
+
+// SPEC.md's "digit strings with leading zeros".
+pub spec fn is_zero_padded_digits(value: [u8]) -> Bool {
+  value.size >= 2 and value[0] == '0' and every byte in value { '0' <= byte <= '9' }
+}
+
+// NOTES.md's wider rule, which takes in -01, 01.5 and 01e3.
+pub spec fn is_zero_padded_number(value: [u8]) -> Bool {
+  number = unsigned(value)
+  number.size >= 2 and number[0] == '0' and '0' <= number[1] <= '9' and spells_number(value)
+}
+
+// A sign, a mantissa and an exponent, of which only the mantissa is needed.
+spec fn spells_number(value: [u8]) -> Bool {
+  number = unsigned(value)
+  at = number.find_where(byte => byte is 'e' | 'E') else return spells_mantissa(number)
+  exponent = unsigned(number[at + 1..])
+  spells_mantissa(number[..at]) and exponent.size > 0 and is_all_digits(exponent)
+}
+
+// At least one digit, and at most one point.
+spec fn spells_mantissa(value: [u8]) -> Bool {
+  point = value.find_where(byte => byte == '.') else return value.size > 0 and is_all_digits(value)
+  value.size > 1 and is_all_digits(value[..point]) and is_all_digits(value[point + 1..])
+}
+
+spec fn spells_integer(value: [u8]) -> Bool {
+  parsed_int(value) is some(number)
+    and -(1 << 63) <= number < 1 << 63
+    and not (unsigned(value).size > 1 and unsigned(value)[0] == '0')
+}
+
+spec fn spells_boolean(value: [u8]) -> Bool {
+  value.equals_no_case_ascii("true")
+    or value.equals_no_case_ascii("false")
+    or value.equals_no_case_ascii("t")
+    or value.equals_no_case_ascii("f")
+    or value.equals_no_case_ascii("yes")
+    or value.equals_no_case_ascii("no")
+    or value.equals_no_case_ascii("y")
+    or value.equals_no_case_ascii("n")
+}
+
+spec fn spells_date(value: [u8]) -> Bool { time.parsed_date(value) is not none }
+
+spec fn spells_date_and_time(value: [u8]) -> Bool {
+  value.size > 10
+    and spells_date(value[..10])
+    and value[10] is 'T' | 't' | ' '
+    and spells_time(value[11..])
+}
+
+// HH:MM, then perhaps :SS, and then perhaps a fraction.
+spec fn spells_time(value: [u8]) -> Bool {
+  if not (has_two_digits(value, 0, 23) and has_two_digits(value, 3, 59) and value[2] == ':') {
+    return false
+  }
+
+  if value.size == 5 { return true }
+  if not (has_two_digits(value, 6, 59) and value[5] == ':') { return false }
+  value.size == 8 or (value.size > 9 and value[8] == '.' and is_all_digits(value[9..]))
+}
+
+spec fn has_two_digits(value: [u8], at: Size, most: Int) -> Bool {
+  at + 2 <= value.size
+    and '0' <= value[at] <= '9'
+    and '0' <= value[at + 1] <= '9'
+    and 10 * (Int(value[at]) - '0') + (Int(value[at + 1]) - '0') <= most
+}
+
+spec fn unsigned(value: [u8]) -> [u8] {
+  if value.size > 0 and value[0] is '+' | '-' { value[1..] } else { value }
+}
+
+spec fn is_all_digits(value: [u8]) -> Bool {
+  every byte in value { '0' <= byte <= '9' }
+}
