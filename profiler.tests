@@ -40,6 +40,41 @@ test "rare patterns are generalized, and blanks have none" {
     == ["3 AA9999", "2 A+-9+"]
 }
 
+fn near_miss_of(values: Str, tolerance: Tolerance) -> Type? {
+  profile = one_column(values.words().map(word => Text(word)))
+  profile.report(tolerance).columns[0].near_miss()?.kind
+}
+
+test near_miss_of {
+  "", 1                              => none
+  "1 x y", 1                         => none
+  "1 2 x y", 1                       => none
+  "1 2 3 x y", 1                     => :integer
+  "1 2 3 x y", 0.6                   => none
+  "1 2 3 4.5 x", 1                   => :decimal
+  "1 2 3 4 5.5 6e7 x", 1             => :float
+  "1 2 03", 0.5                      => :integer
+  "2027-01-06 2027-01-07 x", 1       => :date
+  "2027-01-06 2027-01-07T09:00 x", 1 => :datetime
+}
+
+// Each of these has a pattern of its own.
+fn words_of_each_length(count: Size) -> List<Text> {
+  List.filled_by(count, index => "x".repeat(index + 1))
+}
+
+test "a report has up to 8 patterns by default" {
+  expect one_column(words_of_each_length(8)).report(1).columns[0].patterns.size == 8
+  expect one_column(words_of_each_length(9)).report(1).columns[0].patterns.size == 1
+}
+
+test "a profile keeps 5 examples and 256 patterns by default, and has no blank markers" {
+  expect Profile.new([]).options
+    == Options { max_examples: 5, max_tracked_patterns: 256, blank_markers: [] }
+  expect one_column(words_of_each_length(256)).report(1, 999).columns[0].patterns.size == 256
+  expect one_column(words_of_each_length(257)).report(1, 999).columns[0].patterns.size == 1
+}
+
 test "a row of the wrong width changes nothing, and can be skipped" {
   var profile = one_column(["1", "2"])
   before = profile.report(1)

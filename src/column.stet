@@ -73,6 +73,7 @@ pub fn Column.report(
   max_patterns: PatternLimit,
 ) -> ColumnReport {
   claim result.patterns.sum(line => line.count) + result.blanks == @rows()
+  claim pattern_counts.is_commonest_first(result.patterns)
   claim is_right_proposal(result.proposal?.kind, @values(), tolerance)
 
   ColumnReport {

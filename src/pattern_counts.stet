@@ -20,6 +20,15 @@ pub data PatternCount {
   example: Example,  // The first of the values that are counted here.
 }
 
+// Ties go by their examples' rows.
+pub spec fn is_commonest_first(lines: [PatternCount]) -> Bool {
+  every at in 1..lines.size {
+    lines[at - 1].count > lines[at].count
+      or (lines[at - 1].count == lines[at].count
+        and lines[at - 1].example.row <= lines[at].example.row)
+  }
+}
+
 data Tally { count: Size, max_missed: Size, example: Example }
 
 // Rarity is judged by this and not by the count, as in the Lossy Counting algorithm. Otherwise a
@@ -138,6 +147,7 @@ fn PatternCounts.absorb(edit self, take pattern: Pattern, take detailed: Tally) 
 // Returns at most `limit` patterns that account for every value, with the commonest first.
 pub fn PatternCounts.summary(self, limit: PatternLimit) -> List<PatternCount> {
   claim result.sum(line => line.count) == @total()
+  claim is_commonest_first(result)
 
   var lines = @with_counts_above(@cutoff(limit)).tallies.map((pattern, tally) => {
     PatternCount {

@@ -26,12 +26,21 @@ pub data ColumnReport {
 // How well a type suits a column. A blank neither fits nor is an exception.
 pub data Candidate { kind: Type, fitting: Int, exceptions: Sample }
 
+spec fn Candidate.fits_most(self) -> Bool { 2 * @fitting > @fitting + @exceptions.count }
+
 // The length is in Unicode code points.
 pub data LengthCount { length: Int, count: Int }
 
 // For a column that's left as text, returns the type that fits most of its values, if one does.
 // Its exceptions are what stands in the way.
 pub fn ColumnReport.near_miss(self) -> Candidate? {
+  spec near = @candidates.filter(each => each.kind != :text and each.fits_most())
+
+  claim (result is not none) == (@proposal?.kind == :text and near.size > 0)
+  claim if result is some(best) {
+    near.has(best) and every other in near { other.fitting <= best.fitting }
+  }
+
   if @proposal?.kind != :text { return none }
   @candidates
     .filter(each => each.kind != :text and each.fitting > each.exceptions.count)

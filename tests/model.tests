@@ -141,7 +141,7 @@ fn check_patterns(column: ColumnReport, values: [Entry], tracked: Int, shown: In
   lines = column.patterns
   expect lines.size <= min(tracked, shown)
   expect Set.of(lines.map(line => "{line.pattern}")).size == lines.size
-  expect lines.map(line => -line.count).is_sorted()
+  expect lines.map(line => (-line.count, line.example.row)).is_sorted()
 
   distinct = Set.of(values.map(entry => entry.cell.patterns)).size
   if distinct <= tracked { expect lines.all(line => line.max_missed == 0) }
