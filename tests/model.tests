@@ -1,8 +1,10 @@
 // Compares profiles, merged in any arrangement, with a model that keeps every row. What each value
-// fits and matches is written out by hand, so the model shares no code with the package.
+// fits and matches comes from tests/reference.tests, so the model shares no code with the package.
 
 import profiler { ColumnReport, Example, Options, Profile, Tolerance, Type }
+import ./reference
 
+// Generated values are made from these.
 table Cell   | value: Str             | types: Str                   | patterns: Str {
   empty      | ""                     | ""                           | ""
   spaces     | "  "                   | ""                           | ""
@@ -34,16 +36,57 @@ const narrower_pairs: [(Type, Type); 4] = [
   (:date, :datetime),
 ]
 
-fn Cell.fits(self, kind: Type) -> Bool { @types.words().has(kind.name) }
+test "the reference agrees with what's written out by hand" {
+  cell = each(Cell.all)
+  expect is_blank(cell.value) == cell.types.is_empty()
+  if is_blank(cell.value) { return }
+  for kind in Type.all {
+    expect reference.fits(kind, cell.value) == cell.types.words().has(kind.name)
+  }
 
-data Entry { row: Size, cell: Cell }
+  expect reference.is_padded(cell.value) == (cell == :padded)
 
-fn Entry.example(self) -> Example { Example { row: @row, value: @cell.value } }
+  var patterns = reference.patterns(cell.value)
+  patterns.dedup()
+  expect patterns.join(" ") == cell.patterns
+}
+
+fn is_blank(value: Str) -> Bool { value == "NULL" or value.bytes.all(byte => byte == ' ') }
+
+type Printable = u8 where ' ' <= it <= '~'
+type Value = known(Cell) | joined(Cell, Cell) | mistyped(Cell, u8, Printable) | number(Int)
+
+fn Value.written(self) -> Text {
+  match self {
+    :known(cell) => cell.value
+    :joined(first, second) => "{first.value}{second.value}"
+    :mistyped(cell, place, typed) => {
+      var chars = cell.value.char_list()
+      at = Int(place) % (chars.size + 1)
+      if at < chars.size { chars[at] = Char(typed) } else { chars.push(Char(typed)) }
+      chars.map(char => "{char}").join("")
+    }
+    :number(number) => "{number}"
+  }
+}
+
+// A nonblank value, and what the reference says of it.
+data Entry { example: Example, types: List<Type>, is_padded: Bool, patterns: List<Text> }
+
+fn Entry.of(example: Example) -> Entry {
+  Entry {
+    example,
+    types: Type.all.filter(kind => reference.fits(kind, example.value)),
+    is_padded: reference.is_padded(example.value),
+    patterns: reference.patterns(example.value),
+  }
+}
 
 type Repeats = Int where 1 <= it <= 6
 
+// The right column has only the known values, so that they often repeat and tie.
 // `split` starts a new profile, and `join` merges the newest into the one before it.
-type Step = rows(Cell, Cell, Repeats) | skip | split | join
+type Step = rows(Value, Cell, Repeats) | skip | split | join
 
 type Few = Int where 0 <= it <= 3
 type Limit = Int where 1 <= it <= 24
@@ -58,14 +101,14 @@ test "a profile agrees with a list of all its rows" (
 ) {
   options = Options { max_examples, max_tracked_patterns: tracked, blank_markers: ["NULL"] }
   var parts: List<Profile> = [Profile.new(["left", "right"], options)]
-  var left = List<Entry>(), right = List<Entry>(), row = 0
+  var left = List<Example>(), right = List<Example>(), row = 0
   for step in steps {
     match step {
       :rows(first, second, repeats) => for _ in 0..repeats {
-        parts[parts.size - 1].add([first.value, second.value])
+        parts[parts.size - 1].add([first.written(), second.value])
         row += 1
-        left.push(Entry { row, cell: first })
-        right.push(Entry { row, cell: second })
+        left.push(Example { row, value: first.written() })
+        right.push(Example { row, value: second.value })
       }
       :skip => {
         parts[parts.size - 1].skip()
@@ -82,7 +125,7 @@ test "a profile agrees with a list of all its rows" (
   expect report.rows == left.size and report.skipped_rows == row - left.size
   for index, entries in [left, right] {
     column = report.columns[index]
-    values = entries.filter(entry => entry.cell is not :empty | :spaces | :marker)
+    values = entries.filter(each => not is_blank(each.value)).map(each => Entry.of(each))
     expect column.nonblanks == values.size and column.blanks == entries.size - values.size
     expect column.patterns.sum(line => line.count) + column.blanks == report.rows
     check_lengths(column, values)
@@ -92,6 +135,26 @@ test "a profile agrees with a list of all its rows" (
   }
 }
 
+test "merging any text's profiles gives what one pass does" (
+  earlier: List<Text>,
+  later: List<Text>,
+  max_examples: Few,
+  tracked: Limit,
+  tolerance: Tolerance,
+) {
+  empty = Profile.new(["only"], Options { max_examples, max_tracked_patterns: tracked })
+  var merged = copy empty, rest = copy empty, whole = copy empty
+  for value in earlier { merged.add([value]) }
+  for value in later { rest.add([value]) }
+  for value in earlier + later { whole.add([value]) }
+  merged.merge(rest)
+
+  (found, expected) = (merged.report(tolerance), whole.report(tolerance))
+  expect ColumnReport { ..found.columns[0], patterns: [] }
+    == ColumnReport { ..expected.columns[0], patterns: [] }
+  if whole.rows <= tracked { expect found == expected }
+}
+
 fn join_last(edit parts: List<Profile>) {
   later = parts.remove(parts.size - 1)
   parts[parts.size - 1].merge(later)
@@ -99,30 +162,27 @@ fn join_last(edit parts: List<Profile>) {
 
 fn check_lengths(column: ColumnReport, values: [Entry]) {
   lengths = column.lengths.flat_map(each => List.filled(each.count, each.length))
-  expect lengths == values.map(entry => entry.cell.value.char_count()).sorted()
+  expect lengths == values.map(entry => entry.example.value.char_count()).sorted()
 }
 
 fn check_candidates(column: ColumnReport, values: [Entry], max_examples: Size) {
   expect column.candidates.map(each => each.kind) == Type.all
   for candidate in column.candidates {
-    failing =
-      values.filter(entry => not entry.cell.fits(candidate.kind)).map(each => each.example())
+    failing = values.filter(entry => not entry.types.has(candidate.kind)).map(each => each.example)
     expect candidate.fitting == values.size - failing.size
     expect candidate.exceptions.count == failing.size
     expect candidate.exceptions.first == failing.first_items(max_examples)
   }
 
-  padded = values.filter(entry => entry.cell == :padded).map(each => each.example())
+  padded = values.filter(entry => entry.is_padded).map(each => each.example)
   expect column.leading_zeros.count == padded.size
   expect column.leading_zeros.first == padded.first_items(max_examples)
 }
 
 fn would_do(kind: Type, values: [Entry], percent: Int) -> Bool {
-  if kind is :integer | :decimal | :float and values.any(entry => entry.cell == :padded) {
-    return false
-  }
+  if kind is :integer | :decimal | :float and values.any(entry => entry.is_padded) { return false }
 
-  100 * values.count(entry => entry.cell.fits(kind)) >= percent * values.size
+  100 * values.count(entry => entry.types.has(kind)) >= percent * values.size
 }
 
 fn check_proposal(column: ColumnReport, values: [Entry], percent: Int) {
@@ -131,10 +191,22 @@ fn check_proposal(column: ColumnReport, values: [Entry], percent: Int) {
   expect column.candidates.has(proposal)
   expect would_do(proposal.kind, values, percent)
   for kind in Type.all {
-    is_narrower =
-      narrower_pairs.has((kind, proposal.kind)) or (proposal.kind == :text and kind != :text)
-    if is_narrower { expect not would_do(kind, values, percent) }
+    if is_narrower(kind, proposal.kind) { expect not would_do(kind, values, percent) }
   }
+
+  // Of unrelated types, it's the one that fits most, and then the first in README.md's table.
+  allowed = Type.all.filter(kind => would_do(kind, values, percent))
+  ranked = allowed
+    .filter(kind => not allowed.any(other => is_narrower(other, kind)))
+    .sorted_by(kind => -values.count(entry => entry.types.has(kind)))
+  expect proposal.kind == ranked[0]
+}
+
+expect Type.all.map(kind => kind.name).join(" ")
+  == "boolean integer decimal float date datetime timestamp time text"
+
+fn is_narrower(kind: Type, other: Type) -> Bool {
+  narrower_pairs.has((kind, other)) or (other == :text and kind != :text)
 }
 
 fn check_patterns(column: ColumnReport, values: [Entry], tracked: Int, shown: Int) {
@@ -143,20 +215,20 @@ fn check_patterns(column: ColumnReport, values: [Entry], tracked: Int, shown: In
   expect Set.of(lines.map(line => "{line.pattern}")).size == lines.size
   expect lines.map(line => (-line.count, line.example.row)).is_sorted()
 
-  distinct = Set.of(values.map(entry => entry.cell.patterns)).size
+  distinct = Set.of(values.map(entry => entry.patterns[0])).size
   if distinct <= tracked { expect lines.all(line => line.max_missed == 0) }
   if distinct <= min(tracked, shown) { expect lines.all(line => line.pattern.detail == :exact) }
 
   for line in lines {
     pattern = "{line.pattern}"
-    matching = values.filter(entry => entry.cell.patterns.words().has(pattern))
-    expect line.count > 0 and matching.any(entry => entry.example() == line.example)
+    matching = values.filter(entry => entry.patterns.has(pattern))
+    expect line.count > 0 and matching.any(entry => entry.example == line.example)
 
     // Patterns form a tree. So the values can be shared out among lines that they match if no line,
     // with the more detailed ones under it, counts more values than match it.
     counted = lines.sum(other => {
       is_under = Int(other.pattern.detail) <= Int(line.pattern.detail)
-        and matching.any(entry => entry.example() == other.example)
+        and matching.any(entry => entry.example == other.example)
       if is_under { other.count } else { 0 }
     })
 

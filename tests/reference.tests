@@ -1,4 +1,4 @@
-// Which values fit each type, written from README.md and NOTES.md. It's slow and plain, and uses
+// A value's types and patterns, written from README.md and NOTES.md. It's slow and plain, and uses
 // neither the package's code nor the parsers of numbers and times that the package calls.
 
 import profiler { Type }
@@ -121,4 +121,29 @@ fn is_timestamp(value: Str) -> Bool {
   not is_leap_second
     or (utc_minute == 1440 and value[5..10] is "06-30" | "12-31")
     or (utc_minute == 0 and value[5..10] is "07-01" | "01-01")
+}
+
+// Returns each pattern that a value matches, as it's printed, with the exact one first. It only
+// knows visible ASCII, the space and the letter ë.
+pub fn patterns(value: Str) -> List<Text> {
+  symbols = value.char_list().map(char => symbol(char))
+  var exact = "", runs = ""
+  for run in symbols.chunks_by(each => each) {
+    exact.add(if run.size > 5 { "{run[0]}\{{run.size}}" } else { run.join("") })
+    runs.add(if run[0] is "A" | "9" { "{run[0]}+" } else { run.join("") })
+  }
+
+  var classes = ["A", "9", "␣"].filter(class => symbols.has(class)).join("")
+  if symbols.any(each => each is not "A" | "9" | "␣") { classes.add("#") }
+  [exact, runs, "[{classes}]+", "*"]
+}
+
+fn symbol(char: Char) -> Text {
+  match char {
+    '0'..='9' => "9"
+    'a'..='z' | 'A'..='Z' | 'ë' => "A"
+    ' ' => "␣"
+    '+' | '*' | '[' | '{' | '\\' => "\\{char}"
+    else => "{char}"
+  }
 }
