@@ -123,6 +123,13 @@ test "a profile can be merged with itself" {
   expect profile.report(0.5) == one_column(["1", "", "x", "1", "", "x"]).report(0.5)
 }
 
+test "a profile can grow to nearly 2^56 rows, however often its patterns were generalized" {
+  var profile =
+    one_column(List.filled(100, Text("a")) + ["aa"], Options { max_tracked_patterns: 1 })
+  for _ in 0..49 { profile.merge(profile) }
+  expect profile.report(1).columns[0].patterns.map(line => Int(line.count)) == [101 << 49]
+}
+
 test "profiles of different tables or options aren't merged" {
   var profile = one_column(["1"])
   before = profile.report(1)

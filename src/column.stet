@@ -24,7 +24,7 @@ pub type Column {
   types: TypeCounts,
   patterns: PatternCounts,
 }
-  claim @patterns.total() == @types.total
+  claim @patterns.total == @types.total
 
 pub spec fn Column.rows(self) -> Int { @blanks + @types.total }
 

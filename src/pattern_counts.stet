@@ -37,21 +37,22 @@ fn Tally.max_count(self) -> Int { @count + @max_missed }
 
 pub type PatternCounts {
   tallies: Map<Pattern, Tally>,
-  max_missed: Size,  // The same bound, for every pattern that has no tally.
+  max_missed: Size,          // The same bound, for every pattern that has no tally.
+  pub readonly total: Size,  // How many values have been counted.
 }
-
-// How many values have been counted.
-pub spec fn PatternCounts.total(self) -> Int { @tallies.values().sum(tally => tally.count) }
+  claim @total == @tallies.values().sum(tally => tally.count)
+  claim @max_missed <= @total and every _, tally in @tallies { tally.max_missed <= @total }
 
 pub fn PatternCounts.new() -> PatternCounts {
-  claim result.total() == 0
+  claim result.total == 0
 
-  PatternCounts { tallies: Map(), max_missed: 0 }
+  PatternCounts { tallies: Map(), max_missed: 0, total: 0 }
 }
 
 pub fn PatternCounts.add(edit self, row: Size, value: Str, limit: PatternLimit) {
-  claim @total() == (old self).total() + 1
+  claim @total == old @total + 1
 
+  @total += 1
   pattern = Pattern.of(value)
   if edit @tallies.get(pattern) is some(tally) {
     tally.count += 1
@@ -74,32 +75,43 @@ pub fn PatternCounts.merge(
   earlier_rows: Size,
   limit: PatternLimit,
 ) {
-  claim @total() == (old self).total() + later.total()
+  claim @total == old @total + later.total
 
   // A side that has no tally for a pattern may still have seen it, and generalized it.
   for pattern, edit tally in @tallies { tally.max_missed += later.max_missed_of(pattern) }
 
   for pattern, other in later.tallies {
+    invariant @tallies.values().sum(tally => tally.count)
+        + _rest.entry_list().sum(entry => entry.value.count)
+      == @total + later.total
+    invariant every _, tally in @tallies { tally.max_missed <= @total + later.total }
+
     if edit @tallies.get(pattern) is some(tally) {
       tally.count += other.count
     } else {
-      max_missed = @max_missed_of(pattern) + other.max_missed
+      max_missed = max_missed_untracked(pattern, @max_missed) + other.max_missed
       example = other.example.after(earlier_rows)
       @tallies.put(pattern, Tally { count: other.count, max_missed, example })
     }
   }
 
   @max_missed += later.max_missed
+  @total += later.total
   @shrink_to(limit)
 }
 
 fn PatternCounts.max_missed_of(self, pattern: Pattern) -> Size {
-  if pattern.detail == :anything { 0 } else { @tallies.get(pattern)?.max_missed else @max_missed }
+  @tallies.get(pattern)?.max_missed else max_missed_untracked(pattern, @max_missed)
+}
+
+// Nothing is more general than `*`, so it can't have missed a value.
+fn max_missed_untracked(pattern: Pattern, bound: Size) -> Size {
+  if pattern.detail == :anything { 0 } else { bound }
 }
 
 // Generalizes the rarer half of the patterns at a time, so that this is seldom needed.
 fn PatternCounts.shrink_to(edit self, limit: PatternLimit) {
-  claim @total() == (old self).total()
+  claim @total == old @total
 
   while @tallies.size > limit {
     counts = @tallies
@@ -110,43 +122,44 @@ fn PatternCounts.shrink_to(edit self, limit: PatternLimit) {
 
     median = counts[(counts.size - 1) / 2]
     @generalize(tally => tally.max_count() <= median)
-    @max_missed = max(@max_missed, median)
+
+    // A tally's count and its bound may stand for the same values, so their sum can pass the total.
+    @max_missed = max(@max_missed, min(median, @total))
   }
 }
 
 // The most detailed patterns go first, since several rare ones may add up to a common one.
 fn PatternCounts.generalize(edit self, is_rare: fn(Tally) -> Bool) {
-  claim @total() == (old self).total()
+  claim @total == old @total
 
   for detail in [Detail.exact, :runs, :classes] {
     rare = @tallies.filter_map((pattern, tally) => {
       if pattern.detail == detail and is_rare(tally) { pattern } else { none }
     })
 
-    for pattern in rare {
-      tally = @tallies.swap_remove(pattern) else panic("a pattern is listed once")
-      @absorb(pattern.generalized(), tally)
-    }
+    for pattern in rare { @hand_on(pattern) }
   }
 }
 
-// Counts the values of a more detailed pattern under this one.
-fn PatternCounts.absorb(edit self, take pattern: Pattern, take detailed: Tally) {
-  claim @total() == (old self).total() + old detailed.count
+// Counts a pattern's values under the next more general one.
+fn PatternCounts.hand_on(edit self, pattern: Pattern) {
+  claim @total == old @total
 
-  if edit @tallies.get(pattern) is some(tally) {
+  detailed = @tallies.swap_remove(pattern) else panic("a pattern is listed once")
+  general = pattern.generalized()
+  if edit @tallies.get(general) is some(tally) {
     tally.count += detailed.count
     if detailed.example.row < tally.example.row { tally.example = detailed.example }
     return
   }
 
-  max_missed = @max_missed_of(pattern)
-  @tallies.put(pattern, Tally { ..detailed, max_missed })
+  max_missed = max_missed_untracked(general, @max_missed)
+  @tallies.put(general, Tally { ..detailed, max_missed })
 }
 
 // Returns at most `limit` patterns that account for every value, with the commonest first.
 pub fn PatternCounts.summary(self, limit: PatternLimit) -> List<PatternCount> {
-  claim result.sum(line => line.count) == @total()
+  claim result.sum(line => line.count) == @total
   claim is_commonest_first(result)
 
   var lines = @with_counts_above(@cutoff(limit)).tallies.map((pattern, tally) => {
@@ -168,7 +181,7 @@ pub fn PatternCounts.summary(self, limit: PatternLimit) -> List<PatternCount> {
 fn PatternCounts.cutoff(self, limit: PatternLimit) -> Int {
   if @tallies.size <= limit { return 0 }
 
-  var too_low = 0, enough = @tallies.values().sum(tally => tally.count)
+  var too_low = 0, enough: Int = @total
   while enough - too_low > 1 {
     middle = (too_low + enough) / 2
     if @with_counts_above(middle).tallies.size <= limit {
@@ -182,7 +195,7 @@ fn PatternCounts.cutoff(self, limit: PatternLimit) -> Int {
 }
 
 fn PatternCounts.with_counts_above(self, cutoff: Int) -> PatternCounts {
-  claim result.total() == @total()
+  claim result.total == @total
 
   var counts = self
   counts.generalize(tally => tally.count <= cutoff)

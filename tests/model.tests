@@ -232,6 +232,7 @@ fn check_patterns(column: ColumnReport, values: [Entry], tracked: Int, shown: In
       if is_under { other.count } else { 0 }
     })
 
+    expect line.max_missed <= values.size
     expect matching.size - line.max_missed <= counted <= matching.size
   }
 }
