@@ -11,6 +11,7 @@ pub type Detail =
 
 // In a mask, A stands for letters and 9 for digits, so it never holds any others.
 pub type Pattern { pub readonly detail: Detail, mask: Text }
+  claim if @detail == :anything { @mask == "" }  // So there's only one `*`.
 
 pub Pattern is Equal
 
@@ -32,6 +33,8 @@ fn is_letter(char: Char) -> Bool {
 
 // Returns the pattern with less detail. It matches all that this one does.
 pub fn Pattern.generalized(self) -> Pattern {
+  claim Int(result.detail) > Int(@detail) or result.detail == :anything
+
   match @detail {
     // Without a letter or a digit, the runs would be the same pattern under another name.
     :exact if @mask.has('A') or @mask.has('9') => Pattern {

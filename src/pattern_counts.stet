@@ -109,11 +109,23 @@ fn max_missed_untracked(pattern: Pattern, bound: Size) -> Size {
   if pattern.detail == :anything { 0 } else { bound }
 }
 
+// How many more times a pattern could be generalized, over all the patterns.
+spec fn PatternCounts.steps_left(self) -> Int {
+  claim result >= 0
+
+  @tallies.entry_list().sum(entry => Int(Detail.anything) - Int(entry.key.detail))
+}
+
 // Generalizes the rarer half of the patterns at a time, so that this is seldom needed.
 fn PatternCounts.shrink_to(edit self, limit: PatternLimit) {
   claim @total == old @total
+  claim @tallies.size <= limit
+  claim never panics
+  claim terminates
 
   while @tallies.size > limit {
+    decreases @steps_left()
+
     counts = @tallies
       .filter_map((pattern, tally) => {
         if pattern.detail == :anything { none } else { tally.max_count() }
@@ -131,19 +143,44 @@ fn PatternCounts.shrink_to(edit self, limit: PatternLimit) {
 // The most detailed patterns go first, since several rare ones may add up to a common one.
 fn PatternCounts.generalize(edit self, is_rare: fn(Tally) -> Bool) {
   claim @total == old @total
+  claim @steps_left() <= (old self).steps_left()
+  claim if any pattern, tally in old @tallies { pattern.detail != :anything and is_rare(tally) } {
+    @steps_left() < (old self).steps_left()
+  }
 
   for detail in [Detail.exact, :runs, :classes] {
+    invariant identical(self, old self) or @steps_left() < (old self).steps_left()
+
     rare = @tallies.filter_map((pattern, tally) => {
       if pattern.detail == detail and is_rare(tally) { pattern } else { none }
     })
 
-    for pattern in rare { @hand_on(pattern) }
+    prove every pattern in rare { @tallies.has(pattern) and pattern.detail == detail }
+    prove every pattern, tally in @tallies {
+      if pattern.detail == detail and is_rare(tally) { rare.size > 0 }
+    }
+
+    prove every j in 0..rare.size {
+      every i in 0..j { rare[i] != rare[j] }
+    }
+
+    spec before = self
+    for at, pattern in rare {
+      invariant every later in at..rare.size { @tallies.has(rare[later]) }
+      invariant if at == 0 { identical(self, before) } else { @steps_left() < before.steps_left() }
+
+      @hand_on(pattern)
+    }
   }
 }
 
 // Counts a pattern's values under the next more general one.
 fn PatternCounts.hand_on(edit self, pattern: Pattern) {
+  proved require @tallies.has(pattern) and pattern.detail != :anything
   claim @total == old @total
+  claim @steps_left() < (old self).steps_left()
+  claim every other, _ in old @tallies { other == pattern or @tallies.has(other) }
+  claim never panics
 
   detailed = @tallies.swap_remove(pattern) else panic("a pattern is listed once")
   general = pattern.generalized()
