@@ -34,6 +34,12 @@ pub type Profile {
   pub readonly skipped_rows: Size,
 }
   claim every each in @columns { each.rows() == @rows }
+  claim @rows + @skipped_rows <= max_rows
+
+// A row's number is a Size. Only merging a profile with itself again and again could get this far.
+const max_rows = 1 << 56
+
+fn too_many_rows() -> never { panic("a profile can't have more than 2^56 rows") }
 
 // Every nonblank value that a column has been given. Only proofs can see these.
 pub spec fn Profile.values(self, index: Int) -> [Text] {
@@ -86,6 +92,7 @@ pub fn Profile.add(edit self, cells: [Text]) fails WrongWidth {
     fail WrongWidth { row, cells: cells.size, columns: @columns.size }
   }
 
+  if row > max_rows { too_many_rows() }
   for index, cell in cells { @columns[index].add(row, cell, @options) }
   @rows += 1
 }
@@ -94,6 +101,7 @@ pub fn Profile.add(edit self, cells: [Text]) fails WrongWidth {
 pub fn Profile.skip(edit self) {
   claim identical(self, Profile { ..old self, skipped_rows: @skipped_rows })
 
+  if @last_row() == max_rows { too_many_rows() }
   @skipped_rows += 1
 }
 
@@ -112,6 +120,7 @@ pub fn Profile.merge(edit self, later: Profile) fails Mismatch {
   if @options != later.options { fail :different_options }
 
   earlier_rows = @last_row()
+  if earlier_rows + later.last_row() > max_rows { too_many_rows() }
   for index, other in later.columns { @columns[index].merge(other, earlier_rows, @options) }
   @rows += later.rows
   @skipped_rows += later.skipped_rows

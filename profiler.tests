@@ -130,6 +130,23 @@ test "a profile can grow to nearly 2^56 rows, however often its patterns were ge
   expect profile.report(1).columns[0].patterns.map(line => Int(line.count)) == [101 << 49]
 }
 
+test "the 2^56th row can be added, skipped or merged" {
+  var profile = one_column([])
+  for _ in 0..56 {
+    profile.merge(profile)
+    profile.add(["1"])
+  }
+
+  var added = copy profile, merged = copy profile
+  added.add(["last"])
+  merged.merge(one_column(["last"]))
+  profile.skip()
+  expect added.report(0.5).columns[0].proposal?.exceptions.first
+    == [Example { row: 1 << 56, value: "last" }]
+  expect merged.report(0.5) == added.report(0.5)
+  expect profile.rows + profile.skipped_rows == 1 << 56
+}
+
 test "profiles of different tables or options aren't merged" {
   var profile = one_column(["1"])
   before = profile.report(1)
