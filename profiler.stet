@@ -7,7 +7,7 @@ import ./src/column
 import ./src/pattern
 import ./src/pattern_counts
 import ./src/report
-import ./src/sample
+import ./src/sample { max_rows }
 import ./src/type_counts
 import ./src/types
 
@@ -35,15 +35,19 @@ pub type Profile {
 }
   claim every each in @columns { each.rows() == @rows }
   claim @rows + @skipped_rows <= max_rows
-
-// A row's number is a Size. Only merging a profile with itself again and again could get this far.
-const max_rows = 1 << 56
+  claim every each in @columns { each.ends_by(@rows + @skipped_rows) }
+  claim every each in @columns { each.max_examples() == @options.max_examples }
 
 fn too_many_rows() -> never { panic("a profile can't have more than 2^56 rows") }
 
 // Every nonblank value that a column has been given. Only proofs can see these.
 pub spec fn Profile.values(self, index: Int) -> [Text] {
   if 0 <= index < @columns.size { @columns[index].values() } else { [] }
+}
+
+// The same values, each with the number of its row.
+pub spec fn Profile.entries(self, index: Int) -> [Example] {
+  if 0 <= index < @columns.size { @columns[index].entries() } else { [] }
 }
 
 // A row with too few or too many cells. There's no telling which columns its cells belong to.
@@ -70,10 +74,11 @@ Mismatch is Shown {
 
 // Starts a profile of a table whose columns have these names, which may be blank or repeated.
 pub fn Profile.new(names: [Text], take options: Options = Options {}) -> Profile {
-  claim result.rows == 0 and result.columns.size == names.size
+  claim result.rows == 0 and result.skipped_rows == 0 and result.columns.size == names.size
   claim every index in 0..names.size { result.values(index) == [] }
 
-  Profile { options, columns: names.map(name => column.Column.new(name)), rows: 0, skipped_rows: 0 }
+  columns = names.map(name => column.Column.new(name, options))
+  Profile { options, columns, rows: 0, skipped_rows: 0 }
 }
 
 // Counts the next row. A row that's refused changes nothing, so to go on without it, call `skip`.
@@ -84,6 +89,19 @@ pub fn Profile.add(edit self, cells: [Text]) fails WrongWidth {
     every index, cell in cells {
       @values(index)
         == (old self).values(index) + if column.is_blank(cell, @options) { [] } else { [cell] }
+    }
+  }
+
+  claim @skipped_rows == old @skipped_rows and @options == old @options
+  claim if succeeds {
+    every index, cell in cells {
+      @entries(index)
+        == (old self).entries(index)
+          + if column.is_blank(cell, @options) {
+            []
+          } else {
+            [Example { row: @rows + @skipped_rows, value: cell }]
+          }
     }
   }
 
@@ -100,6 +118,7 @@ pub fn Profile.add(edit self, cells: [Text]) fails WrongWidth {
 // Passes over a row, such as a header or a broken one, so that later rows keep their numbers.
 pub fn Profile.skip(edit self) {
   claim identical(self, Profile { ..old self, skipped_rows: @skipped_rows })
+  claim @skipped_rows == old @skipped_rows + 1
 
   if @last_row() == max_rows { too_many_rows() }
   @skipped_rows += 1
@@ -113,6 +132,18 @@ pub fn Profile.merge(edit self, later: Profile) fails Mismatch {
   claim if succeeds {
     every index in 0..@columns.size {
       @values(index) == (old self).values(index) + later.values(index)
+    }
+  }
+
+  claim if succeeds {
+    @skipped_rows == old @skipped_rows + later.skipped_rows and @options == old @options
+  }
+
+  claim if succeeds {
+    every index in 0..@columns.size {
+      @entries(index)
+        == (old self).entries(index)
+          + sample.renumbered(later.entries(index), old @rows + old @skipped_rows)
     }
   }
 
@@ -145,6 +176,11 @@ pub fn Profile.report(self, tolerance: Tolerance, max_patterns: PatternLimit = 8
     type_counts.is_right_proposal(each.proposal?.kind, @values(index), tolerance)
   }
 
+  // The exceptions are the first rows that would fail, and the counts beside them are exact.
+  claim every index, each in result.columns {
+    column.has_right_counts(each, @entries(index), @options.max_examples)
+  }
+
   // Whatever the tolerance, following a proposal never strips the zeros from a code such as 02134.
   claim every index, each in result.columns {
     if each.proposal?.kind is some(:integer | :decimal | :float) {
@@ -169,6 +205,6 @@ pub fn Profile.report(self, tolerance: Tolerance, max_patterns: PatternLimit = 8
   Report {
     rows: @rows,
     skipped_rows: @skipped_rows,
-    columns: @columns.map(each => each.report(@options, tolerance, max_patterns)),
+    columns: @columns.map(each => each.report(tolerance, max_patterns)),
   }
 }

@@ -2,6 +2,7 @@
 
 import ./pattern_counts { PatternCounts, PatternLimit }
 import ./report { Candidate, ColumnReport, LengthCount }
+import ./sample { Example, ends_by, max_rows, renumbered }
 import ./type_counts { Tolerance, TypeCounts, is_right_proposal }
 import ./types { Type }
 
@@ -28,18 +29,37 @@ pub type Column {
 
 pub spec fn Column.rows(self) -> Int { @blanks + @types.total }
 
-// Every nonblank value that has gone by.
-pub spec fn Column.values(self) -> [Text] { @types.values }
+// Every nonblank value that has gone by, with its row and without.
+pub spec fn Column.entries(self) -> [Example] { @types.entries }
+pub spec fn Column.values(self) -> [Text] { @types.values() }
 
-pub fn Column.new(name: Str) -> Column {
-  claim result.rows() == 0 and result.values() == []
+pub spec fn Column.max_examples(self) -> Size { @types.max_examples }
 
-  Column { name, blanks: 0, lengths: Map(), types: TypeCounts.new(), patterns: PatternCounts.new() }
+// Whether it has seen no row after this one.
+pub spec fn Column.ends_by(self, last_row: Int) -> Bool {
+  ends_by(@entries(), last_row) and @patterns.last_row <= last_row
+}
+
+pub fn Column.new(name: Str, options: Options) -> Column {
+  claim result.rows() == 0 and result.entries() == [] and result.ends_by(0)
+  claim result.max_examples() == options.max_examples
+
+  Column {
+    name,
+    blanks: 0,
+    lengths: Map(),
+    types: TypeCounts.new(options.max_examples),
+    patterns: PatternCounts.new(),
+  }
 }
 
 pub fn Column.add(edit self, row: Size, value: Str, options: Options) {
+  proved require @ends_by(row - 1)
+  claim @ends_by(row) and @max_examples() == (old self).max_examples()
   claim @rows() == (old self).rows() + 1
   claim @values() == (old self).values() + if is_blank(value, options) { [] } else { [value] }
+  claim @entries()
+    == (old self).entries() + if is_blank(value, options) { [] } else { [Example { row, value }] }
 
   if is_blank(value, options) {
     @blanks += 1
@@ -47,7 +67,7 @@ pub fn Column.add(edit self, row: Size, value: Str, options: Options) {
   }
 
   @lengths.increment(value.char_count())
-  @types.add(row, value, options.max_examples)
+  @types.add(row, value)
   @patterns.add(row, value, options.max_tracked_patterns)
 }
 
@@ -57,31 +77,35 @@ pub fn is_blank(value: Str, options: Options) -> Bool {
 
 // Adds the counts of rows that come after the first `earlier_rows`.
 pub fn Column.merge(edit self, later: Column, earlier_rows: Size, options: Options) {
+  proved require @max_examples() == later.max_examples()
+  proved require @ends_by(earlier_rows), later.ends_by(max_rows - earlier_rows)
+  claim @max_examples() == (old self).max_examples()
+  claim every last_row: Size {
+    if later.ends_by(last_row) { @ends_by(earlier_rows + last_row) }
+  }
+
   claim @rows() == (old self).rows() + later.rows()
+  claim @entries() == (old self).entries() + renumbered(later.entries(), earlier_rows)
   claim @values() == (old self).values() + later.values()
 
   @blanks += later.blanks
   for length, count in later.lengths { @lengths.get_or_insert(length, 0) += count }
-  @types.merge(later.types, earlier_rows, options.max_examples)
+  @types.merge(later.types, earlier_rows)
   @patterns.merge(later.patterns, earlier_rows, options.max_tracked_patterns)
 }
 
-pub fn Column.report(
-  self,
-  options: Options,
-  tolerance: Tolerance,
-  max_patterns: PatternLimit,
-) -> ColumnReport {
+pub fn Column.report(self, tolerance: Tolerance, max_patterns: PatternLimit) -> ColumnReport {
   claim result.patterns.sum(line => line.count) + result.blanks == @rows()
   claim pattern_counts.is_commonest_first(result.patterns)
   claim is_right_proposal(result.proposal?.kind, @values(), tolerance)
+  claim has_right_counts(result, @entries(), @max_examples())
 
   ColumnReport {
     name: @name,
     blanks: @blanks,
     nonblanks: @types.total,
-    proposal: @types.propose(tolerance).map(kind => @candidate(kind, options)),
-    candidates: Type.all.map(kind => @candidate(kind, options)),
+    proposal: @types.propose(tolerance).map(kind => @candidate(kind)),
+    candidates: Type.all.map(kind => @candidate(kind)),
     leading_zeros: @types.leading_zeros,
     lengths: @lengths
       .map((length, count) => LengthCount { length, count })
@@ -90,10 +114,27 @@ pub fn Column.report(
   }
 }
 
-fn Column.candidate(self, kind: Type, options: Options) -> Candidate {
-  Candidate {
-    kind,
-    fitting: @types.fitting(kind),
-    exceptions: @types.exceptions(kind, options.max_examples),
-  }
+fn Column.candidate(self, kind: Type) -> Candidate {
+  claim result.kind == kind and is_right_candidate(result, @entries(), @max_examples())
+
+  Candidate { kind, fitting: @types.fitting(kind), exceptions: @types.exceptions(kind) }
+}
+
+// The rules for a column's counts and examples, in terms of all its nonblank values and their rows.
+pub spec fn has_right_counts(found: ColumnReport, entries: [Example], max_examples: Size) -> Bool {
+  found.nonblanks == entries.size
+    and found.leading_zeros.is_of(type_counts.zero_padded(entries), max_examples)
+    and found.candidates.map(each => each.kind) == Type.all
+    and every each in found.candidates { is_right_candidate(each, entries, max_examples) }
+    and if found.proposal is some(proposal) {
+      is_right_candidate(proposal, entries, max_examples)
+    } else {
+      true
+    }
+}
+
+spec fn is_right_candidate(candidate: Candidate, entries: [Example], max_examples: Size) -> Bool {
+  failing = type_counts.failing(entries, candidate.kind)
+  candidate.fitting == entries.size - failing.size
+    and candidate.exceptions.is_of(failing, max_examples)
 }

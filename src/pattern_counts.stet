@@ -4,7 +4,7 @@
 // hand their counts on to more general ones, so the total is always exact.
 
 import ./pattern { Detail, Pattern }
-import ./sample { Example }
+import ./sample { Example, max_rows }
 
 // The most general pattern matches everything, so any column can be described by one.
 pub type PatternLimit = Size where it >= 1
@@ -37,22 +37,26 @@ fn Tally.max_count(self) -> Int { @count + @max_missed }
 
 pub type PatternCounts {
   tallies: Map<Pattern, Tally>,
-  max_missed: Size,          // The same bound, for every pattern that has no tally.
+  max_missed: Size,  // The same bound, for every pattern that has no tally.
   pub readonly total: Size,  // How many values have been counted.
+  pub readonly last_row: ProofOnly<Size> = proof_only(0),  // No later row has been counted.
 }
+  claim every _, tally in @tallies { tally.example.row <= @last_row }
   claim @total == @tallies.values().sum(tally => tally.count)
   claim @max_missed <= @total and every _, tally in @tallies { tally.max_missed <= @total }
 
 pub fn PatternCounts.new() -> PatternCounts {
-  claim result.total == 0
+  claim result.total == 0 and result.last_row == 0
 
   PatternCounts { tallies: Map(), max_missed: 0, total: 0 }
 }
 
 pub fn PatternCounts.add(edit self, row: Size, value: Str, limit: PatternLimit) {
-  claim @total == old @total + 1
+  proved require row > @last_row
+  claim @total == old @total + 1 and @last_row == row
 
   @total += 1
+  @last_row = proof_only(row)
   pattern = Pattern.of(value)
   if edit @tallies.get(pattern) is some(tally) {
     tally.count += 1
@@ -75,7 +79,8 @@ pub fn PatternCounts.merge(
   earlier_rows: Size,
   limit: PatternLimit,
 ) {
-  claim @total == old @total + later.total
+  proved require @last_row <= earlier_rows and earlier_rows + later.last_row <= max_rows
+  claim @total == old @total + later.total and @last_row == earlier_rows + later.last_row
 
   // A side that has no tally for a pattern may still have seen it, and generalized it.
   for pattern, edit tally in @tallies { tally.max_missed += later.max_missed_of(pattern) }
@@ -97,6 +102,7 @@ pub fn PatternCounts.merge(
 
   @max_missed += later.max_missed
   @total += later.total
+  @last_row = proof_only(earlier_rows + later.last_row)
   @shrink_to(limit)
 }
 
@@ -118,7 +124,7 @@ spec fn PatternCounts.steps_left(self) -> Int {
 
 // Generalizes the rarer half of the patterns at a time, so that this is seldom needed.
 fn PatternCounts.shrink_to(edit self, limit: PatternLimit) {
-  claim @total == old @total
+  claim @total == old @total and @last_row == old @last_row
   claim @tallies.size <= limit
   claim never panics
   claim terminates
@@ -142,7 +148,7 @@ fn PatternCounts.shrink_to(edit self, limit: PatternLimit) {
 
 // The most detailed patterns go first, since several rare ones may add up to a common one.
 fn PatternCounts.generalize(edit self, is_rare: fn(Tally) -> Bool) {
-  claim @total == old @total
+  claim @total == old @total and @last_row == old @last_row
   claim @steps_left() <= (old self).steps_left()
   claim if any pattern, tally in old @tallies { pattern.detail != :anything and is_rare(tally) } {
     @steps_left() < (old self).steps_left()
@@ -177,7 +183,7 @@ fn PatternCounts.generalize(edit self, is_rare: fn(Tally) -> Bool) {
 // Counts a pattern's values under the next more general one.
 fn PatternCounts.hand_on(edit self, pattern: Pattern) {
   proved require @tallies.has(pattern) and pattern.detail != :anything
-  claim @total == old @total
+  claim @total == old @total and @last_row == old @last_row
   claim @steps_left() < (old self).steps_left()
   claim every other, _ in old @tallies { other == pattern or @tallies.has(other) }
   claim never panics

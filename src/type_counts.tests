@@ -1,8 +1,6 @@
-import ./sample { Example }
-
 fn counts_of(values: [Str]) -> TypeCounts {
-  var counts = TypeCounts.new()
-  for index, value in values { counts.add(index + 1, value, 2) }
+  var counts = TypeCounts.new(2)
+  for index, value in values { counts.add(index + 1, value) }
   counts
 }
 
@@ -41,11 +39,11 @@ test "a leading zero is an ordinary exception to other types" {
 test "the first exceptions are shown, whatever their own types" {
   counts = counts_of(["1", "oops", "2.5", "true", "3", "again"])
   oops = Example { row: 2, value: "oops" }
-  expect counts.exceptions(:integer, 2)
+  expect counts.exceptions(:integer)
     == Sample { count: 4, first: [oops, Example { row: 3, value: "2.5" }] }
-  expect counts.exceptions(:decimal, 2)
+  expect counts.exceptions(:decimal)
     == Sample { count: 3, first: [oops, Example { row: 4, value: "true" }] }
-  expect counts.exceptions(:text, 2) == Sample {}
+  expect counts.exceptions(:text) == Sample {}
 }
 
 test "the tolerance is exact for the largest counts" {

@@ -1,0 +1,113 @@
+// Why the first few of each kind of value are enough to find the first few of any mix of kinds.
+
+part of sample
+
+// Whether these are some of the entries, with none twice, and include the first `count`.
+internal spec fn has_first_of(kept: [Example], entries: [Example], count: Size) -> Bool {
+  kept.all_distinct(example => example.row)
+    and every example in kept { entries.has(example) }
+    and every entry in entries.first_items(count) { kept.has(entry) }
+}
+
+proof fn sorting_finds_first(kept: [Example], sorted: [Example], entries: [Example], count: Size) {
+  require is_in_row_order(entries), has_first_of(kept, entries, count)
+  require is_permutation(sorted, kept), sorted.sorted((a, b) => a.row < b.row)
+  claim sorted.first_items(count) == entries.first_items(count)
+
+  permutation_distinct(sorted, kept, example => example.row)
+  prove is_in_row_order(sorted)
+  prove every example in sorted { entries.has(example) }
+  prove every example in kept { sorted.has(example) }
+  prove has_first_of(sorted, entries, count)
+  starts_alike(sorted, entries, count)
+}
+
+proof fn starts_alike(kept: [Example], entries: [Example], count: Size) {
+  require is_in_row_order(kept), is_in_row_order(entries), has_first_of(kept, entries, count)
+  decreases count
+  claim kept.first_items(count) == entries.first_items(count)
+
+  if count > 0 {
+    last = count - 1
+    starts_alike(kept, entries, last)
+    if last < entries.size {
+      prove kept.has(entries[last])
+      prove last < kept.size and kept[last].row <= entries[last].row
+    }
+
+    if last < kept.size {
+      prove entries.has(kept[last])
+      prove last < entries.size and kept[last] == entries[last]
+    }
+  }
+}
+
+internal proof fn filter_keeps_order(entries: [Example], keep: fn(Example) -> Bool) {
+  require is_in_row_order(entries)
+  claim is_in_row_order(entries.filter(keep))
+}
+
+proof fn early_stays_early(entries: [Example], keep: fn(Example) -> Bool, count: Size) {
+  claim every entry in entries.first_items(count) {
+    if keep(entry) { entries.filter(keep).first_items(count).has(entry) }
+  }
+
+  early = entries.first_items(count)
+  prove entries == early + entries[early.size..]
+  filter_join(early, entries[early.size..], keep)
+  filter_is(early, keep)
+  prove early.filter(keep).is_prefix_of(entries.filter(keep).first_items(count))
+}
+
+internal proof fn parts_have_first(
+  a: Sample,
+  b: Sample,
+  entries: [Example],
+  is_in_b: fn(Example) -> Bool,
+  count: Size,
+) {
+  require is_in_row_order(entries)
+  require a.is_of(entries.filter(entry => not is_in_b(entry)), count),
+    b.is_of(entries.filter(is_in_b), count)
+  claim has_first_of(a.first + b.first, entries, count) and a.count + b.count == entries.size
+
+  early_stays_early(entries, is_in_b, count)
+  early_stays_early(entries, entry => not is_in_b(entry), count)
+  filter_keeps_order(entries, is_in_b)
+  filter_keeps_order(entries, entry => not is_in_b(entry))
+  prove is_in_row_order(a.first) and is_in_row_order(b.first)
+  prove every example in a.first { entries.has(example) and not is_in_b(example) }
+  prove every example in b.first { entries.has(example) and is_in_b(example) }
+  prove every x in a.first {
+    every y in b.first { x.row != y.row }
+  }
+}
+
+internal proof fn joining_keeps_first(
+  joined: Sample,
+  a: Sample,
+  b: Sample,
+  earlier: [Example],
+  later: [Example],
+  keep: fn(Text) -> Bool,
+  earlier_rows: Size,
+  count: Size,
+) {
+  require a.is_of(earlier.filter(entry => keep(entry.value)), count)
+  require b.is_of(later.filter(entry => keep(entry.value)), count)
+  require joined.is_joined(a, b, earlier_rows, count)
+  claim joined.is_of(
+    (earlier + renumbered(later, earlier_rows)).filter(entry => keep(entry.value)),
+    count,
+  )
+
+  kept = later.filter(entry => keep(entry.value))
+  filter_join(earlier, renumbered(later, earlier_rows), entry => keep(entry.value))
+  filter_ignores_rows(later, keep, earlier_rows)
+  prove renumbered(b.first, earlier_rows) == renumbered(kept, earlier_rows).first_items(count)
+}
+
+proof fn filter_ignores_rows(entries: [Example], keep: fn(Text) -> Bool, earlier_rows: Size) {
+  claim renumbered(entries, earlier_rows).filter(entry => keep(entry.value))
+    == renumbered(entries.filter(entry => keep(entry.value)), earlier_rows)
+}
