@@ -181,6 +181,10 @@ pub fn Profile.report(self, tolerance: Tolerance, max_patterns: PatternLimit = 8
     column.has_right_counts(each, @entries(index), @options.max_examples)
   }
 
+  claim every index, each in result.columns {
+    column.are_right_lengths(each.lengths, @entries(index))
+  }
+
   // Whatever the tolerance, following a proposal never strips the zeros from a code such as 02134.
   claim every index, each in result.columns {
     if each.proposal?.kind is some(:integer | :decimal | :float) {

@@ -26,6 +26,14 @@ pub type Column {
   patterns: PatternCounts,
 }
   claim @patterns.total == @types.total
+  claim every length: Int {
+    (@lengths.get(length) else 0) == with_length(@types.entries, length)
+  }
+  claim every _, count in @lengths { count > 0 }
+
+spec fn with_length(entries: [Example], length: Int) -> Int {
+  entries.count(entry => entry.value.char_count() == length)
+}
 
 pub spec fn Column.rows(self) -> Int { @blanks + @types.total }
 
@@ -89,7 +97,22 @@ pub fn Column.merge(edit self, later: Column, earlier_rows: Size, options: Optio
   claim @values() == (old self).values() + later.values()
 
   @blanks += later.blanks
-  for length, count in later.lengths { @lengths.get_or_insert(length, 0) += count }
+  for length, count in later.lengths {
+    invariant every _, each in @lengths { each > 0 }
+    invariant every each: Int {
+      (@lengths.get(each) else 0)
+        == with_length(@types.entries, each)
+          + if _rest.has(each) { 0 } else { with_length(later.types.entries, each) }
+    }
+
+    @lengths.get_or_insert(length, 0) += count
+  }
+
+  prove every length: Int {
+    with_length(renumbered(later.entries(), earlier_rows), length)
+      == with_length(later.entries(), length)
+  }
+
   @types.merge(later.types, earlier_rows)
   @patterns.merge(later.patterns, earlier_rows, options.max_tracked_patterns)
 }
@@ -98,6 +121,7 @@ pub fn Column.report(self, tolerance: Tolerance, max_patterns: PatternLimit) -> 
   claim result.patterns.sum(line => line.count) + result.blanks == @rows()
   claim pattern_counts.is_commonest_first(result.patterns)
   claim is_right_proposal(result.proposal?.kind, @values(), tolerance)
+  claim are_right_lengths(result.lengths, @entries())
   claim has_right_counts(result, @entries(), @max_examples())
 
   ColumnReport {
@@ -107,11 +131,23 @@ pub fn Column.report(self, tolerance: Tolerance, max_patterns: PatternLimit) -> 
     proposal: @types.propose(tolerance).map(kind => @candidate(kind)),
     candidates: Type.all.map(kind => @candidate(kind)),
     leading_zeros: @types.leading_zeros,
-    lengths: @lengths
-      .map((length, count) => LengthCount { length, count })
-      .sorted_by(each => each.length),
+    lengths: @length_counts(),
     patterns: @patterns.summary(max_patterns),
   }
+}
+
+fn Column.length_counts(self) -> List<LengthCount> {
+  claim are_right_lengths(result, @entries())
+
+  counts = @lengths.map((length, count) => LengthCount { length, count })
+  prove every entry in @entries() {
+    counts.any(each => each.length == entry.value.char_count())
+  } by {
+    prove with_length(@entries(), entry.value.char_count()) > 0
+    prove @lengths.has(entry.value.char_count())
+  }
+
+  counts.sorted_by(each => each.length)
 }
 
 fn Column.candidate(self, kind: Type) -> Candidate {
@@ -137,4 +173,14 @@ spec fn is_right_candidate(candidate: Candidate, entries: [Example], max_example
   failing = type_counts.failing(entries, candidate.kind)
   candidate.fitting == entries.size - failing.size
     and candidate.exceptions.is_of(failing, max_examples)
+}
+
+pub spec fn are_right_lengths(lengths: [LengthCount], entries: [Example]) -> Bool {
+  every each in lengths {
+    each.count > 0 and each.count == with_length(entries, each.length)
+  }
+    and every entry in entries {
+      any each in lengths { each.length == entry.value.char_count() }
+    }
+    and every at in 1..lengths.size { lengths[at - 1].length < lengths[at].length }
 }
