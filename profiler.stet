@@ -3,6 +3,10 @@
 
 pub module
 
+// The input is any text at all, so every guard and every loop has to be proved.
+must only panic explicitly
+must terminate
+
 import ./src/column
 import ./src/pattern
 import ./src/pattern_counts
@@ -74,6 +78,7 @@ Mismatch is Shown {
 
 // Starts a profile of a table whose columns have these names, which may be blank or repeated.
 pub fn Profile.new(names: [Text], take options: Options = Options {}) -> Profile {
+  claim never panics
   claim result.rows == 0 and result.skipped_rows == 0 and result.columns.size == names.size
   claim every index in 0..names.size { result.values(index) == [] }
 
@@ -83,6 +88,8 @@ pub fn Profile.new(names: [Text], take options: Options = Options {}) -> Profile
 
 // Counts the next row. A row that's refused changes nothing, so to go on without it, call `skip`.
 pub fn Profile.add(edit self, cells: [Text]) fails WrongWidth {
+  claim never panics except [too_many_rows]
+  claim before too_many_rows() { old @rows + old @skipped_rows == 1 << 56 }
   claim fails == (cells.size != old @columns.size)
   claim if succeeds { @rows == old @rows + 1 } else { identical(self, old self) }
   claim if succeeds {
@@ -117,6 +124,8 @@ pub fn Profile.add(edit self, cells: [Text]) fails WrongWidth {
 
 // Passes over a row, such as a header or a broken one, so that later rows keep their numbers.
 pub fn Profile.skip(edit self) {
+  claim never panics except [too_many_rows]
+  claim before too_many_rows() { old @rows + old @skipped_rows == 1 << 56 }
   claim identical(self, Profile { ..old self, skipped_rows: @skipped_rows })
   claim @skipped_rows == old @skipped_rows + 1
 
@@ -127,6 +136,11 @@ pub fn Profile.skip(edit self) {
 // Adds a profile of the rows that come next, and renumbers them to follow this one's. A merge
 // that's refused changes nothing.
 pub fn Profile.merge(edit self, later: Profile) fails Mismatch {
+  claim never panics except [too_many_rows]
+  claim before too_many_rows() {
+    old @rows + old @skipped_rows + later.rows + later.skipped_rows > 1 << 56
+  }
+
   claim fails == ((old self).names() != later.names() or old @options != later.options)
   claim if succeeds { @rows == old @rows + later.rows } else { identical(self, old self) }
   claim if succeeds {
@@ -166,6 +180,7 @@ fn Profile.last_row(self) -> Int { @rows + @skipped_rows }
 //
 // If a column has more than `max_patterns` patterns, the rare ones are generalized.
 pub fn Profile.report(self, tolerance: Tolerance, max_patterns: PatternLimit = 8) -> Report {
+  claim never panics
   claim result.rows == @rows and result.columns.size == @columns.size
   claim every each in result.columns {
     each.patterns.sum(line => line.count) + each.blanks == result.rows

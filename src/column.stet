@@ -62,7 +62,7 @@ pub fn Column.new(name: Str, options: Options) -> Column {
 }
 
 pub fn Column.add(edit self, row: Size, value: Str, options: Options) {
-  proved require @ends_by(row - 1)
+  proved require @ends_by(row - 1), @rows() < max_rows
   claim @ends_by(row) and @max_examples() == (old self).max_examples()
   claim @rows() == (old self).rows() + 1
   claim @values() == (old self).values() + if is_blank(value, options) { [] } else { [value] }
@@ -85,7 +85,7 @@ pub fn is_blank(value: Str, options: Options) -> Bool {
 
 // Adds the counts of rows that come after the first `earlier_rows`.
 pub fn Column.merge(edit self, later: Column, earlier_rows: Size, options: Options) {
-  proved require @max_examples() == later.max_examples()
+  proved require @max_examples() == later.max_examples(), @rows() + later.rows() <= max_rows
   proved require @ends_by(earlier_rows), later.ends_by(max_rows - earlier_rows)
   claim @max_examples() == (old self).max_examples()
   claim every last_row: Size {

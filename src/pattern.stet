@@ -67,6 +67,8 @@ fn classes_in(mask: Str) -> Text {
 }
 
 pub fn Pattern.matches(self, value: Str) -> Bool {
+  claim never panics
+
   var pattern = Pattern.of(value)
   while Int(pattern.detail) < Int(@detail) { pattern = pattern.generalized() }
   pattern == self
@@ -88,6 +90,8 @@ pub Pattern is Shown {
 const longest_spelled_run = 5
 
 fn run_text(run: [Char]) -> Text {
+  proved require run.size > 0
+
   char = char_text(run[0])
   if run.size > longest_spelled_run { "{char}\{{run.size}}" } else { char.repeat(run.size) }
 }

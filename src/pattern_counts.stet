@@ -52,7 +52,7 @@ pub fn PatternCounts.new() -> PatternCounts {
 }
 
 pub fn PatternCounts.add(edit self, row: Size, value: Str, limit: PatternLimit) {
-  proved require row > @last_row
+  proved require row > @last_row, @total < max_rows
   claim @total == old @total + 1 and @last_row == row
 
   @total += 1
@@ -79,6 +79,7 @@ pub fn PatternCounts.merge(
   earlier_rows: Size,
   limit: PatternLimit,
 ) {
+  proved require @total + later.total <= max_rows
   proved require @last_row <= earlier_rows and earlier_rows + later.last_row <= max_rows
   claim @total == old @total + later.total and @last_row == earlier_rows + later.last_row
 
@@ -188,7 +189,7 @@ fn PatternCounts.hand_on(edit self, pattern: Pattern) {
   claim every other, _ in old @tallies { other == pattern or @tallies.has(other) }
   claim never panics
 
-  detailed = @tallies.swap_remove(pattern) else panic("a pattern is listed once")
+  detailed = @tallies.swap_remove(pattern) else never
   general = pattern.generalized()
   if edit @tallies.get(general) is some(tally) {
     tally.count += detailed.count

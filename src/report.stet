@@ -49,6 +49,9 @@ pub fn ColumnReport.near_miss(self) -> Candidate? {
 
 pub Report is Shown {
   fn text(self) -> Text {
+    claim never panics
+    claim terminates
+
     var text = "{@rows.with_noun("row", "rows")}, {@columns.size.with_noun("column", "columns")}"
     if @skipped_rows > 0 {
       text.add(" ({@skipped_rows.with_noun("row", "rows")} skipped)")

@@ -48,13 +48,15 @@ pub spec fn Sample.is_of(self, entries: [Example], max_examples: Size) -> Bool {
 
 // Values have to be added in the order of their rows.
 internal fn Sample.add(edit self, row: Size, value: Str, max_examples: Size) {
+  proved require @count < max_rows
+
   @count += 1
   if @first.size < max_examples { @first.push(Example { row, value }) }
 }
 
 // Adds a sample of rows that come after the first `earlier_rows`.
 internal fn Sample.append(edit self, later: Sample, earlier_rows: Size, max_examples: Size) {
-  proved require ends_by(later.first, max_rows - earlier_rows)
+  proved require @count + later.count <= max_rows, ends_by(later.first, max_rows - earlier_rows)
   claim @is_joined(old self, later, earlier_rows, max_examples)
 
   @count += later.count
@@ -80,7 +82,9 @@ internal fn Sample.merge(
   max_examples: Size,
   both: ProofOnly<List<Example>>,
 ) {
-  proved require is_in_row_order(both) and @count + other.count == both.size
+  proved require is_in_row_order(both)
+    and @count + other.count == both.size
+    and both.size <= max_rows
   proved require has_first_of(@first + other.first, both, max_examples)
   claim @is_of(both, max_examples)
 

@@ -47,7 +47,7 @@ pub fn TypeCounts.new(max_examples: Size) -> TypeCounts {
 }
 
 pub fn TypeCounts.add(edit self, row: Size, value: Str) {
-  proved require row >= 1 and ends_by(@entries, row - 1)
+  proved require @total < max_rows, row >= 1 and ends_by(@entries, row - 1)
   claim @entries == old @entries + [Example { row, value }]
   claim @max_examples == old @max_examples
 
@@ -59,7 +59,7 @@ pub fn TypeCounts.add(edit self, row: Size, value: Str) {
 
 // Adds the counts of rows that come after the first `earlier_rows`.
 pub fn TypeCounts.merge(edit self, later: TypeCounts, earlier_rows: Size) {
-  proved require @max_examples == later.max_examples
+  proved require @max_examples == later.max_examples, @total + later.total <= max_rows
   proved require ends_by(@entries, earlier_rows), ends_by(later.entries, max_rows - earlier_rows)
   claim @entries == old @entries + renumbered(later.entries, earlier_rows)
   claim @max_examples == old @max_examples
