@@ -186,6 +186,7 @@ pub fn Profile.report(self, tolerance: Tolerance, max_patterns: PatternLimit = 8
     each.patterns.sum(line => line.count) + each.blanks == result.rows
   }
 
+  claim every each in result.columns { each.patterns.size <= max_patterns }
   claim every each in result.columns { pattern_counts.is_commonest_first(each.patterns) }
   claim every index, each in result.columns {
     type_counts.is_right_proposal(each.proposal?.kind, @values(index), tolerance)

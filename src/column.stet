@@ -119,6 +119,7 @@ pub fn Column.merge(edit self, later: Column, earlier_rows: Size, options: Optio
 
 pub fn Column.report(self, tolerance: Tolerance, max_patterns: PatternLimit) -> ColumnReport {
   claim result.patterns.sum(line => line.count) + result.blanks == @rows()
+  claim result.patterns.size <= max_patterns
   claim pattern_counts.is_commonest_first(result.patterns)
   claim is_right_proposal(result.proposal?.kind, @values(), tolerance)
   claim are_right_lengths(result.lengths, @entries())

@@ -150,12 +150,15 @@ fn PatternCounts.shrink_to(edit self, limit: PatternLimit) {
 // The most detailed patterns go first, since several rare ones may add up to a common one.
 fn PatternCounts.generalize(edit self, is_rare: fn(Tally) -> Bool) {
   claim @total == old @total and @last_row == old @last_row
+  claim @tallies.size <= old @tallies.size
+  claim every pattern, tally in @tallies { pattern.detail == :anything or not is_rare(tally) }
   claim @steps_left() <= (old self).steps_left()
   claim if any pattern, tally in old @tallies { pattern.detail != :anything and is_rare(tally) } {
     @steps_left() < (old self).steps_left()
   }
 
-  for detail in [Detail.exact, :runs, :classes] {
+  for done, detail in [Detail.exact, :runs, :classes] {
+    invariant every pattern, tally in @tallies { Int(pattern.detail) >= done or not is_rare(tally) }
     invariant identical(self, old self) or @steps_left() < (old self).steps_left()
 
     rare = @tallies.filter_map((pattern, tally) => {
@@ -173,6 +176,12 @@ fn PatternCounts.generalize(edit self, is_rare: fn(Tally) -> Bool) {
 
     spec before = self
     for at, pattern in rare {
+      invariant every other, tally in @tallies {
+        if Int(other.detail) <= done {
+          before.tallies.get(other) == tally and not rare[..at].has(other)
+        }
+      }
+
       invariant every later in at..rare.size { @tallies.has(rare[later]) }
       invariant if at == 0 { identical(self, before) } else { @steps_left() < before.steps_left() }
 
@@ -186,6 +195,13 @@ fn PatternCounts.hand_on(edit self, pattern: Pattern) {
   proved require @tallies.has(pattern) and pattern.detail != :anything
   claim @total == old @total and @last_row == old @last_row
   claim @steps_left() < (old self).steps_left()
+  claim @tallies.size <= old @tallies.size
+  claim every other, tally in @tallies {
+    if Int(other.detail) <= Int(pattern.detail) {
+      other != pattern and (old @tallies).get(other) == tally
+    }
+  }
+
   claim every other, _ in old @tallies { other == pattern or @tallies.has(other) }
   claim never panics
 
@@ -204,6 +220,7 @@ fn PatternCounts.hand_on(edit self, pattern: Pattern) {
 // Returns at most `limit` patterns that account for every value, with the commonest first.
 pub fn PatternCounts.summary(self, limit: PatternLimit) -> List<PatternCount> {
   claim result.sum(line => line.count) == @total
+  claim result.size <= limit
   claim is_commonest_first(result)
 
   var lines = @with_counts_above(@cutoff(limit)).tallies.map((pattern, tally) => {
@@ -223,10 +240,14 @@ pub fn PatternCounts.summary(self, limit: PatternLimit) -> List<PatternCount> {
 // try starts afresh. Generalizing one pattern at a time would send each all the way to `*` before
 // the others like it had joined it.
 fn PatternCounts.cutoff(self, limit: PatternLimit) -> Int {
+  claim if @with_counts_above(result) returns left { left.tallies.size <= limit }
+
   if @tallies.size <= limit { return 0 }
 
   var too_low = 0, enough: Int = @total
   while enough - too_low > 1 {
+    invariant if @with_counts_above(enough) returns left { left.tallies.size <= limit }
+
     middle = (too_low + enough) / 2
     if @with_counts_above(middle).tallies.size <= limit {
       enough = middle
@@ -239,7 +260,8 @@ fn PatternCounts.cutoff(self, limit: PatternLimit) -> Int {
 }
 
 fn PatternCounts.with_counts_above(self, cutoff: Int) -> PatternCounts {
-  claim result.total == @total
+  claim result.total == @total and result.tallies.size <= @tallies.size
+  claim if cutoff >= @total { result.tallies.size <= 1 }
 
   var counts = self
   counts.generalize(tally => tally.count <= cutoff)
