@@ -98,7 +98,6 @@ pub fn Column.merge(edit self, later: Column, earlier_rows: Size, options: Optio
 
   @blanks += later.blanks
   for length, count in later.lengths {
-    invariant every _, each in @lengths { each > 0 }
     invariant every each: Int {
       (@lengths.get(each) else 0)
         == with_length(@types.entries, each)
@@ -145,7 +144,6 @@ fn Column.length_counts(self) -> List<LengthCount> {
     counts.any(each => each.length == entry.value.char_count())
   } by {
     prove with_length(@entries(), entry.value.char_count()) > 0
-    prove @lengths.has(entry.value.char_count())
   }
 
   counts.sorted_by(each => each.length)

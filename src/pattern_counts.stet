@@ -246,6 +246,7 @@ fn PatternCounts.cutoff(self, limit: PatternLimit) -> Int {
 
   var too_low = 0, enough: Int = @total
   while enough - too_low > 1 {
+    // This holds at first because only `*` is left once every count is generalized.
     invariant if @with_counts_above(enough) returns left { left.tallies.size <= limit }
 
     middle = (too_low + enough) / 2

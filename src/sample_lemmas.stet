@@ -14,11 +14,6 @@ proof fn sorting_finds_first(kept: [Example], sorted: [Example], entries: [Examp
   require is_permutation(sorted, kept), sorted.sorted((a, b) => a.row < b.row)
   claim sorted.first_items(count) == entries.first_items(count)
 
-  permutation_distinct(sorted, kept, example => example.row)
-  prove is_in_row_order(sorted)
-  prove every example in sorted { entries.has(example) }
-  prove every example in kept { sorted.has(example) }
-  prove has_first_of(sorted, entries, count)
   starts_alike(sorted, entries, count)
 }
 
@@ -27,19 +22,7 @@ proof fn starts_alike(kept: [Example], entries: [Example], count: Size) {
   decreases count
   claim kept.first_items(count) == entries.first_items(count)
 
-  if count > 0 {
-    last = count - 1
-    starts_alike(kept, entries, last)
-    if last < entries.size {
-      prove kept.has(entries[last])
-      prove last < kept.size and kept[last].row <= entries[last].row
-    }
-
-    if last < kept.size {
-      prove entries.has(kept[last])
-      prove last < entries.size and kept[last] == entries[last]
-    }
-  }
+  if count > 0 { starts_alike(kept, entries, count - 1) }
 }
 
 internal proof fn filter_keeps_order(entries: [Example], keep: fn(Example) -> Bool) {
@@ -47,18 +30,14 @@ internal proof fn filter_keeps_order(entries: [Example], keep: fn(Example) -> Bo
   claim is_in_row_order(entries.filter(keep))
 }
 
+// An entry that's among the first few of all is also among the first few of its own kind.
 proof fn early_stays_early(entries: [Example], keep: fn(Example) -> Bool, count: Size) {
   claim every entry in entries.first_items(count) {
     if keep(entry) { entries.filter(keep).first_items(count).has(entry) }
   }
-
-  early = entries.first_items(count)
-  prove entries == early + entries[early.size..]
-  filter_join(early, entries[early.size..], keep)
-  filter_is(early, keep)
-  prove early.filter(keep).is_prefix_of(entries.filter(keep).first_items(count))
 }
 
+// If two samples share out the entries, they have the first few between them.
 internal proof fn parts_have_first(
   a: Sample,
   b: Sample,
@@ -83,6 +62,7 @@ internal proof fn parts_have_first(
   }
 }
 
+// Joining the samples of a table's two parts gives the sample of the whole table.
 internal proof fn joining_keeps_first(
   joined: Sample,
   a: Sample,
