@@ -26,6 +26,14 @@ test "whitespace and the user's markers are blank" {
   expect one_column(values, Options { blank_markers: ["NULL"] }).report(1).columns[0].blanks == 4
 }
 
+test "any of the markers is blank, but only as a whole value" {
+  options = Options { blank_markers: ["NULL", "n/a", "-"] }
+  expect one_column(["NULL", "n/a", "-"], options).report(1).columns[0].blanks == 3
+  expect one_column([" NULL", "NULL ", "NUL", "N/A", "-1", "1-"], options)
+      .report(1).columns[0].blanks
+    == 0
+}
+
 test "lengths count the characters of nonblank values" {
   expect one_column(["héllo", "", "ab", "  ", "world"]).report(1).columns[0].lengths
     == [LengthCount { length: 2, count: 1 }, LengthCount { length: 5, count: 2 }]
@@ -154,6 +162,13 @@ test "profiles of different tables or options aren't merged" {
   expect profile.merge(Profile.new(["only", "only"])) fails :different_columns
   expect profile.merge(one_column(["2"], Options { max_examples: 1 })) fails :different_options
   expect profile.report(1) == before
+}
+
+test "columns keep their order, and aren't merged in another" {
+  var profile = Profile.new(["b", "a", "a"])
+  expect profile.names() == ["b", "a", "a"]
+  expect profile.report(1).columns.map(each => each.name) == ["b", "a", "a"]
+  expect profile.merge(Profile.new(["a", "a", "b"])) fails :different_columns
 }
 
 test "a table can have no rows, or no columns" {

@@ -5,16 +5,18 @@ fn each_detail(value: Str) -> Text {
 }
 
 test each_detail {
-  "AB1234"        => "AA9999 A+9+ [A9]+ *"
-  "ab-1"          => "AA-9 A+-9+ [A9#]+ *"
-  "2027-01-06"    => "9999-99-99 9+-9+-9+ [9#]+ *"
-  " Zoë  Li"      => "␣AAA␣␣AA ␣A+␣␣A+ [A␣]+ *"
-  "हिंदी"          => "AAAAA A+ [A]+ *"
-  "+447700900123" => `\+9{12} \+9+ [9#]+ *`
-  "a+"            => `A\+ A+\+ [A#]+ *`
-  "*"             => `\* [#]+ * *`
-  "1\u{a0}000\n"  => `9\u{a0}999\n 9+\u{a0}9+\n [9#]+ *`
-  "\u{1b}[2J"     => `\u{1b}\[9A \u{1b}\[9+A+ [A9#]+ *`
+  "AB1234"            => "AA9999 A+9+ [A9]+ *"
+  "ab-1"              => "AA-9 A+-9+ [A9#]+ *"
+  "2027-01-06"        => "9999-99-99 9+-9+-9+ [9#]+ *"
+  " Zoë  Li"          => "␣AAA␣␣AA ␣A+␣␣A+ [A␣]+ *"
+  "हिंदी"              => "AAAAA A+ [A]+ *"
+  "+447700900123"     => `\+9{12} \+9+ [9#]+ *`
+  "٤٢"                => "٤٢ [#]+ * *"
+  "a\u{200b}\u{2060}" => `A\u{200b}\u{2060} A+\u{200b}\u{2060} [A#]+ *`
+  "a+"                => `A\+ A+\+ [A#]+ *`
+  "*"                 => `\* [#]+ * *`
+  "1\u{a0}000\n"      => `9\u{a0}999\n 9+\u{a0}9+\n [9#]+ *`
+  "\u{1b}[2J"         => `\u{1b}\[9A \u{1b}\[9+A+ [A9#]+ *`
 }
 
 test "a pattern matches only values of its own shape" {

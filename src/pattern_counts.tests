@@ -1,3 +1,5 @@
+import random
+
 fn counts_of(values: [Text], tracked: PatternLimit) -> PatternCounts {
   var counts = PatternCounts.new()
   for index, value in values { counts.add(index + 1, value, tracked) }
@@ -54,5 +56,46 @@ test "no more patterns are kept than the limit" {
     counts.add(row, noise(row % 50), limit)
     expect counts.tallies.size <= limit
     expect counts.summary(limit).sum(line => line.count) == row
+  }
+}
+
+fn is_within(pattern: Pattern, general: Pattern) -> Bool {
+  pattern == general or (pattern.detail != :anything and is_within(pattern.generalized(), general))
+}
+
+// Checks every pattern that a value matches, whether or not it has a tally.
+fn check_missed(counts: PatternCounts, values: [Text]) {
+  var matching = Map<Pattern, Int>()
+  for value in values {
+    var pattern = Pattern.of(value)
+    while pattern.detail != :anything {
+      matching.increment(pattern)
+      pattern = pattern.generalized()
+    }
+  }
+
+  for pattern, count in matching {
+    counted = counts.tallies
+      .map((other, tally) => if is_within(other, pattern) { tally.count } else { 0 })
+      .sum()
+    expect 0 <= count - counted <= counts.max_missed_of(pattern)
+  }
+}
+
+test "max_missed covers what was missed, when crowded counts are merged" {
+  words = "a ab abc 1 12 a1 ab12 1a - a-1 1-a".words().list()
+  var rng = random.new(u64(each(0..200)))
+  limit = 2 + rng.below(6)
+  var counts = PatternCounts.new(), values = List<Text>()
+  for _ in 0..4 {
+    var later = List<Text>()
+    for _ in 0..rng.below(12) {
+      later.grow_by(1 + rng.below(8), words[rng.below(words.size)])
+    }
+
+    counts.merge(counts_of(later, limit), values.size, limit)
+    values.append(later)
+    expect counts.tallies.size <= limit
+    check_missed(counts, values)
   }
 }

@@ -54,6 +54,14 @@ test "a long value is cut short" {
   expect text.ends_with("{"A9".repeat(19)}A…  row 1: \"{"a1".repeat(20)}\"…")
 }
 
+test "a value of 40 characters is shown whole" {
+  expect printed(["a".repeat(40)], 1).ends_with("\"{"a".repeat(40)}\"")
+}
+
+test "quotes, backslashes and invisible characters are escaped" {
+  expect printed(["a\"\\\u{3164}\u{fe0f}"], 1).ends_with(`"a\"\\\u{3164}\u{fe0f}"`)
+}
+
 test "no name or value can control the terminal" (value: Text) {
   cell = value + each("", "\u{1b}[2J", "\r\n", "\u{202e}")
   var profile = Profile.new([cell])
