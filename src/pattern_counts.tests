@@ -83,8 +83,17 @@ fn check_missed(counts: PatternCounts, values: [Text]) {
 }
 
 test "max_missed covers what was missed, when crowded counts are merged" {
+  for seed in 0..200 { check_crowded_merges(u64(seed)) }
+
+  // Here a tally's bound has to be the sum of both sides', and not just the larger one.
+  check_crowded_merges(u64.max_value())
+}
+
+test "max_missed covers what was missed, for any seed" (seed: u64) { check_crowded_merges(seed) }
+
+fn check_crowded_merges(seed: u64) {
   words = "a ab abc 1 12 a1 ab12 1a - a-1 1-a".words().list()
-  var rng = random.new(u64(each(0..200)))
+  var rng = random.new(seed)
   limit = 2 + rng.below(6)
   var counts = PatternCounts.new(), values = List<Text>()
   for _ in 0..4 {
