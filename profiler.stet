@@ -80,7 +80,8 @@ Mismatch is Shown {
 pub fn Profile.new(names: [Text], take options: Options = Options {}) -> Profile {
   claim never panics
   claim result.rows == 0 and result.skipped_rows == 0 and result.columns.size == names.size
-  claim every index in 0..names.size { result.values(index) == [] }
+  claim result.options == old options
+  claim every index in 0..names.size { result.values(index) == [] and result.entries(index) == [] }
 
   columns = names.map(name => column.Column.new(name, options))
   Profile { options, columns, rows: 0, skipped_rows: 0 }
