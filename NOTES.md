@@ -17,6 +17,7 @@
 6. The exceptions that I'm shown are the first rows that would fail the proposed type.
 7. Merging the profiles of a table's parts gives the same types, blanks, lengths and exceptions as
    one pass over the whole table.
+8. No text in a table can make the package panic or loop forever.
 
 ## Other rules
 - Values aren't trimmed, so ` 42` is text, and its pattern shows the space. A leading zero is still
@@ -24,6 +25,11 @@
 - A blank marker has to equal the whole value, in the same case.
 - A number that's too large for a 64-bit float is text, and so are `NaN`, `inf` and `1,000`.
 - `0` and `1` are integers, and not booleans.
+- A timestamp needs its seconds, so `2027-01-06T09:30Z` is text. Its zone may also be `+01` or
+  `+0100`, and its T and Z may be lowercase, as may a datetime's T. Only a timestamp can have a leap
+  second, at the end of June or December in UTC.
+- A near miss has to fit more than half of the nonblank values. It's the type that fits most, and a
+  tie goes to the narrower one.
 - If unrelated types both meet a low tolerance, the one that fits more values is proposed. A tie goes
   to the one that's first in README.md's table.
 - Rows are numbered from 1. A skipped row takes a number, and is in no count but `skipped_rows`.

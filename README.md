@@ -93,17 +93,42 @@ before its pattern turns out to be common. That pattern's `max_missed` says how 
 be, and which patterns are shown can then depend on the order of the rows.
 
 ## What's proved
-For any rows, added and merged in any way, if the calls return:
+For any text, in rows that are added, skipped and merged in any way:
 - Each column's pattern counts plus its blanks equal the row count.
 - A column gets a proposal exactly when it has a nonblank value. The share of those values that fit
   the proposed type meets the tolerance, and no narrower type that's allowed meets it.
-- A column that holds a digit string with a leading zero is never proposed as integer, decimal or
-  float.
+- For the proposal and every other candidate, `fitting` and `exceptions.count` are exact. The
+  exceptions that are shown are the first `max_examples` that would fail, each with its own row's
+  number. The same goes for `leading_zeros`.
+- The blanks and each length are counted exactly. So a merge gives the same blanks, lengths and
+  candidates as one pass.
+- A column that holds a number with a leading zero is never proposed as integer, decimal or float.
+  That covers `02134`, `-01`, `01.5` and `01e3`, with or without ASCII whitespace around them.
+- A value fits boolean, integer, date, datetime or time exactly when it's spelled as one
+  (src/spelling.stet), and timestamp exactly when std's RFC 3339 rules accept it. Decimal and float
+  take only numbers of their own form, and take all those that a float can hold and that have no
+  leading zero.
+- For a column that's left as text, `near_miss()` gives a type exactly when one fits more than half
+  of its nonblank values, and no other type but text fits more.
+- A column shows at most `max_patterns` patterns, commonest first, and ties go by their examples'
+  rows.
 - A row or a merge is refused only for the reasons above, and then changes nothing.
+- Every call ends. `new`, `add`, `skip`, `merge`, `report` and printing a report never panic, unless
+  a profile would pass 2^56 rows, counting skipped ones. That limit is checked at run time. Running
+  out of memory isn't covered, and memory grows with the size of the values that are kept.
 
-The second takes as given which values are blank, which fit each type, and which types are narrower.
-Those are only tested. So are the exceptions and their row numbers, the lengths, that each value is
-counted under a pattern that it matches, the limits on patterns, `max_missed` and the printed report.
+`stet add` doesn't run the proofs, so it still counts a few guards and a loop that they cover.
+`stet prove deps` runs them. They assume the claims of Stet's own libraries.
+
+## What's only tested
+- Which values are blank. The proofs above take that as given.
+- That a number which is too large for a float is text.
+- Which of two unrelated types is proposed, when both meet a low tolerance, and which is the near
+  miss when two fit equally many.
+- That each value is counted under a pattern that it matches, which patterns are generalized, their
+  examples, and that `max_missed` is large enough.
+- That columns keep their names, the defaults, and what the printed report says.
+
+tests/reference.tests says what each value fits and matches, and shares no code with the package.
+tests/fitting.tests compares the two on values that are one typing mistake away from each type, and
 tests/model.tests compares merged profiles with a model that keeps every row.
-
-Overflow is checked at run time: a profile panics past 2^56 rows.
