@@ -125,6 +125,13 @@ test "a leading zero rules out numbers, however it's written" (tolerance: Tolera
   expect found.columns[0].leading_zeros.first == [Example { row: 3, value: padded }]
 }
 
+test "a leading zero is noticed behind a no-break space or a byte-order mark" {
+  padded = each("\u{a0}02134", "02134\u{a0}", "\u{feff}02134", "\u{b}02134")
+  found = one_column([padded, "90210", "10001", "60601"]).report(0.75)
+  expect found.columns[0].proposal?.kind == :text
+  expect found.columns[0].leading_zeros.first == [Example { row: 1, value: padded }]
+}
+
 test "a profile can be merged with itself" {
   var profile = one_column(["1", "", "x"])
   profile.merge(profile)
