@@ -209,10 +209,10 @@ pub fn Profile.report(self, tolerance: Tolerance, max_patterns: PatternLimit = 8
     }
   }
 
-  // Nor from one that has a sign, a fraction, an exponent or spaces around it.
+  // Nor from one that has a sign, a fraction, an exponent or any whitespace around it.
   claim every index, each in result.columns {
     if each.proposal?.kind is some(:integer | :decimal | :float) {
-      every value in @values(index) { not types.is_zero_padded_number(value.trim()) }
+      every value in @values(index) { not types.holds_zero_padded_number(value) }
     }
   }
 

@@ -13,6 +13,24 @@ pub spec fn is_zero_padded_number(value: [u8]) -> Bool {
   number.size >= 2 and number[0] == '0' and '0' <= number[1] <= '9' and spells_number(value)
 }
 
+// The same, with anything around it that would be blank by itself, since an importer may trim that.
+pub spec fn holds_zero_padded_number(value: [u8]) -> Bool {
+  any start in 0..=value.size {
+    any end in start..=value.size { is_zero_padded_between(value, start, end) }
+  }
+}
+
+spec fn is_zero_padded_between(value: [u8], start: Int, end: Int) -> Bool {
+  0 <= start <= end <= value.size
+    and is_whitespace(value[..start])
+    and is_zero_padded_number(value[start..end])
+    and is_whitespace(value[end..])
+}
+
+spec fn is_whitespace(value: [u8]) -> Bool {
+  is_utf8(value) and every code in utf8_chars(value) { is_blank_char(code) }
+}
+
 // A sign, a mantissa and an exponent, of which only the mantissa is needed.
 spec fn spells_number(value: [u8]) -> Bool {
   number = unsigned(value)

@@ -68,7 +68,7 @@ pub fn narrowest_type(value: Str) -> Type {
 // Spaces around it are ignored here, since many importers trim them.
 pub fn has_leading_zero(value: Str) -> Bool {
   claim if is_zero_padded_digits(value) { result }
-  claim result == is_zero_padded_number(value.trim())
+  claim result == holds_zero_padded_number(value)
   claim never panics
   claim terminates
 

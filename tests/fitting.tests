@@ -40,6 +40,14 @@ test "values that are nearly numbers" {
   )
 }
 
+test "a leading zero has any character beside it" (char: Char) {
+  other =
+    each(char, '\u{b}', '\u{85}', '\u{a0}', '\u{200b}', '\u{200e}', '\u{3000}', '\u{feff}', 'é')
+  check_value(
+    each("{other}02134", "-01.5{other}", " {other}01e3{other} ", "0{other}1", "{other}10")
+  )
+}
+
 test "numbers at the ends of their ranges" {
   check_neighbors(
     each(

@@ -2,6 +2,7 @@
 // neither the package's code nor the parsers of numbers and times that the package calls.
 
 import profiler { Type }
+import unicode
 
 pub fn fits(kind: Type, value: Str) -> Bool {
   match kind {
@@ -17,9 +18,9 @@ pub fn fits(kind: Type, value: Str) -> Bool {
   }
 }
 
-// Whether a value is a number with a leading zero, perhaps with ASCII whitespace around it.
+// Whether a value is a number with a leading zero, perhaps with whitespace around it.
 pub fn is_padded(value: Str) -> Bool {
-  trimmed = value.trim_chars(ascii_set(" \t\n\r\u{c}"))
+  trimmed = unicode.trim_where(value, char => "{char}".is_blank())
   is_numeral(trimmed) and unsigned(trimmed).bytes is ['0', '0'..='9', ..]
 }
 
