@@ -21,7 +21,8 @@
 
 ## Other rules
 - Values aren't trimmed, so ` 42` is text, and its pattern shows the space. A leading zero is still
-  noticed behind ASCII whitespace or a sign, and in a number such as `01.5`.
+  noticed behind a sign or anything that would be blank by itself, such as a no-break space or a
+  byte-order mark, and in a number such as `01.5`.
 - A blank marker has to equal the whole value, in the same case.
 - A number that's too large for a 64-bit float is text, and so are `NaN`, `inf` and `1,000`.
 - `0` and `1` are integers, and not booleans.

@@ -103,7 +103,8 @@ For any text, in rows that are added, skipped and merged in any way:
 - The blanks and each length are counted exactly. So a merge gives the same blanks, lengths and
   candidates as one pass.
 - A column that holds a number with a leading zero is never proposed as integer, decimal or float.
-  That covers `02134`, `-01`, `01.5` and `01e3`, with or without ASCII whitespace around them.
+  That covers `02134`, `-01`, `01.5` and `01e3`, with or without whitespace around them, Unicode's
+  included. A value that you list in `blank_markers` doesn't count.
 - A value fits boolean, integer, date, datetime or time exactly when it's spelled as one
   (src/spelling.stet), and timestamp exactly when std's RFC 3339 rules accept it. Decimal and float
   take only numbers of their own form, and take all those that a float can hold and that have no

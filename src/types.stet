@@ -1,6 +1,6 @@
 // The types that a column can be given, and which values fit them.
 
-part spelling
+part spelling, types_lemmas
 
 import time
 
@@ -65,15 +65,27 @@ pub fn narrowest_type(value: Str) -> Type {
 }
 
 // Whether a value looks like a number, but would lose a zero from its front if it were read as one.
-// Spaces around it are ignored here, since many importers trim them.
+// Whitespace around it is ignored here, since many importers trim that.
 pub fn has_leading_zero(value: Str) -> Bool {
   claim if is_zero_padded_digits(value) { result }
   claim result == holds_zero_padded_number(value)
   claim never panics
   claim terminates
 
-  read_numeral(value.trim()) is some(numeral) and numeral.has_leading_zero
+  // A number is all visible ASCII, and whitespace has none.
+  proof number_lies_between_whitespace(value)
+  start = value.bytes.find_where(is_visible_ascii) else return false
+  end = (value.bytes.find_last_where(is_visible_ascii) else never) + 1
+  is_padded = read_numeral(value.bytes[start..end]) is some(numeral) and numeral.has_leading_zero
+  if not is_padded { return false }
+  proof utf8_part(value, 0, start)
+  proof utf8_part(value, end, value.size)
+  prove (value[..start].is_blank() and value[end..].is_blank())
+    == is_zero_padded_between(value, start, end)
+  value[..start].is_blank() and value[end..].is_blank()
 }
+
+fn is_visible_ascii(byte: u8) -> Bool { byte is '!'..='~' }
 
 // The texts in a proof have no size limit, and real ones do. These two answer for any size.
 pub spec fn type_of(value: Text) -> Type {
