@@ -48,6 +48,13 @@ test "rare patterns are generalized, and blanks have none" {
     == ["3 AA9999", "2 A+-9+"]
 }
 
+test "a rare pattern isn't generalized if there's nothing for it to join" {
+  amounts = List.filled_by(8, index => "7".repeat(index + 1))
+  profile = one_column(amounts + ["n/a"])
+  expect profile.report(1).columns[0].patterns.map(line => "{line.count} {line.pattern}")
+    == ["8 9+", "1 A/A"]
+}
+
 fn near_miss_of(values: Str, tolerance: Tolerance) -> Type? {
   profile = one_column(values.words().map(word => Text(word)))
   profile.report(tolerance).columns[0].near_miss()?.kind
