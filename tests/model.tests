@@ -1,7 +1,7 @@
 // Compares profiles, merged in any arrangement, with a model that keeps every row. What each value
 // fits and matches comes from tests/reference.tests, so the model shares no code with the package.
 
-import profiler { ColumnReport, Example, Options, Profile, Tolerance, Type }
+import profiler { ColumnReport, Example, Options, PatternCount, Profile, Tolerance, Type }
 import ./reference
 
 // Generated values are made from these.
@@ -155,6 +155,24 @@ test "merging any text's profiles gives what one pass does" (
   if whole.rows <= tracked { expect found == expected }
 }
 
+type FewLines = Int where 1 <= it <= 8
+
+test "patterns that don't all fit in a report keep as much detail as their values share" (
+  runs: List<(Cell, Repeats)>,
+  shown: FewLines,
+) {
+  var profile = Profile.new(["only"], Options { blank_markers: ["NULL"] }), values = List<Entry>()
+  for (cell, repeats) in runs {
+    for _ in 0..repeats {
+      profile.add([cell.value])
+      if is_blank(cell.value) { continue }
+      values.push(Entry.of(Example { row: profile.rows, value: cell.value }))
+    }
+  }
+
+  check_patterns(profile.report(1, shown).columns[0], values, Cell.all.size, shown)
+}
+
 fn join_last(edit parts: List<Profile>) {
   later = parts.remove(parts.size - 1)
   parts[parts.size - 1].merge(later)
@@ -216,7 +234,7 @@ fn check_patterns(column: ColumnReport, values: [Entry], tracked: Int, shown: In
   expect lines.map(line => (-line.count, line.example.row)).is_sorted()
 
   distinct = Set.of(values.map(entry => entry.patterns[0])).size
-  if distinct <= tracked { expect lines.all(line => line.max_missed == 0) }
+  if distinct <= tracked { check_exact_patterns(lines, values) }
   if distinct <= min(tracked, shown) { expect lines.all(line => line.pattern.detail == :exact) }
 
   for line in lines {
@@ -234,5 +252,21 @@ fn check_patterns(column: ColumnReport, values: [Entry], tracked: Int, shown: In
 
     expect line.max_missed <= values.size
     expect matching.size - line.max_missed <= counted <= matching.size
+  }
+}
+
+// If every pattern could be tracked, each value is counted under the most detailed line that it
+// matches, and each line has the most detailed pattern that its values share.
+fn check_exact_patterns(lines: [PatternCount], values: [Entry]) {
+  listed = lines.map(line => "{line.pattern}")
+  for index, line in lines {
+    counted = values.filter(entry => {
+      entry.patterns.first_where(pattern => listed.has(pattern)) == listed[index]
+    })
+
+    expect line.count == counted.size and line.max_missed == 0
+    expect line.example == counted[0].example
+    expect listed[index]
+      == counted[0].patterns.first_where(pattern => counted.all(each => each.patterns.has(pattern)))
   }
 }
