@@ -81,7 +81,8 @@ text though most of its values fit another type, `near_miss()` gives that type a
 
 ## Patterns
 `A` is a letter in any script, `9` is a digit from 0 to 9, `␣` is a space, and `9{12}` is 12 digits.
-When there are too many patterns, the rare ones are generalized, as far as is needed:
+When there are too many patterns, the rare ones are generalized so that they share lines. Each line
+shows the most detailed pattern that its values have in common:
 
 | `AA-9999` | `A+-9+` | `[A9#]+` | `*` |
 |-|-|-|-|
@@ -90,7 +91,7 @@ When there are too many patterns, the rare ones are generalized, as far as is ne
 Each value is counted under just one pattern, so `A+-9+` leaves out those that are listed under
 `AA-9999`. If a column has more than `max_tracked_patterns` patterns, a value may be generalized
 before its pattern turns out to be common. That pattern's `max_missed` says how short its count could
-be, and which patterns are shown can then depend on the order of the rows.
+be. Which patterns are shown, and in how much detail, can then depend on the order of the rows.
 
 ## What's proved
 For any text, in rows that are added, skipped and merged in any way:

@@ -46,6 +46,22 @@ pub fn Pattern.generalized(self) -> Pattern {
   }
 }
 
+// Returns the most detailed pattern that both of these can be generalized to.
+pub fn Pattern.shared_with(self, other: Pattern) -> Pattern {
+  var left = self, right = other
+  while left != right {
+    decreases 2 * Int(Detail.anything) - Int(left.detail) - Int(right.detail)
+
+    if Int(left.detail) <= Int(right.detail) {
+      left = left.generalized()
+    } else {
+      right = right.generalized()
+    }
+  }
+
+  left
+}
+
 fn without_repeats(mask: Str) -> Text {
   var runs = "", previous: Char? = none
   for char in mask.chars {

@@ -19,6 +19,16 @@ test each_detail {
   "\u{1b}[2J"         => `\u{1b}\[9A \u{1b}\[9+A+ [A9#]+ *`
 }
 
+fn shared(a: Str, b: Str) -> Text { "{Pattern.of(a).shared_with(Pattern.of(b))}" }
+
+test shared {
+  "AB12", "xy00" => "AA99"
+  "AB12", "x0"   => "A+9+"
+  "AB12", "0x"   => "[A9]+"
+  "-", "--"      => "[#]+"
+  "1", "-"       => "*"
+}
+
 test "a pattern matches only values of its own shape" {
   exact = Pattern.of("AB1234")
   expect exact.matches("xy0000") and not exact.matches("xyz000")

@@ -223,17 +223,39 @@ pub fn PatternCounts.summary(self, limit: PatternLimit) -> List<PatternCount> {
   claim result.size <= limit
   claim is_commonest_first(result)
 
-  var lines = @with_counts_above(@cutoff(limit)).tallies.map((pattern, tally) => {
+  left = @with_counts_above(@cutoff(limit))
+  detailed = @shared_patterns(left)
+  var lines = left.tallies.map((general, tally) => {
+    pattern = detailed.get(general) else general
     PatternCount {
       pattern,
       count: tally.count,
-      max_missed: tally.max_missed,
+      max_missed: @max_missed_of(pattern),
       example: tally.example,
     }
   })
 
   lines.sort_by(line => (-line.count, line.example.row))
   lines
+}
+
+// Maps each pattern that's left after generalizing to the most detailed one that its values share.
+// A rare pattern that found nothing to join has gone all the way to `*`, and saved no line by that.
+fn PatternCounts.shared_patterns(self, left: PatternCounts) -> Map<Pattern, Pattern> {
+  var shared = Map<Pattern, Pattern>()
+  for pattern, _ in @tallies {
+    var general = pattern
+    while general.detail != :anything and not left.tallies.has(general) {
+      decreases Int(Detail.anything) - Int(general.detail)
+
+      general = general.generalized()
+    }
+
+    edit so_far = shared.get_or_insert(general, pattern)
+    so_far = so_far.shared_with(pattern)
+  }
+
+  shared
 }
 
 // Finds a low count such that few enough patterns are left once all up to it are generalized. Each
