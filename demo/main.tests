@@ -37,3 +37,11 @@ test "bad input is refused" with scenarios {
     expect run_command("", input: "a\n\"open").exit_code == 1
   })
 }
+
+test "in a table of one column, an empty line is a blank" with scenarios {
+  scenarios.run(main, autostart: false, () => {
+    result = run_command("0.7", input: "quantity\n1\n\n\n2\nx\n3\n")
+    expect result.stdout.starts_with("6 rows") and result.stdout.contains("blanks      2")
+    expect result.stdout.contains(`row 6: "x"`)
+  })
+}
