@@ -1,3 +1,4 @@
+import profiler { Profile }
 import server/scenarios { CommandResult, run_command }
 
 const orders: [u8] = embed "orders.csv"
@@ -43,5 +44,32 @@ test "in a table of one column, an empty line is a blank" with scenarios {
     result = run_command("0.7", input: "quantity\n1\n\n\n2\nx\n3\n")
     expect result.stdout.starts_with("6 rows") and result.stdout.contains("blanks      2")
     expect result.stdout.contains(`row 6: "x"`)
+  })
+}
+
+// A cell, and one way that a CSV file may have it.
+table Cell   | value: Str | written: Str {
+  empty      | ""         | ""
+  quotes     | ""         | `""`
+  space      | " "        | " "
+  number     | "12"       | "12"
+  word       | "x"        | "x"
+  comma      | "a,\"b"    | `"a,""b"`
+  empty_line | "a\n\nb"   | "\"a\n\nb\""
+  crlf       | "a\r\nb"   | "\"a\r\nb\""
+}
+
+test "the report is that of the table which was written" (cells: List<Cell>) with scenarios {
+  names: List<Text> = ["a", "b", "c"].first_items(each(1, 2, 3)).map(name => Text(name))
+  ending = each("\n", "\r\n")
+  var input = names.join(",") + ending, profile = Profile.new(names)
+  profile.skip()
+  for row in cells[..cells.size - cells.size % names.size].chunks(names.size) {
+    input.add(row.map(cell => cell.written).join(",") + ending)
+    profile.add(row.map(cell => Text(cell.value)))
+  }
+
+  scenarios.run(main, autostart: false, () => {
+    expect run_command("0.5", input: input).stdout == "{profile.report(0.5)}\n"
   })
 }
