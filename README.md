@@ -45,6 +45,9 @@ demo/main.stet profiles a CSV stream of any length:
     stet build demo/main.stet -o tmp/demo
     tmp/demo 0.9 < demo/orders.csv
 
+Its header is row 1. An empty line isn't a row, except in a table of one column, where it's a blank.
+It stops with an error at input that isn't valid CSV or UTF-8.
+
 | Call | What it does |
 |-|-|
 | `Profile.new(names, options)` | Starts a profile. The options can be left out. |

@@ -1,11 +1,13 @@
 // Profiles the CSV on standard input, whose first row names the columns. Its one optional argument
 // is the tolerance, such as 0.95.
 //
-// Rows are numbered with the header as row 1. An empty line isn't a row.
+// Rows are numbered with the header as row 1. An empty line isn't a row, except in a table of one
+// column, where that's how a blank is written.
 
 import csv
 import io
 import profiler { Profile, Share, Tolerance }
+import streams
 import system
 
 const default_tolerance: Tolerance = 0.99
@@ -19,19 +21,35 @@ fn read_tolerance() -> Tolerance? {
 }
 
 // The profile is none until the header has gone by.
-fn add_rows(edit profile: Profile?, rows: [List<Text>]) {
-  for row in rows {
-    if edit profile is some(started) {
-      started.add(row) catch problem {
-        Log.line("skipped: {problem}")
-        started.skip()
-      }
-    } else {
-      var started = Profile.new(row)
+fn add_row(edit profile: Profile?, row: [Text]) {
+  if edit profile is some(started) {
+    started.add(row) catch problem {
+      Log.line("skipped: {problem}")
       started.skip()
-      profile = started
+    }
+  } else {
+    var started = Profile.new(row)
+    started.skip()
+    profile = started
+  }
+}
+
+// This goes line by line, since csv's other readers of streams drop an empty line unseen.
+fn read_profile() -> Profile? {
+  var lines = streams.LineReader.new(system.no_limit), profile: Profile? = none
+  var rows = csv.line_reader_with(csv.Options { max_row_bytes: system.no_limit })
+  while lines.next(() => io.read_stdin_chunk()) {
+    match rows.add_line(lines.line_with_ending()) {
+      :row => add_row(edit profile, rows.row)
+      :need_input => if not rows.is_mid_row() and profile?.names().size == 1 {
+        add_row(edit profile, [""])
+      }
+      :invalid(kind) => fail csv.ParseError { line: rows.error_line(), kind }
     }
   }
+
+  if rows.end() is :invalid(kind) { fail csv.ParseError { line: rows.error_line(), kind } }
+  profile
 }
 
 fn main() -> u8 {
@@ -40,15 +58,11 @@ fn main() -> u8 {
     return 2
   }
 
-  var reader = csv.chunk_reader(',', system.no_limit), profile: Profile? = none
-  while io.read_stdin_chunk() is some(chunk) { add_rows(edit profile, reader.add(chunk)) }
-  add_rows(edit profile, reader.end())
-
-  finished = profile else {
+  profile = read_profile() else {
     Log.line("the input has no header row")
     return 1
   }
 
-  Console.print("{finished.report(tolerance)}")
+  Console.print("{profile.report(tolerance)}")
   0
 }
