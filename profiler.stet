@@ -182,7 +182,9 @@ fn Profile.last_row(self) -> Int { @rows + @skipped_rows }
 // If a column has more than `max_patterns` patterns, the rare ones are generalized.
 pub fn Profile.report(self, tolerance: Tolerance, max_patterns: PatternLimit = 8) -> Report {
   claim never panics
-  claim result.rows == @rows and result.columns.size == @columns.size
+  claim result.rows == @rows and result.skipped_rows == @skipped_rows
+  claim result.columns.size == @columns.size
+  claim every index, each in result.columns { each.blanks == @rows - @entries(index).size }
   claim every each in result.columns {
     each.patterns.sum(line => line.count) + each.blanks == result.rows
   }

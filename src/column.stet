@@ -117,6 +117,7 @@ pub fn Column.merge(edit self, later: Column, earlier_rows: Size, options: Optio
 }
 
 pub fn Column.report(self, tolerance: Tolerance, max_patterns: PatternLimit) -> ColumnReport {
+  claim result.blanks == @rows() - @entries().size
   claim result.patterns.sum(line => line.count) + result.blanks == @rows()
   claim result.patterns.size <= max_patterns
   claim pattern_counts.is_commonest_first(result.patterns)
