@@ -130,9 +130,9 @@ For any text, in rows that are added, skipped and merged in any way:
 - That a number which is too large for a float is text.
 - Which of two unrelated types is proposed, when both meet a low tolerance, and which is the near
   miss when two fit equally many.
-- That each value is counted under a pattern that it matches, which patterns are generalized, their
-  examples, and that `max_missed` is large enough.
-- That columns keep their names, the defaults, and what the printed report says.
+- That each value is counted under a pattern that it matches, which patterns are generalized and how
+  far, their examples, and that `max_missed` is large enough.
+- That columns keep their names, the defaults, what the printed report says, and the demo.
 
 tests/reference.tests says what each value fits and matches, and shares no code with the package.
 tests/fitting.tests compares the two on values that are one typing mistake away from each type, and
