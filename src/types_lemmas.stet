@@ -9,11 +9,7 @@ proof fn whitespace_is_invisible(value: [u8]) {
   claim every byte in value { not is_visible_ascii(byte) }
 
   if value.size > 0 {
-    prove utf8_whole(value, 0)
     rest = value[utf8_width(value[0])..]
-    prove utf8_chars(value) == [utf8_point(value, 0)] + utf8_chars(rest)
-    prove is_blank_char(utf8_point(value, 0))
-    prove is_utf8(rest)
     whitespace_is_invisible(rest)
   }
 }
