@@ -122,7 +122,7 @@ For any text, in rows that are added, skipped and merged in any way:
   a profile would pass 2^56 rows, counting skipped ones. That limit is checked at run time. Running
   out of memory isn't covered, and memory grows with the size of the values that are kept.
 
-`stet add` doesn't run the proofs, so it still counts a few guards and a loop that they cover.
+`stet add` doesn't run the proofs, so it still counts a few guards and loops that they cover.
 `stet prove deps` runs them. They assume the claims of Stet's own libraries.
 
 ## What's only tested
