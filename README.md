@@ -80,7 +80,8 @@ A profile keeps only those examples and patterns, and a count for each length. T
 
 A single number with a leading zero, such as `02134`, rules out integer, decimal and float for its
 column, whatever the tolerance. A column with only blanks gets no proposal. If a column is left as
-text though most of its values fit another type, `near_miss()` gives that type and its exceptions.
+text though most of its values fit another type that isn't ruled out, `near_miss()` gives that type
+and its exceptions.
 
 ## Patterns
 `A` is a letter in any script, `9` is a digit from 0 to 9, `␣` is a space, and `9{12}` is 12 digits.
@@ -106,15 +107,16 @@ For any text, in rows that are added, skipped and merged in any way:
   number. The same goes for `leading_zeros`.
 - The blanks and each length are counted exactly. So a merge gives the same blanks, lengths and
   candidates as one pass.
-- A column that holds a number with a leading zero is never proposed as integer, decimal or float.
-  That covers `02134`, `-01`, `01.5` and `01e3`, with or without whitespace around them, Unicode's
-  included. A value that you list in `blank_markers` doesn't count.
+- A column that holds a number with a leading zero never has integer, decimal or float as its
+  proposal or its near miss. That covers `02134`, `-01`, `01.5` and `01e3`, with or without
+  whitespace around them, Unicode's included. A value that you list in `blank_markers` doesn't
+  count.
 - A value fits boolean, integer, date, datetime or time exactly when it's spelled as one
   (src/spelling.stet), and timestamp exactly when std's RFC 3339 rules accept it. Decimal and float
   take only numbers of their own form, and take all those that a float can hold and that have no
   leading zero.
-- For a column that's left as text, `near_miss()` gives a type exactly when one fits more than half
-  of its nonblank values, and no other type but text fits more.
+- For a column that's left as text, `near_miss()` gives a type exactly when one that isn't ruled out
+  fits more than half of its nonblank values. Of those types, none but text fits more.
 - A column shows at most `max_patterns` patterns, commonest first, and ties go by their examples'
   rows.
 - A row or a merge is refused only for the reasons above, and then changes nothing.

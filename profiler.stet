@@ -218,6 +218,13 @@ pub fn Profile.report(self, tolerance: Tolerance, max_patterns: PatternLimit = 8
     }
   }
 
+  // Nor does falling back on a near miss.
+  claim every index, each in result.columns {
+    if each.near_miss()?.kind is some(:integer | :decimal | :float) {
+      every value in @values(index) { not types.holds_zero_padded_number(value) }
+    }
+  }
+
   // At a tolerance of 1, following a proposal loses no row.
   claim every index, each in result.columns {
     if tolerance == 1 and each.proposal is some(proposal) {

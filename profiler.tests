@@ -68,9 +68,34 @@ test near_miss_of {
   "1 2 3 x y", 0.6                   => none
   "1 2 3 4.5 x", 1                   => :decimal
   "1 2 3 4 5.5 6e7 x", 1             => :float
-  "1 2 03", 0.5                      => :integer
+  "1 2 03", 0.5                      => none
+  "1.5 2.5 3.5 -01.5 x", 1           => none
+  "1e3 2e3 01e3", 1                  => none
+  "yes no 007", 1                    => :boolean
   "2027-01-06 2027-01-07 x", 1       => :date
   "2027-01-06 2027-01-07T09:00 x", 1 => :datetime
+}
+
+test "a column of codes has no number as its near miss, but keeps its candidates" {
+  found = one_column(["90210", "02134", "60601"]).report(1).columns[0]
+  padded = Sample { count: 1, first: [Example { row: 2, value: "02134" }] }
+  expect found.proposal?.kind == :text and found.near_miss() is none
+  expect found.leading_zeros == padded
+  expect found.candidates.has(Candidate { kind: :integer, fitting: 2, exceptions: padded })
+}
+
+test "a leading zero is an ordinary exception to any other near miss" {
+  found = one_column(["2027-01-06", "007", "2027-01-08"]).report(1).columns[0]
+  padded = Sample { count: 1, first: [Example { row: 2, value: "007" }] }
+  expect found.proposal?.kind == :text and found.leading_zeros == padded
+  expect found.near_miss() == Candidate { kind: :date, fitting: 2, exceptions: padded }
+}
+
+test "a leading zero rules out a near miss after a merge, and with no example of it" {
+  options = Options { max_examples: 0 }
+  var profile = one_column(["90210", "60601"], options)
+  profile.merge(one_column(["02134"], options))
+  expect profile.report(1).columns[0].near_miss() is none
 }
 
 // Each of these has a pattern of its own.

@@ -4,6 +4,7 @@ import unicode
 import ./pattern { visible }
 import ./pattern_counts { PatternCount }
 import ./sample { Example, Sample }
+import ./type_counts { is_ruled_out }
 import ./types { Type }
 
 pub data Report {
@@ -32,9 +33,14 @@ spec fn Candidate.fits_most(self) -> Bool { 2 * @fitting > @fitting + @exception
 pub data LengthCount { length: Int, count: Int }
 
 // For a column that's left as text, returns the type that fits most of its values, if one does.
-// Its exceptions are what stands in the way.
+// Its exceptions are what stands in the way. It's never a type that a leading zero rules out, since
+// a caller who fell back on that would lose the zero.
 pub fn ColumnReport.near_miss(self) -> Candidate? {
-  spec near = @candidates.filter(each => each.kind != :text and each.fits_most())
+  spec near = @candidates.filter(each => {
+    each.kind != :text
+      and each.fits_most()
+      and (@leading_zeros.count == 0 or each.kind is not :integer | :decimal | :float)
+  })
 
   claim (result is not none) == (@proposal?.kind == :text and near.size > 0)
   claim if result is some(best) {
@@ -44,6 +50,7 @@ pub fn ColumnReport.near_miss(self) -> Candidate? {
   if @proposal?.kind != :text { return none }
   @candidates
     .filter(each => each.kind != :text and each.fitting > each.exceptions.count)
+    .filter(each => not is_ruled_out(each.kind, @leading_zeros))
     .max_by(each => each.fitting)
 }
 

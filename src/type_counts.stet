@@ -176,9 +176,13 @@ pub fn TypeCounts.propose(self, tolerance: Tolerance) -> Type? {
 fn TypeCounts.allows(self, candidate: Type, tolerance: Tolerance) -> Bool {
   claim result == would_do(candidate, @values(), tolerance)
 
-  // No tolerance excuses a leading zero. An import would silently drop it, and not fail.
-  if candidate.is_number() and @leading_zeros.count > 0 { return false }
+  if is_ruled_out(candidate, @leading_zeros) { return false }
   meets(tolerance, @fitting(candidate), @total)
+}
+
+// No tolerance excuses a leading zero. An import would silently drop it, and not fail.
+pub fn is_ruled_out(candidate: Type, leading_zeros: Sample) -> Bool {
+  candidate.is_number() and leading_zeros.count > 0
 }
 
 // This compares whole numbers, so that a share that's exactly at the tolerance meets it.

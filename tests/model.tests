@@ -131,6 +131,7 @@ test "a profile agrees with a list of all its rows" (
     check_lengths(column, values)
     check_candidates(column, values, max_examples)
     check_proposal(column, values, percent)
+    check_near_miss(column, values)
     check_patterns(column, values, tracked, shown)
   }
 }
@@ -197,8 +198,12 @@ fn check_candidates(column: ColumnReport, values: [Entry], max_examples: Size) {
   expect column.leading_zeros.first == padded.first_items(max_examples)
 }
 
+fn would_lose_zeros(kind: Type, values: [Entry]) -> Bool {
+  kind is :integer | :decimal | :float and values.any(entry => entry.is_padded)
+}
+
 fn would_do(kind: Type, values: [Entry], percent: Int) -> Bool {
-  if kind is :integer | :decimal | :float and values.any(entry => entry.is_padded) { return false }
+  if would_lose_zeros(kind, values) { return false }
 
   100 * values.count(entry => entry.types.has(kind)) >= percent * values.size
 }
@@ -218,6 +223,15 @@ fn check_proposal(column: ColumnReport, values: [Entry], percent: Int) {
     .filter(kind => not allowed.any(other => is_narrower(other, kind)))
     .sorted_by(kind => -values.count(entry => entry.types.has(kind)))
   expect proposal.kind == ranked[0]
+}
+
+fn check_near_miss(column: ColumnReport, values: [Entry]) {
+  ranked = Type.all
+    .filter(kind => kind != :text and not would_lose_zeros(kind, values))
+    .filter(kind => 2 * values.count(entry => entry.types.has(kind)) > values.size)
+    .sorted_by(kind => -values.count(entry => entry.types.has(kind)))
+  expect column.near_miss()?.kind
+    == if column.proposal?.kind == :text { ranked.first() } else { none }
 }
 
 expect Type.all.map(kind => kind.name).join(" ")

@@ -20,12 +20,22 @@ test "a type is shown with the rows that would fail it" {
 }
 
 test "a text column shows what kept it from a narrower type" {
-  expect printed(["90210", "02134", "60601"], 0.5) == """
+  expect printed(["90210", "other", "60601"], 1) == """
     "cell": text
       blanks      0
       lengths     always 5
       near miss   1 of 3 would fail integer
-                  row 2: "02134"
+                  row 2: "other"
+      patterns    2  99999  row 1: "90210"
+                  1  AAAAA  row 2: "other"
+    """
+}
+
+test "a column of codes shows its leading zeros, and no near miss" {
+  expect printed(["90210", "02134", "60601"], each(0.5, 1)) == """
+    "cell": text
+      blanks      0
+      lengths     always 5
       leading 0   1 value would lose zeros as a number
                   row 2: "02134"
       patterns    3  99999  row 1: "90210"
