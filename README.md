@@ -83,6 +83,13 @@ column, whatever the tolerance. A column with only blanks gets no proposal. If a
 text though most of its values fit another type that isn't ruled out, `near_miss()` gives that type
 and its exceptions.
 
+A plus and 10 to 15 digits, with nothing else, is taken for a phone number, as `+447700900123` is.
+It fits only text, since an import would drop its plus. It's an ordinary exception to the number
+types, which the tolerance can excuse. The rule goes by length alone, so a signed quantity of that
+length is taken for a phone number, and a shorter phone number for an integer.
+
+Fitting float doesn't promise that a value is stored without rounding, even to zero: `1e-999` fits.
+
 ## Patterns
 `A` is a letter in any script, `9` is a digit from 0 to 9, `␣` is a space, and `9{12}` is 12 digits.
 When there are too many patterns, the rare ones are generalized so that they share lines. Each line
@@ -114,7 +121,7 @@ For any text, in rows that are added, skipped and merged in any way:
 - A value fits boolean, integer, date, datetime or time exactly when it's spelled as one
   (src/spelling.stet), and timestamp exactly when std's RFC 3339 rules accept it. Decimal and float
   take only numbers of their own form, and take all those that a float can hold and that have no
-  leading zero.
+  leading zero. The one exception is a phone number, which fits only text.
 - For a column that's left as text, `near_miss()` gives a type exactly when one that isn't ruled out
   fits more than half of its nonblank values. Of those types, none but text fits more.
 - A column shows at most `max_patterns` patterns, commonest first, and ties go by their examples'

@@ -164,6 +164,22 @@ test "a leading zero is noticed behind a no-break space or a byte-order mark" {
   expect found.columns[0].leading_zeros.first == [Example { row: 1, value: padded }]
 }
 
+test "a column of phone numbers is text" {
+  found = one_column(["+447700900123", "+4512345678", "+123456789012345"]).report(1).columns[0]
+  expect found.proposal?.kind == :text and found.near_miss() is none
+  expect found.leading_zeros == Sample {}
+  expect found.candidates.filter(each => each.fitting > 0).map(each => each.kind) == [:text]
+}
+
+test "a phone number is an ordinary exception, which the tolerance can excuse" {
+  profile = one_column(["+3", "+123456789", "+14155550123", "-14155550123", "+1234567890123456"])
+  exceptions = Sample { count: 1, first: [Example { row: 3, value: "+14155550123" }] }
+  integer = Candidate { kind: :integer, fitting: 4, exceptions }
+  expect profile.report(0.8).columns[0].proposal == integer
+  expect profile.report(1).columns[0].proposal?.kind == :text
+  expect profile.report(1).columns[0].near_miss() == integer
+}
+
 test "a profile can be merged with itself" {
   var profile = one_column(["1", "", "x"])
   profile.merge(profile)

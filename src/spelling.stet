@@ -51,6 +51,11 @@ spec fn spells_integer(value: [u8]) -> Bool {
     and not (unsigned(value).size > 1 and unsigned(value)[0] == '0')
 }
 
+// A plus and 10 to 15 digits, and nothing else.
+spec fn spells_phone_number(value: [u8]) -> Bool {
+  10 <= value.size - 1 <= 15 and value[0] == '+' and is_all_digits(value[1..])
+}
+
 spec fn spells_boolean(value: [u8]) -> Bool {
   value.equals_no_case_ascii("true")
     or value.equals_no_case_ascii("false")

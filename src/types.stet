@@ -41,14 +41,15 @@ pub fn Type.fits(self, value: Str) -> Bool { @includes(narrowest_type(value)) }
 
 pub fn narrowest_type(value: Str) -> Type {
   claim (result == :boolean) == spells_boolean(value)
-  claim (result == :integer) == spells_integer(value)
+  claim (result == :integer) == (spells_integer(value) and not spells_phone_number(value))
   claim if result.is_number() { spells_number(value) }
   claim if result == :decimal { spells_mantissa(unsigned(value)) }
   claim if result == :float { not spells_mantissa(unsigned(value)) }
   claim if spells_number(value) and not is_zero_padded_number(value) {
-    result.is_number() or value.to_float() is none
+    result.is_number() or value.to_float() is none or spells_phone_number(value)
   }
 
+  claim if spells_phone_number(value) { result == :text }
   claim (result == :date) == spells_date(value)
   claim (result == :datetime) == spells_date_and_time(value)
   claim (result == :timestamp) == time.is_valid_timestamp(value)
@@ -131,12 +132,18 @@ fn skip_sign(value: [u8], at: Size) -> Int {
 const safe_float_digits = 308
 
 fn number_type(value: Str, numeral: Numeral) -> Type {
-  if numeral.has_leading_zero { return :text }
+  if numeral.has_leading_zero or is_phone_number(value) { return :text }
   if value.to_int() is not none { return :integer }
 
   may_overflow = numeral.has_exponent or value.size > safe_float_digits
   if may_overflow and value.to_float() is none { return :text }
   if numeral.has_exponent { :float } else { :decimal }
+}
+
+// An import would silently drop its plus. Only its length tells it from a signed integer.
+fn is_phone_number(value: [u8]) -> Bool {
+  number = value.strip_prefix("+") else return false
+  10 <= number.size <= 15 and number.skip(0, digits) == number.size
 }
 
 const boolean_words: [Str; 8] = ["true", "false", "t", "f", "yes", "no", "y", "n"]

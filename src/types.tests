@@ -7,6 +7,13 @@ test narrowest_type {
   "1"                           => :integer
   "-0"                          => :integer
   "+17"                         => :integer
+  "+123456789"                  => :integer
+  "+1234567890"                 => :text
+  "+123456789012345"            => :text
+  "+1234567890123456"           => :integer
+  "447700900123"                => :integer
+  "+1234567890."                => :decimal
+  "+1234567890e1"               => :float
   "9223372036854775807"         => :integer
   "-9223372036854775808"        => :integer
   "9223372036854775808"         => :decimal
@@ -56,6 +63,8 @@ test has_leading_zero {
   " 02134 "                => true
   "01.10"                  => true
   "0123456789012345678901" => true
+  "+0123456789"            => true
+  "+1234567890"            => false
   "0"                      => false
   "0.5"                    => false
   "100"                    => false

@@ -40,6 +40,10 @@ test "values that are nearly numbers" {
   )
 }
 
+test "values that are nearly phone numbers" {
+  check_neighbors(each("+4512345678", "+123456789012345"))
+}
+
 test "a leading zero has any character beside it" (char: Char) {
   other =
     each(char, '\u{b}', '\u{85}', '\u{a0}', '\u{200b}', '\u{200e}', '\u{3000}', '\u{feff}', 'é')

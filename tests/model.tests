@@ -14,6 +14,7 @@ table Cell   | value: Str             | types: Str                   | patterns:
   thousand   | "1000"                 | "integer decimal float text" | "9999 9+ [9]+ *"
   negative   | "-5"                   | "integer decimal float text" | "-9 -9+ [9#]+ *"
   padded     | "007"                  | "text"                       | "999 9+ [9]+ *"
+  phone      | "+4512345678"          | "text"                       | `\+9{10} \+9+ [9#]+ *`
   price      | "9.99"                 | "decimal float text"         | "9.99 9+.9+ [9#]+ *"
   half       | "0.5"                  | "decimal float text"         | "9.9 9+.9+ [9#]+ *"
   million    | "1e6"                  | "float text"                 | "9A9 9+A+9+ [A9]+ *"

@@ -9,7 +9,8 @@ pub fn fits(kind: Type, value: Str) -> Bool {
     :boolean => value.lower_ascii() is "true" | "false" | "t" | "f" | "yes" | "no" | "y" | "n"
     :integer => fits(:float, value) and is_digits(unsigned(value)) and is_within_64_bits(value)
     :decimal => fits(:float, value) and not value.lower_ascii().has('e')
-    :float => is_numeral(value) and not is_padded(value) and is_within_float(value)
+    :float =>
+      is_numeral(value) and not is_padded(value) and not is_phone(value) and is_within_float(value)
     :date => is_date(value)
     :datetime => is_date(value) or (after_date(value) is some(rest) and is_time(rest))
     :timestamp => is_timestamp(value)
@@ -45,6 +46,10 @@ fn is_numeral(value: Str) -> Bool {
   (mantissa, exponent) = lower.cut('e')
   (whole, fraction) = mantissa.cut('.')
   is_digits("{whole}{fraction else ""}") and is_digits(unsigned(exponent else "0"))
+}
+
+fn is_phone(value: Str) -> Bool {
+  [10, 11, 12, 13, 14, 15].any(digits => has_shape(value, "+" + "9".repeat(digits)))
 }
 
 fn is_within_64_bits(value: Str) -> Bool {
