@@ -74,7 +74,7 @@ A profile keeps only those examples and patterns, and a count for each length. T
 | `float` | Any decimal, or `1.5e-7` |
 | `date` | `2027-01-06`, if the day exists |
 | `datetime` | Any date, or `2027-01-06 09:30:00`, with a space or a T and no zone |
-| `timestamp` | `2027-01-06T09:30:00Z` or `2027-01-06 09:30:00+01:00` |
+| `timestamp` | `2027-01-06T09:30:00Z`, `2027-01-06 09:30:00+01:00` or `2027-01-06T09:30Z` |
 | `time` | `09:30`, `09:30:00` or `09:30:00.25` |
 | `text` | Anything |
 
@@ -119,9 +119,11 @@ For any text, in rows that are added, skipped and merged in any way:
   whitespace around them, Unicode's included. A value that you list in `blank_markers` doesn't
   count.
 - A value fits boolean, integer, date, datetime or time exactly when it's spelled as one
-  (src/spelling.stet), and timestamp exactly when std's RFC 3339 rules accept it. Decimal and float
-  take only numbers of their own form, and take all those that a float can hold and that have no
-  leading zero. The one exception is a phone number, which fits only text.
+  (src/spelling.stet). Decimal and float take only numbers of their own form, and take all those
+  that a float can hold and that have no leading zero. The one exception is a phone number, which
+  fits only text.
+- A value fits timestamp exactly when std's RFC 3339 rules accept it, or it has no fraction and they
+  would with `:00` after its minutes.
 - For a column that's left as text, `near_miss()` gives a type exactly when one that isn't ruled out
   fits more than half of its nonblank values. Of those types, none but text fits more.
 - A column shows at most `max_patterns` patterns, commonest first, and ties go by their examples'

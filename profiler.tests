@@ -180,6 +180,33 @@ test "a phone number is an ordinary exception, which the tolerance can excuse" {
   expect profile.report(1).columns[0].near_miss() == integer
 }
 
+fn fitting(found: ColumnReport, kind: Type) -> Int { found.candidates[Int(kind)].fitting }
+
+test "a timestamp may leave out its seconds" {
+  found = one_column([
+    "2027-01-06T09:30Z",
+    "2027-01-06T09:30:15Z",
+    "2027-01-06 09:30+01:00",
+    "2027-01-06t09:30z",
+    "2027-01-06T09:30-08",
+    "2027-01-06T09:30+0100",
+  ]).report(1).columns[0]
+  expect found.proposal?.kind == :timestamp
+  expect fitting(found, :timestamp) == 6 and fitting(found, :datetime) == 0
+}
+
+test "without seconds, a timestamp needs a real day and minute, a zone and no fraction" {
+  found = one_column([
+    "2027-01-06T09Z",
+    "2027-01-06T09:30.5Z",
+    "2027-02-30T09:30Z",
+    "2027-01-06T09:60Z",
+    "2027-01-06T09:30",
+  ]).report(1).columns[0]
+  expect found.proposal?.kind == :text and fitting(found, :timestamp) == 0
+  expect found.candidates[Int(Type.datetime)].exceptions.first.map(each => each.row) == [1, 2, 3, 4]
+}
+
 test "a profile can be merged with itself" {
   var profile = one_column(["1", "", "x"])
   profile.merge(profile)

@@ -76,6 +76,14 @@ spec fn spells_date_and_time(value: [u8]) -> Bool {
     and spells_time(value[11..])
 }
 
+// As RFC 3339 has it, or as it would with :00 after the minutes. A fraction needs its seconds.
+spec fn spells_timestamp(value: [u8]) -> Bool {
+  time.is_valid_timestamp(value)
+    or (value.size > 16
+      and value[16] != '.'
+      and time.is_valid_timestamp(value[..16] + [':', '0', '0'] + value[16..]))
+}
+
 // HH:MM, then perhaps :SS, and then perhaps a fraction.
 spec fn spells_time(value: [u8]) -> Bool {
   if not (has_two_digits(value, 0, 23) and has_two_digits(value, 3, 59) and value[2] == ':') {

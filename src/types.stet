@@ -52,7 +52,7 @@ pub fn narrowest_type(value: Str) -> Type {
   claim if spells_phone_number(value) { result == :text }
   claim (result == :date) == spells_date(value)
   claim (result == :datetime) == spells_date_and_time(value)
-  claim (result == :timestamp) == time.is_valid_timestamp(value)
+  claim (result == :timestamp) == spells_timestamp(value)
   claim (result == :time) == spells_time(value)
   claim if is_zero_padded_digits(value) { not result.is_number() }
   claim if is_zero_padded_number(value) { not result.is_number() }
@@ -158,5 +158,14 @@ fn calendar_type(value: [u8]) -> Type? {
   separator = value.get(date_size) else return :date
   if separator is not 'T' | 't' | ' ' { return none }
   if time.TimeOfDay.parse(value[date_size + 1..]) is not none { return :datetime }
-  if time.parse(value) is not none { :timestamp } else { none }
+  if is_timestamp(value) { :timestamp } else { none }
+}
+
+const minutes_end = "YYYY-MM-DDTHH:MM".size
+
+// The seconds may be left out, but std's parser needs them.
+fn is_timestamp(value: [u8]) -> Bool {
+  has_zone_after_minutes = value.get(minutes_end) is some('Z' | 'z' | '+' | '-')
+  if not has_zone_after_minutes { return time.parse(value) is not none }
+  time.parse(concat([value[..minutes_end], ":00", value[minutes_end..]])) is not none
 }

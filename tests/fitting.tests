@@ -85,9 +85,23 @@ test "values that are nearly timestamps" {
   )
 }
 
+test "values that are nearly timestamps without seconds" {
+  check_neighbors(
+    each(
+      "2027-01-06T09:30Z",
+      "2027-01-06 09:30+01:00",
+      "2027-01-06t09:30-2359",
+      "2027-01-06T09:30.5Z",
+      "2016-12-31T23:60Z",
+      "0000-01-01T01:00+01",
+      "9999-12-31T22:59-01",
+    )
+  )
+}
+
 test "a date and a separator don't make a timestamp of what follows" {
   rest =
-    each("and then some words", "09:30:00 UTC", "09:30:00 +01:00", "09:30+01:00", "09:30:00 AM")
+    each("and then some words", "09:30:00 UTC", "09:30:00 +01:00", "09:30 +01:00", "09:30:00 AM")
   var profile = Profile.new(["only"])
   profile.add(["2027-01-06{each(" ", "T")}{rest}"])
   expect profile.report(1).columns[0].proposal?.kind == :text

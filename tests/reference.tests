@@ -114,6 +114,7 @@ fn is_timestamp(value: Str) -> Bool {
   zone_start = rest.find_where(byte => byte is 'Z' | 'z' | '+' | '-') else return false
   offset = zone_minutes(rest[zone_start..]) else return false
   var clock = copy rest[..zone_start]
+  if has_shape(clock, "99:99") { clock.extend(":00") }
   if clock.size < 8 { return false }
 
   is_leap_second = clock[6..].starts_with("60")
