@@ -99,6 +99,10 @@ shows the most detailed pattern that its values have in common:
 |-|-|-|-|
 | Exactly these | Any number of letters, a dash and any number of digits | Letters, digits and symbols, in any order, with at least one of each | Anything |
 
+When a report has to generalize and patterns are equally rare, the one whose first value came later
+counts as the rarer. They're generalized only as far down that order as `max_patterns` requires. So
+the order of the rows may decide a tie.
+
 Each value is counted under just one pattern, so `A+-9+` leaves out those that are listed under
 `AA-9999`. If a column has more than `max_tracked_patterns` patterns, a value may be generalized
 before its pattern turns out to be common. That pattern's `max_missed` says how short its count could
@@ -143,6 +147,8 @@ For any text, in rows that are added, skipped and merged in any way:
   miss when two fit equally many.
 - That each value is counted under a pattern that it matches, which patterns are generalized and how
   far, their examples, and that `max_missed` is large enough.
+- That a merge shows the same patterns, counts and examples as one pass, ties included, so long as
+  the column's patterns can all be tracked.
 - That columns keep their names, the defaults, what the printed report says, and the demo.
 
 tests/reference.tests says what each value fits and matches, and shares no code with the package.

@@ -51,8 +51,39 @@ test "rare patterns are generalized, and blanks have none" {
 test "a rare pattern isn't generalized if there's nothing for it to join" {
   amounts = List.filled_by(8, index => "7".repeat(index + 1))
   profile = one_column(amounts + ["n/a"])
-  expect profile.report(1).columns[0].patterns.map(line => "{line.count} {line.pattern}")
-    == ["8 9+", "1 A/A"]
+  expect pattern_lines(profile, 2) == ["8 9+ @1", "1 A/A @9"]
+
+  // With only one line to save, the last two patterns join each other, and that's enough.
+  expect pattern_lines(profile).join(", ")
+    == `2 * @8, 1 9 @1, 1 99 @2, 1 999 @3, 1 9999 @4, 1 99999 @5, 1 9{6} @6, 1 9{7} @7`
+}
+
+fn pattern_lines(profile: Profile, max_patterns: PatternLimit = 8) -> List<Text> {
+  profile.report(1, max_patterns).columns[0].patterns
+    .map(line => "{line.count} {line.pattern} @{line.example.row}")
+}
+
+test "of equally rare patterns, the latest is generalized, wherever the table is split" {
+  values: List<Text> = ["AB12", "AB-12", "12.5", "AB12", "AB-12", "12.5", "?"]
+  split = each(0..=7)
+  var merged = one_column(values[..split])
+  merged.merge(one_column(values[split..]))
+  expect pattern_lines(merged, 3) == ["3 * @3", "2 AA99 @1", "2 AA-99 @2"]
+  expect merged.report(1, 3) == one_column(values).report(1, 3)
+}
+
+test "a stray value costs only the last of eight tied patterns" {
+  tied: List<Text> = ["AB1234", "AB-1234", "1234", "12.50", "AB 12", "A/1", "ab_cd", "(12)"]
+  expect pattern_lines(one_column(List.filled_by(8000, index => tied[index % 8]) + ["?"])) == [
+    "1001 * @8",
+    "1000 AA9999 @1",
+    "1000 AA-9999 @2",
+    "1000 9999 @3",
+    "1000 99.99 @4",
+    "1000 AA␣99 @5",
+    "1000 A/9 @6",
+    "1000 AA_AA @7",
+  ]
 }
 
 fn near_miss_of(values: Str, tolerance: Tolerance) -> Type? {
@@ -105,7 +136,7 @@ fn words_of_each_length(count: Size) -> List<Text> {
 
 test "a report has up to 8 patterns by default" {
   expect one_column(words_of_each_length(8)).report(1).columns[0].patterns.size == 8
-  expect one_column(words_of_each_length(9)).report(1).columns[0].patterns.size == 1
+  expect one_column(words_of_each_length(9)).report(1).columns[0].patterns.size == 8
 }
 
 test "a profile keeps 5 examples and 256 patterns by default, and has no blank markers" {

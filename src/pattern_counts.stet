@@ -223,7 +223,7 @@ pub fn PatternCounts.summary(self, limit: PatternLimit) -> List<PatternCount> {
   claim result.size <= limit
   claim is_commonest_first(result)
 
-  left = @with_counts_above(@cutoff(limit))
+  left = @generalized_at(@cutoff(limit))
   detailed = @shared_patterns(left)
   var lines = left.tallies.map((general, tally) => {
     pattern = detailed.get(general) else general
@@ -258,35 +258,51 @@ fn PatternCounts.shared_patterns(self, left: PatternCounts) -> Map<Pattern, Patt
   shared
 }
 
-// Finds a low count such that few enough patterns are left once all up to it are generalized. Each
-// try starts afresh. Generalizing one pattern at a time would send each all the way to `*` before
-// the others like it had joined it.
-fn PatternCounts.cutoff(self, limit: PatternLimit) -> Int {
-  claim if @with_counts_above(result) returns left { left.tallies.size <= limit }
+// Where a report starts to generalize. A pattern is rare if it has a lower count than this, or the
+// same count and no value before this row.
+data Cutoff { count: Size, row: Size = 0 }
 
-  if @tallies.size <= limit { return 0 }
+fn Cutoff.covers(self, tally: Tally) -> Bool {
+  tally.count < @count or (tally.count == @count and tally.example.row >= @row)
+}
 
-  var too_low = 0, enough: Int = @total
+// Finds the cutoff that generalizes least and leaves few enough patterns: first its count, and then
+// its row. Each try starts afresh. Generalizing one pattern at a time would send each all the way
+// to `*` before the others like it had joined it.
+fn PatternCounts.cutoff(self, limit: PatternLimit) -> Cutoff {
+  claim if @generalized_at(result) returns left { left.tallies.size <= limit }
+
+  if @tallies.size <= limit { return Cutoff { count: 0 } }
+
+  // The total is always enough, because only `*` is left once every count is generalized.
+  count = least_enough(@total, tried => @is_enough(Cutoff { count: tried }, limit))
+  rows = @tallies.map((_, tally) => tally.example.row).sorted().reversed() + [0]
+  at = least_enough(rows.size - 1, tried => @is_enough(Cutoff { count, row: rows[tried] }, limit))
+  Cutoff { count, row: rows[at] }
+}
+
+fn PatternCounts.is_enough(self, cutoff: Cutoff, limit: PatternLimit) -> Bool {
+  @generalized_at(cutoff).tallies.size <= limit
+}
+
+// A binary search from 0 to `most`, which has to be enough itself.
+fn least_enough(most: Size, is_enough: fn(Size) -> Bool) -> Size {
+  var too_low = -1, enough = most
   while enough - too_low > 1 {
-    // This holds at first because only `*` is left once every count is generalized.
-    invariant if @with_counts_above(enough) returns left { left.tallies.size <= limit }
+    invariant enough == most or is_enough(enough)
 
     middle = (too_low + enough) / 2
-    if @with_counts_above(middle).tallies.size <= limit {
-      enough = middle
-    } else {
-      too_low = middle
-    }
+    if is_enough(middle) { enough = middle } else { too_low = middle }
   }
 
   enough
 }
 
-fn PatternCounts.with_counts_above(self, cutoff: Int) -> PatternCounts {
+fn PatternCounts.generalized_at(self, cutoff: Cutoff) -> PatternCounts {
   claim result.total == @total and result.tallies.size <= @tallies.size
-  claim if cutoff >= @total { result.tallies.size <= 1 }
+  claim if cutoff == Cutoff { count: @total } { result.tallies.size <= 1 }
 
   var counts = self
-  counts.generalize(tally => tally.count <= cutoff)
+  counts.generalize(tally => cutoff.covers(tally))
   counts
 }

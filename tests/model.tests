@@ -175,6 +175,28 @@ test "patterns that don't all fit in a report keep as much detail as their value
   check_patterns(profile.report(1, shown).columns[0], values, Cell.all.size, shown)
 }
 
+test "merging shows the same patterns as one pass, ties included" (
+  parts: List<List<Cell>>,
+  shown: FewLines,
+) {
+  // There's only just room to track every pattern.
+  cells = parts.flat_map(part => part).filter(cell => not is_blank(cell.value))
+  tracked = max(1, Set.of(cells.map(cell => cell.patterns)).size)
+  empty = Profile.new(["only"], Options { max_tracked_patterns: tracked, blank_markers: ["NULL"] })
+  var merged = copy empty, whole = copy empty
+  for part in parts {
+    var later = copy empty
+    for cell in part {
+      later.add([cell.value])
+      whole.add([cell.value])
+    }
+
+    merged.merge(later)
+  }
+
+  expect merged.report(1, shown) == whole.report(1, shown)
+}
+
 fn join_last(edit parts: List<Profile>) {
   later = parts.remove(parts.size - 1)
   parts[parts.size - 1].merge(later)
@@ -249,7 +271,14 @@ fn check_patterns(column: ColumnReport, values: [Entry], tracked: Int, shown: In
   expect lines.map(line => (-line.count, line.example.row)).is_sorted()
 
   distinct = Set.of(values.map(entry => entry.patterns[0])).size
-  if distinct <= tracked { check_exact_patterns(lines, values) }
+  if distinct <= tracked {
+    check_exact_patterns(lines, values)
+    expect lines.map(line => (-line.count, Int(line.example.row))) == expected_ranks(values, shown)
+
+    // Whatever the rule for ties, no line is given up that the report had room for.
+    expect lines.size == min(distinct, shown)
+  }
+
   if distinct <= min(tracked, shown) { expect lines.all(line => line.pattern.detail == :exact) }
 
   for line in lines {
@@ -284,4 +313,35 @@ fn check_exact_patterns(lines: [PatternCount], values: [Entry]) {
     expect listed[index]
       == counted[0].patterns.first_where(pattern => counted.all(each => each.patterns.has(pattern)))
   }
+}
+
+// A group's count, negated, and its first row. So the rarer of two groups has the greater rank.
+type Rank = (Int, Int)
+
+// Gives up the rarest line, and then the next rarest, until the lines fit.
+fn expected_ranks(values: [Entry], shown: Int) -> List<Rank> {
+  var given_up: Rank = (0, 0)
+  loop {
+    ranks = ranks_kept(values, given_up)
+    if ranks.size <= shown { return ranks }
+    given_up = ranks.last_where(rank => rank < given_up) else panic("only one line can be *")
+  }
+}
+
+// Groups the values by their most detailed patterns. A group gets a line if it's commoner than
+// `given_up`, and the values that are left are grouped again with less detail.
+fn ranks_kept(values: [Entry], given_up: Rank) -> List<Rank> {
+  var ranks = List<Rank>(), left = List.filled_by(values.size, at => at)
+  for detail in 0..4 {
+    groups = left.group_by(at => values[at].patterns[detail])
+    left.clear()
+    for pattern, group in groups {
+      rank: Rank = (-group.size, values[group[0]].example.row)
+      if rank < given_up or pattern == "*" { ranks.push(rank) } else { left.extend(group) }
+    }
+
+    left.sort()
+  }
+
+  ranks.sorted()
 }
