@@ -274,8 +274,16 @@ fn PatternCounts.cutoff(self, limit: PatternLimit) -> Cutoff {
 
   if @tallies.size <= limit { return Cutoff { count: 0 } }
 
-  // The total is always enough, because only `*` is left once every count is generalized.
-  count = least_enough(@total, tried => @is_enough(Cutoff { count: tried }, limit))
+  // A try can take as long as a pass over a table of one-off patterns, so low counts go first. The
+  // total is always enough, because only `*` is left once every count is generalized.
+  var most: Size = min(1, @total)
+  while most < @total and not @is_enough(Cutoff { count: most }, limit) {
+    most = min(2 * most + 1, @total)
+  }
+
+  count = least_enough(most, tried => @is_enough(Cutoff { count: tried }, limit))
+
+  // The latest go first, and row 0 takes in every tie.
   rows = @tallies.map((_, tally) => tally.example.row).sorted().reversed() + [0]
   at = least_enough(rows.size - 1, tried => @is_enough(Cutoff { count, row: rows[tried] }, limit))
   Cutoff { count, row: rows[at] }
