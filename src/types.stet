@@ -162,10 +162,24 @@ fn calendar_type(value: [u8]) -> Type? {
 }
 
 const minutes_end = "YYYY-MM-DDTHH:MM".size
+const seconds_end = "YYYY-MM-DDTHH:MM:SS".size
+const max_zone_size = "+HH:MM".size
 
 // The seconds may be left out, but std's parser needs them.
 fn is_timestamp(value: [u8]) -> Bool {
+  claim result == spells_timestamp(value)
+
   has_zone_after_minutes = value.get(minutes_end) is some('Z' | 'z' | '+' | '-')
   if not has_zone_after_minutes { return time.parse(value) is not none }
-  time.parse(concat([value[..minutes_end], ":00", value[minutes_end..]])) is not none
+
+  zone = value[minutes_end..]
+  if zone.size > max_zone_size { return false }
+  size = seconds_end + zone.size
+
+  // An array, since the proofs rely on `narrowest_type` never running out of memory.
+  var full = [u8(0); seconds_end + max_zone_size]
+  full[..minutes_end].copy_from(value[..minutes_end])
+  full[minutes_end..seconds_end].copy_from(":00")
+  full[seconds_end..size].copy_from(zone)
+  time.parse(full[..size]) is not none
 }
