@@ -81,10 +81,8 @@ internal proof fn joining_keeps_first(
     count,
   )
 
-  kept = later.filter(entry => keep(entry.value))
   filter_join(earlier, renumbered(later, earlier_rows), entry => keep(entry.value))
   filter_ignores_rows(later, keep, earlier_rows)
-  prove renumbered(b.first, earlier_rows) == renumbered(kept, earlier_rows).first_items(count)
 }
 
 proof fn filter_ignores_rows(entries: [Example], keep: fn(Text) -> Bool, earlier_rows: Size) {
