@@ -1,19 +1,29 @@
 # Notes
 
+## Open questions
+- Has `0123,456,789` a leading zero? It would be well grouped with its zero taken off, but not with
+  another digit in the zero's place. For now the zero counts among the first group's three digits,
+  so it has none, and is an ordinary exception to the number types.
+
 ## What must always hold
 1. A column is given a type only when the share of its nonblank values that fit meets my tolerance.
-2. No narrower type would have done, unless leading zeros rule it out.
+2. No narrower type would have done in the column's layouts, unless leading zeros rule it out.
 3. Digit strings with leading zeros are never proposed as integers.
 4. Pattern counts plus blanks equal the row count exactly, even after generalizing and merging.
 5. Every value is counted under a pattern that it matches.
 6. The exceptions that I'm shown are the first rows that would fail the proposed type.
-7. Merging the profiles of a table's parts gives the same types, blanks, lengths and exceptions as
-   one pass over the whole table.
+7. Merging the profiles of a table's parts gives the same types, layouts, rivals, blanks, lengths
+   and exceptions as one pass over the whole table.
 8. No text in a table can make the package panic or loop forever.
 9. If a column holds a number with a leading zero, I'm never offered a number type for it, as its
    proposal or as its near miss.
 10. So long as a column's patterns can all be tracked, merging the profiles of a table's parts shows
     the same patterns, counts and examples as one pass, ties included.
+11. All of a column's values are judged in the layouts that its report gives. A type never meets my
+    tolerance by mixing layouts, and the exceptions are the first rows that would fail in that
+    layout.
+12. Unless I named the layout, I'm always told when another meets my tolerance and would read an
+    accepted value as a different number or day.
 
 ## Other rules
 - Values aren't trimmed, so ` 42` is text, and its pattern shows the space. A leading zero is still
@@ -21,7 +31,14 @@
   byte-order mark, and in a number such as `01.5`.
 - A blank marker has to equal the whole value, in the same case. Profiles are merged only if they
   list their markers in the same order.
-- A number that's too large for a 64-bit float is text, and so are `NaN`, `inf` and `1,000`.
+- A number that's too large for a 64-bit float is text, and so are `NaN` and `inf`.
+- A decimal comma can stand wherever a point can, so `,5` and `5,` are decimals in `1.234,5`.
+- Two layouts' numbers are compared exactly, and not as floats. So `1.500e-999` differs between
+  them, though a float would hold 0 for both.
+- Rivals are listed in the order of the layouts. Each has its value and row even if `max_examples`
+  is 0.
+- Layouts and rivals are found whatever the proposal is, even if a leading zero rules numbers out.
+  A column with no numbers gets `1234.5`, and one with no dates gets `Y-M-D`.
 - `0` and `1` are integers, and not booleans.
 - A phone number, which is a plus and 10 to 15 digits, can have a leading zero too. So `+0123456789`
   rules out the number types, where `+1234567890` is only an exception to them.
