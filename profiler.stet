@@ -8,6 +8,7 @@ must only panic explicitly
 must terminate
 
 import ./src/column
+import ./src/layouts
 import ./src/pattern
 import ./src/pattern_counts
 import ./src/report
@@ -16,6 +17,8 @@ import ./src/type_counts
 import ./src/types
 
 pub type Type = types.Type
+pub type DateLayout = layouts.DateLayout
+pub type Layouts = layouts.Layouts
 pub type Share = type_counts.Share
 pub type Tolerance = type_counts.Tolerance
 pub type Options = column.Options

@@ -1,8 +1,9 @@
 // The types that a column can be given, and which values fit them.
 
-part spelling, types_lemmas
+part local_dates, reading, spelling, types_lemmas
 
 import time
+import ./layouts { DateLayout, Layouts }
 
 pub type Type = boolean | integer | decimal | float | date | datetime | timestamp | time | text
 
@@ -37,8 +38,11 @@ pub fn Type.is_number(self) -> Bool {
 }
 
 // Whether a value could be imported as this type. Spaces around the value count as part of it.
-pub fn Type.fits(self, value: Str) -> Bool { @includes(narrowest_type(value)) }
+pub fn Type.fits(self, value: Str, layouts: Layouts = Layouts {}) -> Bool {
+  @includes(Reading.of(value).type_in(layouts))
+}
 
+// A value's narrowest type in the default layouts, 1234.5 and Y-M-D.
 pub fn narrowest_type(value: Str) -> Type {
   claim (result == :boolean) == spells_boolean(value)
   claim (result == :integer) == (spells_integer(value) and not spells_phone_number(value))

@@ -56,6 +56,27 @@ test narrowest_type {
   "24:00"                       => :text
 }
 
+// In Y-M-D, M/D/Y, D/M/Y and D.M.Y.
+fn date_types(value: Str) -> Text {
+  DateLayout.all.map(date => Reading.of(value).type_in(Layouts { date }).name).join(" ")
+}
+
+test date_types {
+  "2027-01-06"         => "date text text text"
+  "2027-01-06 9:30"    => "text text text text"
+  "2027-01-06T09:30Z"  => "timestamp timestamp timestamp timestamp"
+  "09/08/2007"         => "text date date text"
+  "12/25/2019"         => "text date text text"
+  "25/6/2027 09:30"    => "text text datetime text"
+  "6.1.2027 9:30:15.5" => "text text text datetime"
+  "29.02.2024"         => "text text text date"
+  "29.02.2027"         => "text text text text"
+  "06.01.27"           => "text text text text"
+  "6.1/2027"           => "text text text text"
+  "6-1-2027"           => "text text text text"
+  "1/6/2027 9:30 AM"   => "text text text text"
+}
+
 test has_leading_zero {
   "007"                    => true
   "00"                     => true

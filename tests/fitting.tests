@@ -1,6 +1,6 @@
 // Compares which types a value fits, as a user sees it in a report, with tests/reference.tests.
 
-import profiler { Profile, Type }
+import profiler { DateLayout, Layouts, Profile, Type }
 import ./reference
 
 fn check_value(value: Str) {
@@ -17,6 +17,11 @@ fn check_value(value: Str) {
   fitting = column.candidates.filter(each => each.fitting == 1).map(each => each.kind)
   expect (value, fitting) == (value, Type.all.filter(kind => reference.fits(kind, value)))
   expect (value, column.leading_zeros.count == 1) == (value, reference.is_padded(value))
+  for date in DateLayout.all {
+    layouts = Layouts { date }
+    expect (value, layouts, Type.all.filter(kind => kind.fits(value, layouts)))
+      == (value, layouts, Type.all.filter(kind => reference.fits(kind, value, layouts)))
+  }
 }
 
 // Checks a value, each way to cut it short, and each value that's one typing mistake away.
@@ -71,6 +76,14 @@ test "values that are nearly dates or times" {
   )
 }
 
+test "values that are nearly local dates" {
+  check_neighbors(each("09/08/2007", "1/6/2027", "12/31/0000", "29.02.2024", "6.1.2027"))
+}
+
+test "values that are nearly local dates with times" {
+  check_neighbors(each("1/6/2027 9:30", "13/1/2027 23:59:59", "6.1.2027 0:00:00.25"))
+}
+
 test "values that are nearly timestamps" {
   check_neighbors(
     each(
@@ -111,6 +124,16 @@ test "only the days that exist are dates" {
   year = each("1900", "2000", "2024", "2027")
   for month in 0..=13 {
     for day in 0..=32 { check_value("{year}-{month.zero_pad(2)}-{day.zero_pad(2)}") }
+  }
+}
+
+test "only the days that exist are local dates" {
+  (year, separator) = (each("1900", "2000", "2024", "2027"), each("/", "."))
+  for month in 0..=13 {
+    for day in [0, 1, 12, 13, 28, 29, 30, 31, 32] {
+      check_value("{day}{separator}{month}{separator}{year}")
+      check_value("{month.zero_pad(2)}{separator}{day.zero_pad(2)}{separator}{year}")
+    }
   }
 }
 

@@ -1,18 +1,18 @@
 // A value's types and patterns, written from README.md and NOTES.md. It's slow and plain, and uses
 // neither the package's code nor the parsers of numbers and times that the package calls.
 
-import profiler { Type }
+import profiler { DateLayout, Layouts, Type }
 import unicode
 
-pub fn fits(kind: Type, value: Str) -> Bool {
+pub fn fits(kind: Type, value: Str, layouts: Layouts = Layouts {}) -> Bool {
   match kind {
     :boolean => value.lower_ascii() is "true" | "false" | "t" | "f" | "yes" | "no" | "y" | "n"
     :integer => fits(:float, value) and is_digits(unsigned(value)) and is_within_64_bits(value)
     :decimal => fits(:float, value) and not value.lower_ascii().has('e')
     :float =>
       is_numeral(value) and not is_padded(value) and not is_phone(value) and is_within_float(value)
-    :date => is_date(value)
-    :datetime => is_date(value) or (after_date(value) is some(rest) and is_time(rest))
+    :date => day(value, layouts.date) is not none and not value.has(':')
+    :datetime => day(value, layouts.date) is not none
     :timestamp => is_timestamp(value)
     :time => is_time(value)
     :text => true
@@ -85,6 +85,23 @@ fn is_date(value: [u8]) -> Bool {
   }
 
   1 <= number(value[8..]) <= days
+}
+
+// Returns the day that a date or a datetime means in a layout, as YYYY-MM-DD.
+pub fn day(value: Str, layout: DateLayout) -> Text? {
+  iso = if layout == :iso { Text(value) } else { try as_iso(value, "{layout}") }
+  if not is_date(iso) and not (after_date(iso) is some(rest) and is_time(rest)) { return none }
+  iso[..10]
+}
+
+// Rewrites a date and any time after it, going by a layout's name, such as D/M/Y.
+fn as_iso(value: Str, name: Str) -> Text? {
+  (date, clock) = value.cut(' ')
+  [first, second, year] = date.split_text(name[1..2]).list() else return none
+  (month, day_of_month) = if name.starts_with("M") { (first, second) } else { (second, first) }
+  iso = "{year}-{month.pad_start(2, '0')}-{day_of_month.pad_start(2, '0')}"
+  written = clock else return iso
+  "{iso} {if written.find(':') == 1 { "0" } else { "" }}{written}"
 }
 
 // Returns what follows a date and its separator.
