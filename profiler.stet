@@ -17,6 +17,7 @@ import ./src/type_counts
 import ./src/types
 
 pub type Type = types.Type
+pub type NumberLayout = layouts.NumberLayout
 pub type DateLayout = layouts.DateLayout
 pub type Layouts = layouts.Layouts
 pub type Share = type_counts.Share

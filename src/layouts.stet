@@ -1,5 +1,15 @@
 // The ways that a table may write its numbers and dates. A tie goes to the one that's listed first.
 
+pub table NumberLayout | label: Str | group_mark: u8? | decimal_mark: u8 {
+  plain                | "1234.5"   | none            | '.'
+  comma_groups         | "1,234.5"  | ','             | '.'
+  decimal_comma        | "1.234,5"  | '.'             | ','
+}
+
+pub NumberLayout is Shown {
+  fn text(self) -> Text { @label }
+}
+
 pub table DateLayout | label: Str | separator: u8 {
   iso                | "Y-M-D"    | '-'
   month_first        | "M/D/Y"    | '/'
@@ -12,4 +22,4 @@ pub DateLayout is Shown {
 }
 
 // The layouts that all of a column's values are judged in.
-pub data Layouts { date: DateLayout = :iso }
+pub data Layouts { number: NumberLayout = :plain, date: DateLayout = :iso }

@@ -1,9 +1,9 @@
 // The types that a column can be given, and which values fit them.
 
-part local_dates, reading, spelling, types_lemmas
+part local_dates, local_numbers, reading, spelling, types_lemmas
 
 import time
-import ./layouts { DateLayout, Layouts }
+import ./layouts { DateLayout, Layouts, NumberLayout }
 
 pub type Type = boolean | integer | decimal | float | date | datetime | timestamp | time | text
 
@@ -135,7 +135,7 @@ fn skip_sign(value: [u8], at: Size) -> Int {
 // A number with no exponent needs more digits than this to be too large for an F64.
 const safe_float_digits = 308
 
-fn number_type(value: Str, numeral: Numeral) -> Type {
+fn number_type(value: [u8], numeral: Numeral) -> Type {
   if numeral.has_leading_zero or is_phone_number(value) { return :text }
   if value.to_int() is not none { return :integer }
 

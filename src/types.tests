@@ -56,6 +56,31 @@ test narrowest_type {
   "24:00"                       => :text
 }
 
+// In 1234.5, 1,234.5 and 1.234,5.
+fn number_types(value: Str) -> Text {
+  NumberLayout.all.map(number => Reading.of(value).type_in(Layouts { number }).name).join(" ")
+}
+
+test number_types {
+  "1234"            => "integer integer integer"
+  "1234.5"          => "decimal decimal text"
+  "1234,5"          => "text text decimal"
+  "1,008.15"        => "text decimal text"
+  "1.008,15"        => "text text decimal"
+  "1.500"           => "decimal decimal integer"
+  "-1,500"          => "text integer decimal"
+  "0.500"           => "decimal decimal text"
+  "0,500"           => "text text decimal"
+  "5,"              => "text text decimal"
+  "1.500e305"       => "float float float"
+  "1.500e306"       => "float float text"
+  "1e1,000"         => "text text text"
+  "+1,234,567,890"  => "text text text"
+  "192.168.100.200" => "text text integer"
+  "1 234"           => "text text text"
+  "$1,234"          => "text text text"
+}
+
 // In Y-M-D, M/D/Y, D/M/Y and D.M.Y.
 fn date_types(value: Str) -> Text {
   DateLayout.all.map(date => Reading.of(value).type_in(Layouts { date }).name).join(" ")

@@ -1,7 +1,14 @@
 // Compares which types a value fits, as a user sees it in a report, with tests/reference.tests.
 
-import profiler { DateLayout, Layouts, Profile, Type }
+import profiler { Layouts, Profile, Type }
 import ./reference
+
+// Between them, these have every layout but the defaults.
+const other_layouts = [
+  Layouts { number: :comma_groups, date: :month_first },
+  Layouts { number: :plain, date: :day_first },
+  Layouts { number: :decimal_comma, date: :dotted },
+]
 
 fn check_value(value: Str) {
   var profile = Profile.new(["only"])
@@ -17,8 +24,7 @@ fn check_value(value: Str) {
   fitting = column.candidates.filter(each => each.fitting == 1).map(each => each.kind)
   expect (value, fitting) == (value, Type.all.filter(kind => reference.fits(kind, value)))
   expect (value, column.leading_zeros.count == 1) == (value, reference.is_padded(value))
-  for date in DateLayout.all {
-    layouts = Layouts { date }
+  for layouts in other_layouts {
     expect (value, layouts, Type.all.filter(kind => kind.fits(value, layouts)))
       == (value, layouts, Type.all.filter(kind => reference.fits(kind, value, layouts)))
   }
@@ -43,6 +49,16 @@ test "values that are nearly numbers" {
   check_neighbors(
     each("0", "-17", "+3", "19.99", "-.5", "5.", "1.5e-7", " -01.5 ", "0x1F", "1_000")
   )
+}
+
+test "values that are nearly local numbers" {
+  check_neighbors(
+    each("1,008.15", "-12.345.678,9", "+100,000", "0.500", "1.500e3", "1,5e-7", ",5", "1,23,456")
+  )
+}
+
+test "local numbers at the ends of their ranges" {
+  check_neighbors(each("-9,223,372,036,854,775,808", "+1.234.567.890", "1.797,6e305"))
 }
 
 test "values that are nearly phone numbers" {

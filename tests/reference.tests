@@ -1,22 +1,46 @@
 // A value's types and patterns, written from README.md and NOTES.md. It's slow and plain, and uses
 // neither the package's code nor the parsers of numbers and times that the package calls.
 
-import profiler { DateLayout, Layouts, Type }
+import profiler { DateLayout, Layouts, NumberLayout, Type }
 import unicode
 
 pub fn fits(kind: Type, value: Str, layouts: Layouts = Layouts {}) -> Bool {
   match kind {
     :boolean => value.lower_ascii() is "true" | "false" | "t" | "f" | "yes" | "no" | "y" | "n"
-    :integer => fits(:float, value) and is_digits(unsigned(value)) and is_within_64_bits(value)
-    :decimal => fits(:float, value) and not value.lower_ascii().has('e')
-    :float =>
-      is_numeral(value) and not is_padded(value) and not is_phone(value) and is_within_float(value)
+    :integer | :decimal | :float =>
+      as_plain(value, layouts.number) is some(plain) and fits_plain(kind, plain)
     :date => day(value, layouts.date) is not none and not value.has(':')
     :datetime => day(value, layouts.date) is not none
     :timestamp => is_timestamp(value)
     :time => is_time(value)
     :text => true
   }
+}
+
+fn fits_plain(kind: Type, value: Str) -> Bool {
+  is_float =
+    is_numeral(value) and not is_padded(value) and not is_phone(value) and is_within_float(value)
+  match kind {
+    :integer => is_float and is_digits(unsigned(value)) and is_within_64_bits(value)
+    :decimal => is_float and not value.lower_ascii().has('e')
+    else => is_float
+  }
+}
+
+// Rewrites a value as in 1234.5, going by a layout's name. Returns none if it's badly grouped.
+fn as_plain(value: Str, layout: NumberLayout) -> Text? {
+  name = "{layout}"
+  if name == "1234.5" { return value }
+  (group_mark, decimal_mark) = (name[1..2], name[5..6])
+  lower = unsigned(value).lower_ascii()
+  (whole, _) = lower.cut('e').0.cut_text(decimal_mark)
+  groups = whole.split_text(group_mark).list()
+  is_well_grouped = groups.size == value.count(group_mark) + 1
+    and ["9", "99", "999"].any(shape => has_shape(groups[0], shape))
+    and not groups[0].starts_with("0")
+    and groups[1..].all(group => has_shape(group, "999"))
+  if value.contains(group_mark) and not is_well_grouped { return none }
+  value.replace(group_mark, "").replace(decimal_mark, ".")
 }
 
 // Whether a value is a number with a leading zero, perhaps with whitespace around it.

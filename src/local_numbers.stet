@@ -1,0 +1,46 @@
+// Numbers with group marks or a decimal comma, such as 1,008.15 and 1.008,15.
+
+part of types
+
+const number_bytes = ascii_set("0123456789+-.,eE")
+
+// Whether a value could be a number, and has a point or a comma. The layouts agree on any other.
+fn may_be_marked_number(value: [u8]) -> Bool {
+  value.skip(0, number_bytes) == value.size and value.any(byte => byte is '.' | ',')
+}
+
+fn number_type_in(value: [u8], layout: NumberLayout) -> Type? {
+  // 0,500 is never five hundred.
+  if is_grouped(value, layout) and value.get(skip_sign(value, 0)) == '0' { return none }
+
+  plain = try in_plain_layout(value, layout)
+  kind = number_type(plain, try read_numeral(plain))
+  if kind.is_number() { kind } else { none }
+}
+
+fn is_grouped(value: [u8], layout: NumberLayout) -> Bool {
+  value.any(byte => byte == layout.group_mark)
+}
+
+// Removes a value's group marks, and makes its decimal mark a point. Returns none if a group mark
+// is out of place.
+fn in_plain_layout(value: [u8], layout: NumberLayout) -> List<u8>? {
+  if is_grouped(value, layout) and not has_groups_of_three(value[skip_sign(value, 0)..], layout) {
+    return none
+  }
+
+  value
+    .filter(byte => byte != layout.group_mark)
+    .map(byte => if byte == layout.decimal_mark { u8('.') } else { byte })
+}
+
+// Counting back from the end of the whole part, every fourth byte has to be a mark, and no other.
+fn has_groups_of_three(number: [u8], layout: NumberLayout) -> Bool {
+  end = number.find_where(byte => not byte.is_digit() and byte != layout.group_mark)
+    else number.size
+  for at, byte in number {
+    if (byte == layout.group_mark) != (at < end and (end - at) % 4 == 0) { return false }
+  }
+
+  end % 4 != 0  // The first group can't be empty.
+}
