@@ -18,12 +18,23 @@ fn number_type_in(value: [u8], layout: NumberLayout) -> Type? {
   if kind.is_number() { kind } else { none }
 }
 
+fn is_padded_in_any_layout(value: [u8]) -> Bool {
+  if value[skip_sign(value, 0)..] is not ['0', '0'..='9', ..] { return false }
+  if read_numeral(value) is not none { return true }
+  may_be_marked_number(value)
+    and (is_numeral_in(value, :comma_groups) or is_numeral_in(value, :decimal_comma))
+}
+
+fn is_numeral_in(value: [u8], layout: NumberLayout) -> Bool {
+  in_plain_layout(value, layout) is some(plain) and read_numeral(plain) is not none
+}
+
 fn is_grouped(value: [u8], layout: NumberLayout) -> Bool {
   value.any(byte => byte == layout.group_mark)
 }
 
 // Removes a value's group marks, and makes its decimal mark a point. Returns none if a group mark
-// is out of place.
+// is out of place. The first group may start with 0, so that a leading zero can be noticed.
 fn in_plain_layout(value: [u8], layout: NumberLayout) -> List<u8>? {
   if is_grouped(value, layout) and not has_groups_of_three(value[skip_sign(value, 0)..], layout) {
     return none

@@ -81,8 +81,7 @@ pub fn has_leading_zero(value: Str) -> Bool {
   proof number_lies_between_whitespace(value)
   start = value.bytes.find_where(is_visible_ascii) else return false
   end = (value.bytes.find_last_where(is_visible_ascii) else never) + 1
-  is_padded = read_numeral(value.bytes[start..end]) is some(numeral) and numeral.has_leading_zero
-  if not is_padded { return false }
+  if not is_padded_in_any_layout(value.bytes[start..end]) { return false }
   proof utf8_part(value, 0, start)
   proof utf8_part(value, end, value.size)
   prove (value[..start].is_blank() and value[end..].is_blank())

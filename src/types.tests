@@ -115,6 +115,16 @@ test has_leading_zero {
   "0.5"                    => false
   "100"                    => false
   "08:30"                  => false
+  "01,5"                   => true
+  "012,345"                => true
+  " -012,345,678.9 "       => true
+  "01.234.567,8"           => true
+  "0.500"                  => false
+  "0,500"                  => false
+  "0,500,000"              => false
+  "0123,456,789"           => false
+  "06.01.27"               => false
+  "06.01.2027"             => false
   "01-A"                   => false
 }
 

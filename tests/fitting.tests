@@ -57,6 +57,10 @@ test "values that are nearly local numbers" {
   )
 }
 
+test "values that nearly have a leading zero in a local layout" {
+  check_neighbors(each("01,5", " -012,345.6 ", "01.234.567,8e1", "0,123,456"))
+}
+
 test "local numbers at the ends of their ranges" {
   check_neighbors(each("-9,223,372,036,854,775,808", "+1.234.567.890", "1.797,6e305"))
 }

@@ -43,10 +43,14 @@ fn as_plain(value: Str, layout: NumberLayout) -> Text? {
   value.replace(group_mark, "").replace(decimal_mark, ".")
 }
 
-// Whether a value is a number with a leading zero, perhaps with whitespace around it.
+// Whether a value is a number with a leading zero in any layout, perhaps with whitespace around it.
 pub fn is_padded(value: Str) -> Bool {
   trimmed = unicode.trim_where(value, char => "{char}".is_blank())
-  is_numeral(trimmed) and unsigned(trimmed).bytes is ['0', '0'..='9', ..]
+  if unsigned(trimmed).bytes is not ['0', '0'..='9', ..] { return false }
+  without_zero = "1{unsigned(trimmed)[1..]}"
+  NumberLayout.all.any(
+    layout => as_plain(without_zero, layout) is some(plain) and is_numeral(plain)
+  )
 }
 
 fn unsigned(value: Str) -> Str { value.strip_prefix("-") else value.trim_prefix("+") }
