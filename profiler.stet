@@ -184,7 +184,15 @@ fn Profile.last_row(self) -> Int { @rows + @skipped_rows }
 // have to fit its type, such as 0.99. You can ask again with another, or add more rows.
 //
 // If a column has more than `max_patterns` patterns, the rare ones are generalized.
-pub fn Profile.report(self, tolerance: Tolerance, max_patterns: PatternLimit = 8) -> Report {
+//
+// A `number_layout` or a `date_layout` is used for every column, however few values fit it.
+pub fn Profile.report(
+  self,
+  tolerance: Tolerance,
+  max_patterns: PatternLimit = 8,
+  number_layout: NumberLayout? = none,
+  date_layout: DateLayout? = none,
+) -> Report {
   claim never panics
   claim result.rows == @rows and result.skipped_rows == @skipped_rows
   claim result.columns.size == @columns.size
@@ -196,7 +204,7 @@ pub fn Profile.report(self, tolerance: Tolerance, max_patterns: PatternLimit = 8
   claim every each in result.columns { each.patterns.size <= max_patterns }
   claim every each in result.columns { pattern_counts.is_commonest_first(each.patterns) }
   claim every index, each in result.columns {
-    type_counts.is_right_proposal(each.proposal?.kind, @values(index), tolerance)
+    type_counts.is_right_proposal(each.proposal?.kind, @values(index), tolerance, each.layouts)
   }
 
   // The exceptions are the first rows that would fail, and the counts beside them are exact.
@@ -232,13 +240,13 @@ pub fn Profile.report(self, tolerance: Tolerance, max_patterns: PatternLimit = 8
   // At a tolerance of 1, following a proposal loses no row.
   claim every index, each in result.columns {
     if tolerance == 1 and each.proposal is some(proposal) {
-      every value in @values(index) { proposal.kind.includes(types.type_of(value)) }
+      every value in @values(index) { proposal.kind.includes(types.type_of(value, each.layouts)) }
     }
   }
 
   Report {
     rows: @rows,
     skipped_rows: @skipped_rows,
-    columns: @columns.map(each => each.report(tolerance, max_patterns)),
+    columns: @columns.map(each => each.report(tolerance, max_patterns, number_layout, date_layout)),
   }
 }

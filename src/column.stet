@@ -1,5 +1,6 @@
 // What's known about one column, and its part of the report.
 
+import ./layouts { DateLayout, Layouts, NumberLayout }
 import ./pattern_counts { PatternCounts, PatternLimit }
 import ./report { Candidate, ColumnReport, LengthCount }
 import ./sample { Example, ends_by, max_rows, renumbered }
@@ -116,24 +117,32 @@ pub fn Column.merge(edit self, later: Column, earlier_rows: Size, options: Optio
   @patterns.merge(later.patterns, earlier_rows, options.max_tracked_patterns)
 }
 
-pub fn Column.report(self, tolerance: Tolerance, max_patterns: PatternLimit) -> ColumnReport {
+pub fn Column.report(
+  self,
+  tolerance: Tolerance,
+  max_patterns: PatternLimit,
+  number_layout: NumberLayout?,
+  date_layout: DateLayout?,
+) -> ColumnReport {
   claim result.blanks == @rows() - @entries().size
   claim result.patterns.sum(line => line.count) + result.blanks == @rows()
   claim result.patterns.size <= max_patterns
   claim pattern_counts.is_commonest_first(result.patterns)
-  claim is_right_proposal(result.proposal?.kind, @values(), tolerance)
+  claim is_right_proposal(result.proposal?.kind, @values(), tolerance, result.layouts)
   claim are_right_lengths(result.lengths, @entries())
   claim has_right_counts(result, @entries(), @max_examples())
 
+  layouts = Layouts { number: number_layout else :plain, date: date_layout else :iso }
   ColumnReport {
     name: @name,
     blanks: @blanks,
     nonblanks: @types.total,
-    proposal: @types.propose(tolerance).map(kind => @candidate(kind)),
-    candidates: Type.all.map(kind => @candidate(kind)),
+    proposal: @types.propose(tolerance, layouts).map(kind => @candidate(kind, layouts)),
+    candidates: Type.all.map(kind => @candidate(kind, layouts)),
     leading_zeros: @types.leading_zeros,
     lengths: @length_counts(),
     patterns: @patterns.summary(max_patterns),
+    layouts,
   }
 }
 
@@ -150,10 +159,14 @@ fn Column.length_counts(self) -> List<LengthCount> {
   counts.sorted_by(each => each.length)
 }
 
-fn Column.candidate(self, kind: Type) -> Candidate {
-  claim result.kind == kind and is_right_candidate(result, @entries(), @max_examples())
+fn Column.candidate(self, kind: Type, layouts: Layouts) -> Candidate {
+  claim result.kind == kind and is_right_candidate(result, @entries(), layouts, @max_examples())
 
-  Candidate { kind, fitting: @types.fitting(kind), exceptions: @types.exceptions(kind) }
+  Candidate {
+    kind,
+    fitting: @types.fitting(kind, layouts),
+    exceptions: @types.exceptions(kind, layouts),
+  }
 }
 
 // The rules for a column's counts and examples, in terms of all its nonblank values and their rows.
@@ -161,16 +174,23 @@ pub spec fn has_right_counts(found: ColumnReport, entries: [Example], max_exampl
   found.nonblanks == entries.size
     and found.leading_zeros.is_of(type_counts.zero_padded(entries), max_examples)
     and found.candidates.map(each => each.kind) == Type.all
-    and every each in found.candidates { is_right_candidate(each, entries, max_examples) }
+    and every each in found.candidates {
+      is_right_candidate(each, entries, found.layouts, max_examples)
+    }
     and if found.proposal is some(proposal) {
-      is_right_candidate(proposal, entries, max_examples)
+      is_right_candidate(proposal, entries, found.layouts, max_examples)
     } else {
       true
     }
 }
 
-spec fn is_right_candidate(candidate: Candidate, entries: [Example], max_examples: Size) -> Bool {
-  failing = type_counts.failing(entries, candidate.kind)
+spec fn is_right_candidate(
+  candidate: Candidate,
+  entries: [Example],
+  layouts: Layouts,
+  max_examples: Size,
+) -> Bool {
+  failing = type_counts.failing(entries, candidate.kind, layouts)
   candidate.fitting == entries.size - failing.size
     and candidate.exceptions.is_of(failing, max_examples)
 }

@@ -1,6 +1,7 @@
 // What a profile has found, as plain data, and as text for a person to read.
 
 import unicode
+import ./layouts { Layouts }
 import ./pattern { visible }
 import ./pattern_counts { PatternCount }
 import ./sample { Example, Sample }
@@ -22,6 +23,9 @@ pub data ColumnReport {
   leading_zeros: Sample,         // Any of these rules out integer, decimal and float.
   lengths: List<LengthCount>,    // Of the nonblank values, shortest first.
   patterns: List<PatternCount>,  // Commonest first. Each nonblank value is counted under just one.
+
+  // The proposal and every candidate are judged in these.
+  layouts: Layouts = Layouts {},
 }
 
 // How well a type suits a column. A blank neither fits nor is an exception.

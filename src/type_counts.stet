@@ -1,7 +1,8 @@
 // Counts a column's nonblank values by type, and proposes a type for the column.
 
+import ./layouts { Layouts }
 import ./sample { Example, Sample, ends_by, is_in_row_order, max_rows, renumbered }
-import ./types { Type, has_leading_zero, narrowest_type, type_of, would_lose_zero }
+import ./types { Reading, Type, has_leading_zero, reading_of, type_of, would_lose_zero }
 
 // The least share of a column's nonblank values that have to fit its type. 1 allows no exceptions.
 pub type Tolerance = Share where 0 < it <= 1
@@ -10,10 +11,11 @@ pub type Share = Decimal(9)
 
 const whole = Share(1).units
 
-// Each value is counted once, under its narrowest type. Every type keeps examples, since which
-// values are exceptions isn't known until the last row has gone by.
+// Each value is counted once, under its reading, of which there are only a few dozen. Every
+// reading keeps examples, since which values are exceptions isn't known until a report is asked
+// for.
 pub type TypeCounts {
-  by_type: [Sample; Type.all.size] = [Sample {}; Type.all.size],
+  by_reading: Map<Reading, Sample> = Map(),
   pub readonly leading_zeros: Sample = Sample {},
   pub readonly total: Size = 0,
   pub readonly max_examples: Size,
@@ -22,18 +24,18 @@ pub type TypeCounts {
   claim @total == @entries.size and is_in_row_order(@entries)
   claim every entry in @entries { entry.row >= 1 }
   claim @leading_zeros.is_of(zero_padded(@entries), @max_examples)
-  claim every kind: Type {
-    @by_type[Int(kind)].is_of(of_type(@entries, kind), @max_examples)
+  claim every reading: Reading {
+    (@by_reading.get(reading) else Sample {}).is_of(read_as(@entries, reading), @max_examples)
   }
 
 pub spec fn TypeCounts.values(self) -> [Text] { @entries.map(entry => entry.value) }
 
-spec fn of_type(entries: [Example], kind: Type) -> [Example] {
-  entries.filter(entry => type_of(entry.value) == kind)
+spec fn read_as(entries: [Example], reading: Reading) -> [Example] {
+  entries.filter(entry => reading_of(entry.value) == reading)
 }
 
-pub spec fn failing(entries: [Example], candidate: Type) -> [Example] {
-  entries.filter(entry => not candidate.includes(type_of(entry.value)))
+pub spec fn failing(entries: [Example], candidate: Type, layouts: Layouts) -> [Example] {
+  entries.filter(entry => not candidate.includes(type_of(entry.value, layouts)))
 }
 
 pub spec fn zero_padded(entries: [Example]) -> [Example] {
@@ -51,7 +53,7 @@ pub fn TypeCounts.add(edit self, row: Size, value: Str) {
   claim @entries == old @entries + [Example { row, value }]
   claim @max_examples == old @max_examples
 
-  @by_type[Int(narrowest_type(value))].add(row, value, @max_examples)
+  @by_reading.get_or_insert(Reading.of(value), Sample {}).add(row, value, @max_examples)
   if has_leading_zero(value) { @leading_zeros.add(row, value, @max_examples) }
   @total += 1
   @entries = proof_only(@entries + [Example { row, value }])
@@ -64,15 +66,8 @@ pub fn TypeCounts.merge(edit self, later: TypeCounts, earlier_rows: Size) {
   claim @entries == old @entries + renumbered(later.entries, earlier_rows)
   claim @max_examples == old @max_examples
 
-  for index, other in later.by_type {
-    invariant every at in 0..index {
-      @by_type[at].is_joined((old @by_type)[at], later.by_type[at], earlier_rows, @max_examples)
-    }
-
-    invariant every at in index..Type.all.size { identical(@by_type[at], (old @by_type)[at]) }
-
-    prove other.is_of(of_type(later.entries, Type.all[index]), @max_examples)
-    @by_type[index].append(other, earlier_rows, @max_examples)
+  for reading, other in later.by_reading {
+    @by_reading.get_or_insert(reading, Sample {}).append(other, earlier_rows, @max_examples)
   }
 
   @leading_zeros.append(later.leading_zeros, earlier_rows, @max_examples)
@@ -89,95 +84,51 @@ pub fn TypeCounts.merge(edit self, later: TypeCounts, earlier_rows: Size) {
     earlier_rows,
     @max_examples,
   )
-  prove every kind: Type {
-    @by_type[Int(kind)].is_of(of_type(@entries, kind), @max_examples)
-  } by {
-    sample.joining_keeps_first(
-      @by_type[Int(kind)],
-      (old @by_type)[Int(kind)],
-      later.by_type[Int(kind)],
-      old @entries,
-      later.entries,
-      value => type_of(value) == kind,
-      earlier_rows,
-      @max_examples,
-    )
-  }
 }
 
 // How many of the values fit a type.
-pub fn TypeCounts.fitting(self, candidate: Type) -> Int {
-  claim result == @values().count(value => candidate.includes(type_of(value)))
+pub fn TypeCounts.fitting(self, candidate: Type, layouts: Layouts) -> Int {
+  claim result == @values().count(value => candidate.includes(type_of(value, layouts)))
 
-  prove every kind: Type {
-    @by_type[Int(kind)].count == @values().count(value => type_of(value) == kind)
+  var count = 0
+  for reading, each in @by_reading {
+    if candidate.includes(reading.type_in(layouts)) { count += each.count }
   }
 
-  Type.all.sum(each => if candidate.includes(each) { @by_type[Int(each)].count } else { 0 })
+  count
 }
 
 // The values that don't fit a type.
-pub fn TypeCounts.exceptions(self, candidate: Type) -> Sample {
-  claim result.is_of(failing(@entries, candidate), @max_examples)
+pub fn TypeCounts.exceptions(self, candidate: Type, layouts: Layouts) -> Sample {
+  claim result.is_of(failing(@entries, candidate, layouts), @max_examples)
 
   var exceptions = Sample {}
-  for done, each in Type.all {
-    invariant exceptions.is_of(failing_among(@entries, candidate, done), @max_examples)
-
-    spec both = failing_among(@entries, candidate, done + 1)
-    prove Int(each) == done
-    proof one_more_type(@entries, candidate, each)
-    if not candidate.includes(each) {
-      proof sample.parts_have_first(
-        exceptions,
-        @by_type[Int(each)],
-        both,
-        entry => type_of(entry.value) == each,
-        @max_examples,
-      )
-      exceptions.merge(@by_type[Int(each)], @max_examples, proof_only(both))
+  for reading, each in @by_reading {
+    if not candidate.includes(reading.type_in(layouts)) {
+      exceptions.merge(each, @max_examples, proof_only(@entries))
     }
   }
 
-  prove failing_among(@entries, candidate, Type.all.size) == failing(@entries, candidate)
   exceptions
 }
 
-// The failing entries whose own types are among the first `kinds` of `Type.all`.
-spec fn failing_among(entries: [Example], candidate: Type, kinds: Int) -> [Example] {
-  claim if is_in_row_order(entries) { is_in_row_order(result) }
-
-  entries.filter(
-    entry => not candidate.includes(type_of(entry.value)) and Int(type_of(entry.value)) < kinds
-  )
-}
-
-proof fn one_more_type(entries: [Example], candidate: Type, kind: Type) {
-  spec before = failing_among(entries, candidate, Int(kind))
-  spec after = failing_among(entries, candidate, Int(kind) + 1)
-
-  claim if candidate.includes(kind) { after == before }
-  claim after.filter(entry => type_of(entry.value) != kind) == before
-  claim if not candidate.includes(kind) { of_type(after, kind) == of_type(entries, kind) }
-}
-
 // Returns the narrowest type that's allowed, or none if there are no values to go by.
-pub fn TypeCounts.propose(self, tolerance: Tolerance) -> Type? {
-  claim is_right_proposal(result, @values(), tolerance)
+pub fn TypeCounts.propose(self, tolerance: Tolerance, layouts: Layouts) -> Type? {
+  claim is_right_proposal(result, @values(), tolerance, layouts)
 
   if @total == 0 { return none }
-  allowed = Type.all.filter(each => @allows(each, tolerance))
+  allowed = Type.all.filter(each => @allows(each, tolerance, layouts))
   narrowest = allowed.filter(each => not allowed.any(other => other.is_narrower_than(each)))
 
   // At a tolerance of a half or less, unrelated types such as integer and date can both be left.
-  narrowest.max_by(each => @fitting(each))
+  narrowest.max_by(each => @fitting(each, layouts))
 }
 
-fn TypeCounts.allows(self, candidate: Type, tolerance: Tolerance) -> Bool {
-  claim result == would_do(candidate, @values(), tolerance)
+fn TypeCounts.allows(self, candidate: Type, tolerance: Tolerance, layouts: Layouts) -> Bool {
+  claim result == would_do(candidate, @values(), tolerance, layouts)
 
   if is_ruled_out(candidate, @leading_zeros) { return false }
-  meets(tolerance, @fitting(candidate), @total)
+  meets(tolerance, @fitting(candidate, layouts), @total)
 }
 
 // No tolerance excuses a leading zero. An import would silently drop it, and not fail.
@@ -191,15 +142,20 @@ fn meets(tolerance: Tolerance, fitting: Int, total: Int) -> Bool {
 }
 
 // The rules for a proposal, in terms of all the nonblank values that have gone by.
-pub spec fn is_right_proposal(proposal: Type?, values: [Text], tolerance: Tolerance) -> Bool {
+pub spec fn is_right_proposal(
+  proposal: Type?,
+  values: [Text],
+  tolerance: Tolerance,
+  layouts: Layouts,
+) -> Bool {
   kind = proposal else return values.size == 0
-  values.size > 0 and would_do(kind, values, tolerance) and every other: Type {
-    not (other.is_narrower_than(kind) and would_do(other, values, tolerance))
+  values.size > 0 and would_do(kind, values, tolerance, layouts) and every other: Type {
+    not (other.is_narrower_than(kind) and would_do(other, values, tolerance, layouts))
   }
 }
 
-pub spec fn would_do(kind: Type, values: [Text], tolerance: Tolerance) -> Bool {
-  values.count(value => kind.includes(type_of(value))) * 1_000_000_000
+pub spec fn would_do(kind: Type, values: [Text], tolerance: Tolerance, layouts: Layouts) -> Bool {
+  values.count(value => kind.includes(type_of(value, layouts))) * 1_000_000_000
       >= values.size * tolerance.units
     and not (kind.is_number() and any value in values { would_lose_zero(value) })
 }

@@ -5,7 +5,7 @@ fn counts_of(values: [Str]) -> TypeCounts {
 }
 
 fn proposal(values: Str, tolerance: Tolerance) -> Type? {
-  counts_of(values.words().list()).propose(tolerance)
+  counts_of(values.words().list()).propose(tolerance, Layouts {})
 }
 
 test proposal {
@@ -28,7 +28,7 @@ test proposal {
 
 test "one leading zero rules out every type of number" (tolerance: Tolerance) {
   counts = counts_of(["90210", "10001", "02134", "60601"])
-  expect counts.propose(tolerance) == :text
+  expect counts.propose(tolerance, Layouts {}) == :text
   expect counts.leading_zeros.first == [Example { row: 3, value: "02134" }]
 }
 
@@ -39,11 +39,11 @@ test "a leading zero is an ordinary exception to other types" {
 test "the first exceptions are shown, whatever their own types" {
   counts = counts_of(["1", "oops", "2.5", "true", "3", "again"])
   oops = Example { row: 2, value: "oops" }
-  expect counts.exceptions(:integer)
+  expect counts.exceptions(:integer, Layouts {})
     == Sample { count: 4, first: [oops, Example { row: 3, value: "2.5" }] }
-  expect counts.exceptions(:decimal)
+  expect counts.exceptions(:decimal, Layouts {})
     == Sample { count: 3, first: [oops, Example { row: 4, value: "true" }] }
-  expect counts.exceptions(:text) == Sample {}
+  expect counts.exceptions(:text, Layouts {}) == Sample {}
 }
 
 test "the tolerance is exact for the largest counts" {

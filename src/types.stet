@@ -91,10 +91,12 @@ pub fn has_leading_zero(value: Str) -> Bool {
 
 fn is_visible_ascii(byte: u8) -> Bool { byte is '!'..='~' }
 
-// The texts in a proof have no size limit, and real ones do. These two answer for any size.
-pub spec fn type_of(value: Text) -> Type {
-  if value.size <= Size.max_items() { narrowest_type(value) } else { :text }
+// The texts in a proof have no size limit, and real ones do. These answer for any size.
+pub spec fn reading_of(value: Text) -> Reading {
+  if value.size <= Size.max_items() { Reading.of(value) } else { Reading.of("") }
 }
+
+pub spec fn type_of(value: Text, layouts: Layouts) -> Type { reading_of(value).type_in(layouts) }
 
 pub spec fn would_lose_zero(value: Text) -> Bool {
   value.size > Size.max_items() or has_leading_zero(value)

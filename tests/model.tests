@@ -1,7 +1,10 @@
 // Compares profiles, merged in any arrangement, with a model that keeps every row. What each value
 // fits and matches comes from tests/reference.tests, so the model shares no code with the package.
 
-import profiler { ColumnReport, Example, Options, PatternCount, Profile, Tolerance, Type }
+import profiler {
+  ColumnReport, DateLayout, Example, Layouts, NumberLayout, Options, PatternCount, Profile,
+  Tolerance, Type,
+}
 import ./reference
 
 // Generated values are made from these.
@@ -74,10 +77,10 @@ fn Value.written(self) -> Text {
 // A nonblank value, and what the reference says of it.
 data Entry { example: Example, types: List<Type>, is_padded: Bool, patterns: List<Text> }
 
-fn Entry.of(example: Example) -> Entry {
+fn Entry.of(example: Example, layouts: Layouts = Layouts {}) -> Entry {
   Entry {
     example,
-    types: Type.all.filter(kind => reference.fits(kind, example.value)),
+    types: Type.all.filter(kind => reference.fits(kind, example.value, layouts)),
     is_padded: reference.is_padded(example.value),
     patterns: reference.patterns(example.value),
   }
@@ -99,6 +102,8 @@ test "a profile agrees with a list of all its rows" (
   tracked: Limit,
   shown: Limit,
   percent: Percent,
+  number_layout: NumberLayout?,
+  date_layout: DateLayout?,
 ) {
   options = Options { max_examples, max_tracked_patterns: tracked, blank_markers: ["NULL"] }
   var parts: List<Profile> = [Profile.new(["left", "right"], options)]
@@ -122,11 +127,12 @@ test "a profile agrees with a list of all its rows" (
 
   while parts.size > 1 { join_last(edit parts) }
 
-  report = parts[0].report(Tolerance.units(percent * 10_000_000), shown)
+  report = parts[0].report(Tolerance.units(percent * 10_000_000), shown, number_layout, date_layout)
   expect report.rows == left.size and report.skipped_rows == row - left.size
   for index, entries in [left, right] {
     column = report.columns[index]
-    values = entries.filter(each => not is_blank(each.value)).map(each => Entry.of(each))
+    values =
+      entries.filter(each => not is_blank(each.value)).map(each => Entry.of(each, column.layouts))
     expect column.nonblanks == values.size and column.blanks == entries.size - values.size
     expect column.patterns.sum(line => line.count) + column.blanks == report.rows
     check_lengths(column, values)
