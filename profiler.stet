@@ -185,7 +185,8 @@ fn Profile.last_row(self) -> Int { @rows + @skipped_rows }
 //
 // If a column has more than `max_patterns` patterns, the rare ones are generalized.
 //
-// A `number_layout` or a `date_layout` is used for every column, however few values fit it.
+// Each column is judged in the layouts that most of its values fit. But a `number_layout` or a
+// `date_layout` is used for every column, however few values fit it.
 pub fn Profile.report(
   self,
   tolerance: Tolerance,

@@ -1,5 +1,6 @@
 // What's known about one column, and its part of the report.
 
+import ./layout_choice
 import ./layouts { DateLayout, Layouts, NumberLayout }
 import ./pattern_counts { PatternCounts, PatternLimit }
 import ./report { Candidate, ColumnReport, LengthCount }
@@ -132,7 +133,7 @@ pub fn Column.report(
   claim are_right_lengths(result.lengths, @entries())
   claim has_right_counts(result, @entries(), @max_examples())
 
-  layouts = Layouts { number: number_layout else :plain, date: date_layout else :iso }
+  layouts = layout_choice.choose_layouts(@types, number_layout, date_layout)
   ColumnReport {
     name: @name,
     blanks: @blanks,

@@ -1,6 +1,6 @@
 // Compares which types a value fits, as a user sees it in a report, with tests/reference.tests.
 
-import profiler { Layouts, Profile, Type }
+import profiler { DateLayout, Layouts, NumberLayout, Profile, Type }
 import ./reference
 
 // Between them, these have every layout but the defaults.
@@ -20,9 +20,18 @@ fn check_value(value: Str) {
     return
   }
 
+  first = Layouts {
+    number: NumberLayout.all.first_where(number => reference.fits(:float, value, Layouts {
+      number,
+    })) else :plain,
+    date: DateLayout.all.first_where(date => reference.fits(:datetime, value, Layouts { date }))
+      else :iso,
+  }
+
   // The value is on both sides so that a failure shows it.
+  expect (value, column.layouts) == (value, first)
   fitting = column.candidates.filter(each => each.fitting == 1).map(each => each.kind)
-  expect (value, fitting) == (value, Type.all.filter(kind => reference.fits(kind, value)))
+  expect (value, fitting) == (value, Type.all.filter(kind => reference.fits(kind, value, first)))
   expect (value, column.leading_zeros.count == 1) == (value, reference.is_padded(value))
   for layouts in other_layouts {
     expect (value, layouts, Type.all.filter(kind => kind.fits(value, layouts)))

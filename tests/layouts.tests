@@ -1,6 +1,6 @@
 // Which layouts a column is judged in, and which others the report warns of.
 
-import profiler { ColumnReport, Layouts, Options, Profile, Type }
+import profiler { ColumnReport, Layouts, Options, Profile, Sample, Tolerance, Type }
 
 fn one_column(values: [Text], options: Options = Options {}) -> Profile {
   var profile = Profile.new(["only"], options)
@@ -10,6 +10,17 @@ fn one_column(values: [Text], options: Options = Options {}) -> Profile {
 
 fn fitting(found: ColumnReport, kind: Type) -> Int { found.candidates[Int(kind)].fitting }
 
+fn report_on(values: [Text], tolerance: Tolerance = 1) -> ColumnReport {
+  one_column(values).report(tolerance).columns[0]
+}
+
+// The proposal and both layouts.
+fn verdict(found: ColumnReport) -> Text {
+  "{found.proposal?.kind.name else "none"} {found.layouts.number} {found.layouts.date}"
+}
+
+fn rows(sample: Sample?) -> List<Int>? { (try sample).first.map(example => Int(example.row)) }
+
 test "a named layout is used for every column, however few values fit it" {
   var profile = Profile.new(["local price", "price", "local day", "day"])
   profile.add(["1.008,15", "19.99", "6.1.2027", "2027-01-06"])
@@ -17,4 +28,81 @@ test "a named layout is used for every column, however few values fit it" {
   expect found.all(each => each.layouts == Layouts { number: :decimal_comma, date: :dotted })
   expect found.filter_map(each => each.proposal?.kind) == [:decimal, :text, :date, :text]
   expect fitting(found[1], :float) == 0 and fitting(found[3], :datetime) == 0
+}
+
+const american_days: List<Text> = ["09/08/2007", "12/25/2019", "1/6/2027"]
+
+test "one day past the twelfth settles the order" {
+  expect verdict(report_on(american_days)) == "date 1234.5 M/D/Y"
+  expect verdict(report_on(american_days + ["1/6/2027 9:30"])) == "datetime 1234.5 M/D/Y"
+}
+
+const unsettled_days: List<Text> = ["01/01/2027", "03/04/2027", "05/06/2027"]
+
+test "a name or a later profile settles the order" {
+  var profile = one_column(unsettled_days)
+  expect verdict(profile.report(1, date_layout: :day_first).columns[0]) == "date 1234.5 D/M/Y"
+
+  profile.merge(one_column(["25/06/2027"]))
+  merged = profile.report(1).columns[0]
+  expect verdict(merged) == "date 1234.5 D/M/Y" and fitting(merged, :date) == 4
+}
+
+const mixed_days: List<Text> = [
+  "13/01/2027", "01/14/2027", "15/01/2027", "2027-01-16", "17/01/2027",
+]
+
+test "a date in another layout is an exception" {
+  found = report_on(mixed_days)
+  expect verdict(found) == "text 1234.5 D/M/Y"
+  expect found.near_miss()?.kind == :date and found.near_miss()?.fitting == 3
+  expect rows(found.near_miss()?.exceptions) == [2, 4]
+
+  named = one_column(mixed_days).report(1, date_layout: :iso).columns[0]
+  expect fitting(named, :date) == 1 and named.near_miss() is none
+}
+
+test "a dotted date needs a real day and a year of four digits" {
+  found = report_on(["29.02.2024", "6.1.2027", "29.02.2027", "06.01.27"], 0.5)
+  expect verdict(found) == "date 1234.5 D.M.Y"
+  expect rows(found.proposal?.exceptions) == [3, 4] and found.leading_zeros.count == 0
+}
+
+test "numbers may be grouped or not, but a decimal comma is another layout" {
+  found = report_on(["775.44", "1,008.15", "-12,345,678", "12,34"], 0.75)
+  expect verdict(found) == "decimal 1,234.5 Y-M-D"
+  expect rows(found.proposal?.exceptions) == [4] and fitting(found, :integer) == 1
+}
+
+const unsettled_numbers: List<Text> = ["1.500", "2.250", "12"]
+
+test "a name or one more value settles what a point means" {
+  named = one_column(unsettled_numbers).report(1, number_layout: :decimal_comma).columns[0]
+  expect verdict(named) == "integer 1.234,5 Y-M-D"
+  expect verdict(report_on(unsettled_numbers + ["1.008,15"])) == "decimal 1.234,5 Y-M-D"
+
+  with_half = report_on(unsettled_numbers + ["0.500"])
+  expect verdict(with_half) == "decimal 1234.5 Y-M-D" and with_half.leading_zeros.count == 0
+}
+
+test "a leading zero in a grouped number rules out numbers" {
+  found = report_on(["12", "1,500", "012,345"], each(0.5, 1))
+  expect found.proposal?.kind == :text and found.near_miss() is none
+  expect found.leading_zeros.count == 1 and rows(found.leading_zeros) == [3]
+}
+
+fn verdict_alone(value: Str) -> Text { verdict(report_on([value])) }
+
+test verdict_alone {
+  ""                          => "none 1234.5 Y-M-D"
+  "9,223,372,036,854,775,807" => "integer 1,234.5 Y-M-D"
+  "9,223,372,036,854,775,808" => "decimal 1,234.5 Y-M-D"
+  "0,500"                     => "decimal 1.234,5 Y-M-D"
+  "1,5e-7"                    => "float 1.234,5 Y-M-D"
+  "1,23,456"                  => "text 1234.5 Y-M-D"
+  "1234,567.8"                => "text 1234.5 Y-M-D"
+  "+34.612.345.678"           => "text 1234.5 Y-M-D"
+  "1/6/2027T09:30"            => "text 1234.5 Y-M-D"
+  "1/6/2027 09:30Z"           => "text 1234.5 Y-M-D"
+  "9:30"                      => "text 1234.5 Y-M-D"
 }

@@ -57,12 +57,39 @@ test "the reference agrees with what's written out by hand" {
 
 fn is_blank(value: Str) -> Bool { value == "NULL" or value.bytes.all(byte => byte == ' ') }
 
+// Values that fit only a local layout, or that the layouts read differently.
+table Local            | value: Str {
+  point_or_group       | "1.500"
+  comma_or_group       | "-12,000"
+  either_float         | "2.250e3"
+  too_large_if_grouped | "1,500e306"
+  too_small_for_float  | "1.500e-999"
+  never_grouped        | "0.500"
+  comma_groups         | "1,008.15"
+  point_groups         | "1.234.567"
+  decimal_comma        | "0,5"
+  padded               | "012,345"
+  either_day           | "03/04/2027"
+  either_morning       | "1/6/2027 9:30"
+  same_day             | "1/01/2027"
+  month_first          | "12/25/2019"
+  day_first            | "25/06/2027"
+  dotted               | "6.1.2027"
+}
+
 type Printable = u8 where ' ' <= it <= '~'
-type Value = known(Cell) | joined(Cell, Cell) | mistyped(Cell, u8, Printable) | number(Int)
+
+type Value =
+  | known(Cell)
+  | local(Local)
+  | joined(Cell, Cell)
+  | mistyped(Cell, u8, Printable)
+  | number(Int)
 
 fn Value.written(self) -> Text {
   match self {
     :known(cell) => cell.value
+    :local(local) => local.value
     :joined(first, second) => "{first.value}{second.value}"
     :mistyped(cell, place, typed) => {
       var chars = cell.value.char_list()
@@ -136,6 +163,7 @@ test "a profile agrees with a list of all its rows" (
     expect column.nonblanks == values.size and column.blanks == entries.size - values.size
     expect column.patterns.sum(line => line.count) + column.blanks == report.rows
     check_lengths(column, values)
+    check_layouts(column, values, number_layout, date_layout)
     check_candidates(column, values, max_examples)
     check_proposal(column, values, percent)
     check_near_miss(column, values)
@@ -161,6 +189,34 @@ test "merging any text's profiles gives what one pass does" (
   expect ColumnReport { ..found.columns[0], patterns: [] }
     == ColumnReport { ..expected.columns[0], patterns: [] }
   if whole.rows <= tracked { expect found == expected }
+}
+
+test "a short column in mixed layouts agrees with the model, however it's split" (
+  parts: [[Local?; 2]; 3],
+  max_examples: Few,
+  percent: Percent,
+) {
+  empty = Profile.new(["only"], Options { max_examples })
+  var merged = copy empty, whole = copy empty, examples = List<Example>()
+  for part in parts {
+    var later = copy empty
+    for local in part.filter_map(each => each) {
+      later.add([local.value])
+      whole.add([local.value])
+      examples.push(Example { row: whole.rows, value: local.value })
+    }
+
+    merged.merge(later)
+  }
+
+  tolerance = Tolerance.units(percent * 10_000_000)
+  column = merged.report(tolerance).columns[0]
+  expect column == whole.report(tolerance).columns[0]
+  values = examples.map(example => Entry.of(example, column.layouts))
+  check_layouts(column, values, none, none)
+  check_candidates(column, values, max_examples)
+  check_proposal(column, values, percent)
+  check_near_miss(column, values)
 }
 
 type FewLines = Int where 1 <= it <= 8
@@ -212,6 +268,25 @@ fn check_lengths(column: ColumnReport, values: [Entry]) {
   lengths = column.lengths.flat_map(each => List.filled(each.count, each.length))
   expect lengths == values.map(entry => entry.example.value.char_count()).sorted()
 }
+
+fn count_fitting(values: [Entry], kind: Type, layouts: Layouts) -> Int {
+  values.count(entry => reference.fits(kind, entry.example.value, layouts))
+}
+
+fn check_layouts(
+  column: ColumnReport,
+  values: [Entry],
+  number_layout: NumberLayout?,
+  date_layout: DateLayout?,
+) {
+  numbers = NumberLayout.all.sorted_by(number => -count_fitting(values, :float, Layouts { number }))
+  dates = DateLayout.all.sorted_by(date => -count_fitting(values, :datetime, Layouts { date }))
+  expect column.layouts
+    == Layouts { number: number_layout else numbers[0], date: date_layout else dates[0] }
+}
+
+expect NumberLayout.all.map(layout => "{layout}") == ["1234.5", "1,234.5", "1.234,5"]
+expect DateLayout.all.map(layout => "{layout}") == ["Y-M-D", "M/D/Y", "D/M/Y", "D.M.Y"]
 
 fn check_candidates(column: ColumnReport, values: [Entry], max_examples: Size) {
   expect column.candidates.map(each => each.kind) == Type.all
