@@ -20,6 +20,8 @@ pub type Type = types.Type
 pub type NumberLayout = layouts.NumberLayout
 pub type DateLayout = layouts.DateLayout
 pub type Layouts = layouts.Layouts
+pub type NumberRival = layouts.Rival<NumberLayout>
+pub type DateRival = layouts.Rival<DateLayout>
 pub type Share = type_counts.Share
 pub type Tolerance = type_counts.Tolerance
 pub type Options = column.Options
@@ -186,7 +188,7 @@ fn Profile.last_row(self) -> Int { @rows + @skipped_rows }
 // If a column has more than `max_patterns` patterns, the rare ones are generalized.
 //
 // Each column is judged in the layouts that most of its values fit. But a `number_layout` or a
-// `date_layout` is used for every column, however few values fit it.
+// `date_layout` is used for every column, however few values fit it, and has no rivals.
 pub fn Profile.report(
   self,
   tolerance: Tolerance,

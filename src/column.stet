@@ -1,6 +1,6 @@
 // What's known about one column, and its part of the report.
 
-import ./layout_choice
+import ./layout_choice { choose_layouts, date_rivals, number_rivals }
 import ./layouts { DateLayout, Layouts, NumberLayout }
 import ./pattern_counts { PatternCounts, PatternLimit }
 import ./report { Candidate, ColumnReport, LengthCount }
@@ -133,7 +133,7 @@ pub fn Column.report(
   claim are_right_lengths(result.lengths, @entries())
   claim has_right_counts(result, @entries(), @max_examples())
 
-  layouts = layout_choice.choose_layouts(@types, number_layout, date_layout)
+  layouts = choose_layouts(@types, number_layout, date_layout)
   ColumnReport {
     name: @name,
     blanks: @blanks,
@@ -144,6 +144,16 @@ pub fn Column.report(
     lengths: @length_counts(),
     patterns: @patterns.summary(max_patterns),
     layouts,
+    number_rivals: if number_layout is none {
+      number_rivals(@types, layouts.number, tolerance)
+    } else {
+      []
+    },
+    date_rivals: if date_layout is none {
+      date_rivals(@types, layouts.date, tolerance)
+    } else {
+      []
+    },
   }
 }
 

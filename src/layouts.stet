@@ -1,5 +1,7 @@
 // The ways that a table may write its numbers and dates. A tie goes to the one that's listed first.
 
+import ./sample { Example }
+
 pub table NumberLayout | label: Str | group_mark: u8? | decimal_mark: u8 {
   plain                | "1234.5"   | none            | '.'
   comma_groups         | "1,234.5"  | ','             | '.'
@@ -23,3 +25,7 @@ pub DateLayout is Shown {
 
 // The layouts that all of a column's values are judged in.
 pub data Layouts { number: NumberLayout = :plain, date: DateLayout = :iso }
+
+// Another layout that a column may be in. The example is the first value that fits both it and the
+// chosen one, but means a different number or day in each.
+pub data Rival<Layout: Plain> { layout: Layout, example: Example }

@@ -1,7 +1,7 @@
 // What a profile has found, as plain data, and as text for a person to read.
 
 import unicode
-import ./layouts { Layouts }
+import ./layouts { DateLayout, Layouts, NumberLayout, Rival }
 import ./pattern { visible }
 import ./pattern_counts { PatternCount }
 import ./sample { Example, Sample }
@@ -26,6 +26,10 @@ pub data ColumnReport {
 
   // The proposal and every candidate are judged in these.
   layouts: Layouts = Layouts {},
+
+  // Other layouts that the values leave open. A layout that was named has none.
+  number_rivals: List<Rival<NumberLayout>> = [],
+  date_rivals: List<Rival<DateLayout>> = [],
 }
 
 // How well a type suits a column. A blank neither fits nor is an exception.

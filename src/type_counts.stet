@@ -25,8 +25,11 @@ pub type TypeCounts {
   claim every entry in @entries { entry.row >= 1 }
   claim @leading_zeros.is_of(zero_padded(@entries), @max_examples)
   claim every reading: Reading {
-    (@by_reading.get(reading) else Sample {}).is_of(read_as(@entries, reading), @max_examples)
+    (@by_reading.get(reading) else Sample {}).is_of(read_as(@entries, reading), kept(@max_examples))
   }
+
+// A rival layout needs an example, even if no exceptions are to be shown.
+fn kept(max_examples: Size) -> Size { max(max_examples, 1) }
 
 pub spec fn TypeCounts.values(self) -> [Text] { @entries.map(entry => entry.value) }
 
@@ -53,7 +56,7 @@ pub fn TypeCounts.add(edit self, row: Size, value: Str) {
   claim @entries == old @entries + [Example { row, value }]
   claim @max_examples == old @max_examples
 
-  @by_reading.get_or_insert(Reading.of(value), Sample {}).add(row, value, @max_examples)
+  @by_reading.get_or_insert(Reading.of(value), Sample {}).add(row, value, kept(@max_examples))
   if has_leading_zero(value) { @leading_zeros.add(row, value, @max_examples) }
   @total += 1
   @entries = proof_only(@entries + [Example { row, value }])
@@ -67,7 +70,7 @@ pub fn TypeCounts.merge(edit self, later: TypeCounts, earlier_rows: Size) {
   claim @max_examples == old @max_examples
 
   for reading, other in later.by_reading {
-    @by_reading.get_or_insert(reading, Sample {}).append(other, earlier_rows, @max_examples)
+    @by_reading.get_or_insert(reading, Sample {}).append(other, earlier_rows, kept(@max_examples))
   }
 
   @leading_zeros.append(later.leading_zeros, earlier_rows, @max_examples)
@@ -102,14 +105,24 @@ pub fn TypeCounts.fitting(self, candidate: Type, layouts: Layouts) -> Int {
 pub fn TypeCounts.exceptions(self, candidate: Type, layouts: Layouts) -> Sample {
   claim result.is_of(failing(@entries, candidate, layouts), @max_examples)
 
-  var exceptions = Sample {}
+  var exceptions = @sample_where(reading => not candidate.includes(reading.type_in(layouts)))
+  exceptions.first.truncate(@max_examples)
+  exceptions
+}
+
+// The first value that fits both, but means a different number or day in each.
+pub fn TypeCounts.first_difference(self, a: Layouts, b: Layouts) -> Example? {
+  differing = @sample_where(reading => reading.differs_between(a, b))
+  differing.first.first()
+}
+
+fn TypeCounts.sample_where(self, keep: pure fn(Reading) -> Bool) -> Sample {
+  var found = Sample {}
   for reading, each in @by_reading {
-    if not candidate.includes(reading.type_in(layouts)) {
-      exceptions.merge(each, @max_examples, proof_only(@entries))
-    }
+    if keep(reading) { found.merge(each, kept(@max_examples), proof_only(@entries)) }
   }
 
-  exceptions
+  found
 }
 
 // Returns the narrowest type that's allowed, or none if there are no values to go by.
@@ -137,7 +150,7 @@ pub fn is_ruled_out(candidate: Type, leading_zeros: Sample) -> Bool {
 }
 
 // This compares whole numbers, so that a share that's exactly at the tolerance meets it.
-fn meets(tolerance: Tolerance, fitting: Int, total: Int) -> Bool {
+pub fn meets(tolerance: Tolerance, fitting: Int, total: Int) -> Bool {
   i128(fitting) * whole >= i128(total) * tolerance.units
 }
 

@@ -1,6 +1,8 @@
 // Which layouts a column is judged in, and which others the report warns of.
 
-import profiler { ColumnReport, Layouts, Options, Profile, Sample, Tolerance, Type }
+import profiler {
+  ColumnReport, Example, Layouts, NumberRival, Options, Profile, Sample, Tolerance, Type,
+}
 
 fn one_column(values: [Text], options: Options = Options {}) -> Profile {
   var profile = Profile.new(["only"], options)
@@ -14,9 +16,12 @@ fn report_on(values: [Text], tolerance: Tolerance = 1) -> ColumnReport {
   one_column(values).report(tolerance).columns[0]
 }
 
-// The proposal and both layouts.
+// The proposal and both layouts, and then each rival with its row.
 fn verdict(found: ColumnReport) -> Text {
-  "{found.proposal?.kind.name else "none"} {found.layouts.number} {found.layouts.date}"
+  var text = "{found.proposal?.kind.name else "none"} {found.layouts.number} {found.layouts.date}"
+  for rival in found.number_rivals { text.add(" or {rival.layout} @{rival.example.row}") }
+  for rival in found.date_rivals { text.add(" or {rival.layout} @{rival.example.row}") }
+  text
 }
 
 fn rows(sample: Sample?) -> List<Int>? { (try sample).first.map(example => Int(example.row)) }
@@ -37,10 +42,26 @@ test "one day past the twelfth settles the order" {
   expect verdict(report_on(american_days + ["1/6/2027 9:30"])) == "datetime 1234.5 M/D/Y"
 }
 
+test "a layout that fits fewer values is a rival if it meets the tolerance" {
+  expect verdict(report_on(american_days, each(0.6, 0.666666666)))
+    == "date 1234.5 M/D/Y or D/M/Y @1"
+  expect verdict(report_on(american_days, 0.666666667)) == "date 1234.5 M/D/Y"
+}
+
+test "a layout that fits as many values is a rival, even short of the tolerance" {
+  expect verdict(report_on(["n/a", "1/6/2027"])) == "text 1234.5 M/D/Y or D/M/Y @2"
+}
+
+test "a layout is no rival unless it reads some value differently" {
+  expect verdict(report_on(["1/01/2027", "13/1/2027", "1/13/2027"], 0.5)) == "date 1234.5 M/D/Y"
+  expect verdict(report_on(["12", "1,5", "1.5"], 0.5)) == "decimal 1234.5 Y-M-D"
+}
+
 const unsettled_days: List<Text> = ["01/01/2027", "03/04/2027", "05/06/2027"]
 
 test "a name or a later profile settles the order" {
   var profile = one_column(unsettled_days)
+  expect verdict(profile.report(1).columns[0]) == "date 1234.5 M/D/Y or D/M/Y @2"
   expect verdict(profile.report(1, date_layout: :day_first).columns[0]) == "date 1234.5 D/M/Y"
 
   profile.merge(one_column(["25/06/2027"]))
@@ -77,12 +98,33 @@ test "numbers may be grouped or not, but a decimal comma is another layout" {
 const unsettled_numbers: List<Text> = ["1.500", "2.250", "12"]
 
 test "a name or one more value settles what a point means" {
+  expect verdict(report_on(unsettled_numbers)) == "decimal 1234.5 Y-M-D or 1.234,5 @1"
   named = one_column(unsettled_numbers).report(1, number_layout: :decimal_comma).columns[0]
   expect verdict(named) == "integer 1.234,5 Y-M-D"
   expect verdict(report_on(unsettled_numbers + ["1.008,15"])) == "decimal 1.234,5 Y-M-D"
 
   with_half = report_on(unsettled_numbers + ["0.500"])
   expect verdict(with_half) == "decimal 1234.5 Y-M-D" and with_half.leading_zeros.count == 0
+}
+
+test "a rival has its value and row, even if no examples are kept" {
+  found = one_column(["12", "1,500"], Options { max_examples: each(0, 5) }).report(1).columns[0]
+  expect verdict(found) == "integer 1,234.5 Y-M-D or 1.234,5 @2"
+  expect found.number_rivals
+    == [NumberRival { layout: :decimal_comma, example: Example { row: 2, value: "1,500" } }]
+}
+
+test "a layout can have two rivals, each with its own row" {
+  expect verdict(report_on(["1,500", "2.250", "3", "0,5"], 0.5))
+    == "integer 1.234,5 Y-M-D or 1234.5 @2 or 1,234.5 @1"
+}
+
+test "naming one layout leaves the other's rivals" {
+  profile = one_column(["1.500", "1/6/2027"])
+  expect verdict(profile.report(1, number_layout: :plain).columns[0])
+    == "text 1234.5 M/D/Y or D/M/Y @2"
+  expect verdict(profile.report(1, date_layout: :month_first).columns[0])
+    == "text 1234.5 M/D/Y or 1.234,5 @1"
 }
 
 test "a leading zero in a grouped number rules out numbers" {

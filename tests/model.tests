@@ -2,8 +2,8 @@
 // fits and matches comes from tests/reference.tests, so the model shares no code with the package.
 
 import profiler {
-  ColumnReport, DateLayout, Example, Layouts, NumberLayout, Options, PatternCount, Profile,
-  Tolerance, Type,
+  ColumnReport, DateLayout, DateRival, Example, Layouts, NumberLayout, NumberRival, Options,
+  PatternCount, Profile, Tolerance, Type,
 }
 import ./reference
 
@@ -164,6 +164,10 @@ test "a profile agrees with a list of all its rows" (
     expect column.patterns.sum(line => line.count) + column.blanks == report.rows
     check_lengths(column, values)
     check_layouts(column, values, number_layout, date_layout)
+    expect column.number_rivals
+      == if number_layout is none { number_rivals(column, values, percent) } else { [] }
+    expect column.date_rivals
+      == if date_layout is none { date_rivals(column, values, percent) } else { [] }
     check_candidates(column, values, max_examples)
     check_proposal(column, values, percent)
     check_near_miss(column, values)
@@ -214,6 +218,8 @@ test "a short column in mixed layouts agrees with the model, however it's split"
   expect column == whole.report(tolerance).columns[0]
   values = examples.map(example => Entry.of(example, column.layouts))
   check_layouts(column, values, none, none)
+  expect column.number_rivals == number_rivals(column, values, percent)
+  expect column.date_rivals == date_rivals(column, values, percent)
   check_candidates(column, values, max_examples)
   check_proposal(column, values, percent)
   check_near_miss(column, values)
@@ -287,6 +293,45 @@ fn check_layouts(
 
 expect NumberLayout.all.map(layout => "{layout}") == ["1234.5", "1,234.5", "1.234,5"]
 expect DateLayout.all.map(layout => "{layout}") == ["Y-M-D", "M/D/Y", "D/M/Y", "D.M.Y"]
+
+fn fits_enough(
+  column: ColumnReport,
+  values: [Entry],
+  kind: Type,
+  other: Layouts,
+  percent: Int,
+) -> Bool {
+  count = count_fitting(values, kind, other)
+  count == count_fitting(values, kind, column.layouts) or 100 * count >= percent * values.size
+}
+
+fn number_rivals(column: ColumnReport, values: [Entry], percent: Int) -> List<NumberRival> {
+  NumberLayout.all
+    .filter(number => fits_enough(column, values, :float, Layouts { number }, percent))
+    .filter_map(layout => {
+      first = try values.first_where(entry => {
+        reference.magnitude(entry.example.value, column.layouts.number) is some(chosen)
+          and reference.magnitude(entry.example.value, layout) is some(other)
+          and chosen != other
+      })
+
+      some(NumberRival { layout, example: first.example })
+    })
+}
+
+fn date_rivals(column: ColumnReport, values: [Entry], percent: Int) -> List<DateRival> {
+  DateLayout.all
+    .filter(date => fits_enough(column, values, :datetime, Layouts { date }, percent))
+    .filter_map(layout => {
+      first = try values.first_where(entry => {
+        reference.day(entry.example.value, column.layouts.date) is some(chosen)
+          and reference.day(entry.example.value, layout) is some(other)
+          and chosen != other
+      })
+
+      some(DateRival { layout, example: first.example })
+    })
+}
 
 fn check_candidates(column: ColumnReport, values: [Entry], max_examples: Size) {
   expect column.candidates.map(each => each.kind) == Type.all

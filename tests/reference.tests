@@ -43,6 +43,13 @@ fn as_plain(value: Str, layout: NumberLayout) -> Text? {
   value.replace(group_mark, "").replace(decimal_mark, ".")
 }
 
+// Returns exactly what a number means in a layout, but for its sign. That's its significant digits,
+// and how many places they start before the point.
+pub fn magnitude(value: Str, layout: NumberLayout) -> (Text, Int)? {
+  plain = try as_plain(value, layout)
+  if fits_plain(:float, plain) { plain_magnitude(plain) } else { none }
+}
+
 // Whether a value is a number with a leading zero in any layout, perhaps with whitespace around it.
 pub fn is_padded(value: Str) -> Bool {
   trimmed = unicode.trim_where(value, char => "{char}".is_blank())
@@ -90,16 +97,19 @@ fn is_within_64_bits(value: Str) -> Bool {
 const overflow_digits = "1797693134862315807937289714053034150799"
 
 fn is_within_float(value: Str) -> Bool {
+  (digits, whole_digits) = plain_magnitude(value)
+  whole_digits < 309 or (whole_digits == 309 and digits <= overflow_digits)
+}
+
+fn plain_magnitude(value: Str) -> (Text, Int) {
   lower = unsigned(value).lower_ascii()
   (mantissa, written_exponent) = lower.cut('e')
   exponent = written_exponent else "0"
   digits = mantissa.replace(".", "")
   zeros = digits.skip(0, "0")
   shift = number(unsigned(exponent)) * if exponent.starts_with("-") { -1 } else { 1 }
-  whole_digits = mantissa.find_or_end('.') - zeros + shift
-  zeros == digits.size
-    or whole_digits < 309
-    or (whole_digits == 309 and digits[zeros..] <= overflow_digits)
+  if zeros == digits.size { return ("", 0) }
+  (digits.trim_chars("0"), mantissa.find_or_end('.') - zeros + shift)
 }
 
 fn is_date(value: [u8]) -> Bool {
