@@ -82,6 +82,7 @@ pub ColumnReport is Shown {
     var text = "{quoted(@name)}: {@proposal?.kind.name else "no type, since it has no values"}"
     add_section(edit text, "blanks", [@blanks.with_commas()])
     add_section(edit text, "lengths", length_lines(@lengths))
+    add_section(edit text, "layout", @layout_lines())
     if @proposal is some(proposal) {
       add_section(edit text, "exceptions", exception_lines(proposal, @nonblanks))
     }
@@ -109,6 +110,31 @@ fn length_lines(lengths: [LengthCount]) -> List<Text> {
   commonest = lengths.max_by(each => each.count) else return []
   if lengths.size == 1 { return ["always {commonest.length}"] }
   ["{lengths[0].length} to {lengths[lengths.size - 1].length}, most often {commonest.length}"]
+}
+
+// Only the layout of the proposal or the near miss matters to a reader.
+fn ColumnReport.layout_lines(self) -> List<Text> {
+  kind = @near_miss()?.kind else @proposal?.kind else return []
+  default = Layouts {}
+  match kind {
+    :integer | :decimal | :float => choice_lines(@layouts.number, default.number, @number_rivals)
+    :date | :datetime => choice_lines(@layouts.date, default.date, @date_rivals)
+    :boolean | :timestamp | :time | :text => []
+  }
+}
+
+fn choice_lines<Layout: Plain + Equal + Shown>(
+  chosen: Layout,
+  default: Layout,
+  rivals: [Rival<Layout>],
+) -> List<Text> {
+  if chosen == default and rivals.is_empty() { return [] }
+  var lines: List<Text> = ["{chosen}"]
+  for rival in rivals {
+    lines.push("or {rival.layout}, which differs at {example_text(rival.example)}")
+  }
+
+  lines
 }
 
 fn exception_lines(candidate: Candidate, nonblanks: Size) -> List<Text> {

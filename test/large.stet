@@ -1,5 +1,5 @@
 // Profiles a long table in two halves and merges them. One column has a new pattern in nearly every
-// row, and one row has a very long value.
+// row, and one row has very long values. Only the last row settles the order of the days.
 
 import profiler { Profile }
 import random
@@ -11,13 +11,16 @@ fn check(is_true: Bool, rule: Str) {
 }
 
 fn profile_of(first_row: Int, last_row: Int) -> Profile {
-  var profile = Profile.new(["id", "code", "noise"]), rng = random.new(u64(first_row))
+  var profile = Profile.new(["id", "code", "noise", "amount", "day"])
+  var rng = random.new(u64(first_row))
   for row in first_row..=last_row {
     id = if row % 50_000 == 0 { Text("missing") } else { "{row}" }
     code = if row % 10 == 0 { Text("") } else { "AB{(row % 10_000).zero_pad(4)}" }
     var noise = ""
     for _ in 0..if row == 7 { 1_000_000 } else { 12 } { noise.push("a1 -./:_"[rng.below(8)]) }
-    profile.add([id, code, noise])
+    amount = if row == 7 { "1{",000".repeat(250_000)}" } else { row.with_commas() }
+    day = "{if row == rows { 13 } else { 1 + row % 12 }}/1/2027"
+    profile.add([id, code, noise, amount, day])
   }
 
   profile
@@ -41,4 +44,13 @@ fn main() {
 
   codes = report.columns[1].patterns.map(line => "{line.count} {line.pattern}")
   check(codes == ["180000 AA9999"], "every code has the same pattern")
+
+  amounts = report.columns[3]
+  check(amounts.layouts.number == :comma_groups, "the amounts are grouped")
+  check(amounts.proposal?.fitting == rows - 1, "only the huge amount is an exception")
+  check(amounts.number_rivals.map(rival => rival.example.row) == [1000], "1,000 may be one")
+
+  days = report.columns[4]
+  check(days.layouts.date == :day_first, "the last row puts the day first")
+  check(days.date_rivals.map(rival => rival.layout) == [:month_first], "the other order is a rival")
 }

@@ -1,4 +1,4 @@
-import profiler { Options, Profile, Tolerance }
+import profiler { Layouts, Options, Profile, Tolerance }
 
 fn printed(values: [Text], tolerance: Tolerance, options: Options = Options {}) -> Text {
   var profile = Profile.new(["cell"], options)
@@ -42,6 +42,58 @@ test "a column of codes shows its leading zeros, and no near miss" {
     """
 }
 
+test "a layout follows the lengths, with a line for its rival" {
+  expect printed(["01/01/2027", "03/04/2027", "05/06/2027"], 1) == """
+    "cell": date
+      blanks      0
+      lengths     always 10
+      layout      M/D/Y
+                  or D/M/Y, which differs at row 2: "03/04/2027"
+      patterns    3  99/99/9999  row 1: "01/01/2027"
+    """
+}
+
+test "a near miss shows its layout" {
+  expect printed(["13/01/2027", "01/14/2027", "15/01/2027", "2027-01-16", "17/01/2027"], 1) == """
+    "cell": text
+      blanks      0
+      lengths     always 10
+      layout      D/M/Y
+      near miss   2 of 5 would fail date
+                  row 2: "01/14/2027"
+                  row 4: "2027-01-16"
+      patterns    4  99/99/9999  row 1: "13/01/2027"
+                  1  9999-99-99  row 4: "2027-01-16"
+    """
+}
+
+// The lines of the layout section, joined by a bar.
+fn printed_layout(values: Str, tolerance: Tolerance) -> Text? {
+  text = printed(values.words().map(word => Text(word)), tolerance)
+  sections = text.replace("\n{" ".repeat(14)}", " | ")
+  (try sections.cut_text("\n  layout      ").1).cut('\n').0
+}
+
+test printed_layout {
+  "1.500 2.250 12", 1            => `1234.5 | or 1.234,5, which differs at row 1: "1.500"`
+  "1.500 2.250 12 0.500", 1      => none
+  "1.500 2.250 12 1.008,15", 1   => "1.234,5"
+  "12 1,500", 1                  => `1,234.5 | or 1.234,5, which differs at row 2: "1,500"`
+  "12 1,500 012,345", 0.5        => none
+  "1,5e-7", 1                    => "1.234,5"
+  "2027-01-06", 1                => none
+  "1 2 1/6/2027", 0.6            => none
+  "6.1.2027 7.1.2027 1,500", 0.6 => "D.M.Y"
+  "yes no 1,500 1/6/2027", 0.5   => none
+}
+
+test "a datetime shows its layout, and each rival has a line" {
+  expect printed(["6.1.2027 9:30"], 1).contains("layout      D.M.Y\n  patterns")
+  expect printed_layout("1,500 2.250 3 0,5", 0.5)
+    == `1.234,5 | or 1234.5, which differs at row 2: "2.250"`
+      + ` | or 1,234.5, which differs at row 1: "1,500"`
+}
+
 test "a blank column has no type" {
   var profile = Profile.new(["unused"])
   profile.skip()
@@ -76,8 +128,11 @@ test "no name or value can control the terminal" (value: Text) {
   cell = value + each("", "\u{1b}[2J", "\r\n", "\u{202e}")
   var profile = Profile.new([cell])
   profile.add([cell])
-  lines = "{profile.report(1).columns[0]}".split('\n').map(line => Text(line))
+  column = profile.report(1).columns[0]
+  lines = "{column}".split('\n').map(line => Text(line))
+  rivals = column.number_rivals.size + column.date_rivals.size
+  layout_lines = if column.layouts == Layouts {} and rivals == 0 { 0 } else { 1 + rivals }
   expect lines.size
-    == if cell.is_blank() { 2 } else { 4 + 2 * profile.report(1).columns[0].leading_zeros.count }
+    == if cell.is_blank() { 2 } else { 4 + layout_lines + 2 * column.leading_zeros.count }
   expect lines.all(line => not line.chars.any(char => char.is_unsafe_to_print()))
 }
