@@ -6,12 +6,12 @@ part of types
 data LocalDate { first: Int, second: Int, year: Int, separator: u8, has_time: Bool }
 
 fn read_local_date(value: [u8]) -> LocalDate? {
-  first_end = value.skip(0, digits)
+  first_end = field_end(value, 0)
   separator = try value.get(first_end)
-  if first_end > 2 or separator is not '/' | '.' { return none }
+  if separator is not '/' | '.' { return none }
 
-  second_end = value.skip(first_end + 1, digits)
-  if second_end - (first_end + 1) > 2 or value.get(second_end) != separator { return none }
+  second_end = field_end(value, first_end + 1)
+  if value.get(second_end) != separator { return none }
 
   year_end = second_end + "/YYYY".size
   if year_end > value.size { return none }
@@ -29,15 +29,20 @@ fn read_local_date(value: [u8]) -> LocalDate? {
   }
 }
 
+// Returns where a day or a month would end, since it has one or two digits.
+fn field_end(value: [u8], start: Size) -> Int {
+  if value.get(start + 1) is some('0'..='9') { start + 2 } else { start + 1 }
+}
+
 // The hour may have one digit, but std's parser needs two.
 fn is_local_time(value: [u8]) -> Bool {
   if value.get(1) != ':' { return time.TimeOfDay.parse(value) is not none }
   time.TimeOfDay.parse(concat(["0", value])) is not none
 }
 
-fn LocalDate.type_in(self, layout: DateLayout) -> Type? {
-  if @separator != layout.separator { return none }
+fn LocalDate.type_in(self, layout: DateLayout) -> Type {
+  if @separator != layout.separator { return :text }
   (month, day) = if layout == :month_first { (@first, @second) } else { (@second, @first) }
-  _ = try time.Date.of(@year, month, day)
+  if time.Date.of(@year, month, day) is none { return :text }
   if @has_time { :datetime } else { :date }
 }

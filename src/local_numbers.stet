@@ -6,16 +6,31 @@ const number_bytes = ascii_set("0123456789+-.,eE")
 
 // Whether a value could be a number, and has a point or a comma. The layouts agree on any other.
 fn may_be_marked_number(value: [u8]) -> Bool {
-  value.skip(0, number_bytes) == value.size and value.any(byte => byte is '.' | ',')
+  value.all(byte => number_bytes.has(byte)) and value.any(byte => byte is '.' | ',')
 }
 
-fn number_type_in(value: [u8], layout: NumberLayout) -> Type? {
+fn number_type_in(value: [u8], layout: NumberLayout) -> Type {
   // 0,500 is never five hundred.
-  if is_grouped(value, layout) and value.get(skip_sign(value, 0)) == '0' { return none }
+  if value.get(skip_sign(value, 0)) == '0' and is_grouped(value, layout) { return :text }
 
-  plain = try in_plain_layout(value, layout)
-  kind = number_type(plain, try read_numeral(plain))
-  if kind.is_number() { kind } else { none }
+  plain = in_plain_layout(value, layout) else return :text
+  numeral = read_numeral(plain) else return :text
+  number_type(plain, numeral)
+}
+
+// The types of a number that has a point, and is of this kind in the default layout.
+fn types_with_point(value: [u8], kind: Type) -> NumberTypes {
+  // Decimals are too common to copy and read again. They're grouped only from 1.000 to 999.999.
+  number = value[skip_sign(value, 0)..]
+  decimal_comma = if kind != :decimal {
+    number_type_in(value, :decimal_comma)
+  } else if 5 <= number.size <= 7 and number[number.size - 4] == '.' and number[0] != '0' {
+    :integer
+  } else {
+    :text
+  }
+
+  NumberTypes { plain: kind, comma_groups: kind, decimal_comma }
 }
 
 fn is_padded_in_any_layout(value: [u8]) -> Bool {

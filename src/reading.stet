@@ -2,56 +2,77 @@
 
 part of types
 
-pub type Reading {
-  as_number: [Type?; NumberLayout.all.size],
-  as_date: [Type?; DateLayout.all.size],
-  otherwise: Type,  // Its type wherever it's neither a number nor a date.
-  has_mark: Bool,   // Whether it may be a number, and has a point or a comma.
-  day_equals_month: Bool,
+pub type Reading =
+  | fixed(Type)                 // It means the same in every layout.
+  | marked_number(NumberTypes)  // It has a point or a comma.
+  | day(DateTypes)
+
+// A value's narrowest type in each layout.
+pub data NumberTypes { plain: Type = :text, comma_groups: Type, decimal_comma: Type }
+
+pub data DateTypes {
+  iso: Type = :text,
+  month_first: Type = :text,
+  day_first: Type = :text,
+  dotted: Type = :text,
+  day_equals_month: Bool = false,
 }
 
+// Most values have a type in the default layouts, which leaves little or nothing more to read.
 pub fn Reading.of(value: Str) -> Reading {
   kind = narrowest_type(value)
-  plain: Type? = if kind.is_number() { kind } else { none }
-  has_mark = may_be_marked_number(value)
-  is_iso_date = Type.datetime.includes(kind)
-  local = read_local_date(value)
-  Reading {
-    as_number: [
-      plain,
-      if has_mark and value.has(',') { number_type_in(value, :comma_groups) } else { plain },
-      if has_mark { number_type_in(value, :decimal_comma) } else { plain },
-    ],
-    as_date: [
-      if is_iso_date { kind } else { none },
-      local?.type_in(:month_first),
-      local?.type_in(:day_first),
-      local?.type_in(:dotted),
-    ],
-    otherwise: if kind.is_number() or is_iso_date { :text } else { kind },
-    has_mark,
-    day_equals_month: local is some(date) and date.first == date.second,
+  match kind {
+    :decimal | :float if value.has('.') => :marked_number(types_with_point(value, kind))
+    :boolean | :integer | :decimal | :float | :timestamp | :time => :fixed(kind)
+    :date | :datetime => :day(DateTypes { iso: kind })
+    :text => local_reading(value)
   }
+}
+
+// Reads a value that's text in the default layouts.
+fn local_reading(value: [u8]) -> Reading {
+  if read_local_date(value) is some(date) {
+    return :day(DateTypes {
+      month_first: date.type_in(:month_first),
+      day_first: date.type_in(:day_first),
+      dotted: date.type_in(:dotted),
+      day_equals_month: date.first == date.second,
+    })
+  }
+
+  if not may_be_marked_number(value) { return :fixed(:text) }
+  :marked_number(NumberTypes {
+    comma_groups: number_type_in(value, :comma_groups),
+    decimal_comma: number_type_in(value, :decimal_comma),
+  })
 }
 
 // The value's narrowest type in these layouts.
 pub fn Reading.type_in(self, layouts: Layouts) -> Type {
-  @as_number[Int(layouts.number)] else @as_date[Int(layouts.date)] else @otherwise
+  match self {
+    :fixed(kind) => kind
+    :marked_number(types) => match layouts.number {
+      :plain => types.plain
+      :comma_groups => types.comma_groups
+      :decimal_comma => types.decimal_comma
+    }
+    :day(types) => match layouts.date {
+      :iso => types.iso
+      :month_first => types.month_first
+      :day_first => types.day_first
+      :dotted => types.dotted
+    }
+  }
 }
 
 // Whether the value fits both, but means a different number or day in each.
 pub fn Reading.differs_between(self, a: Layouts, b: Layouts) -> Bool {
-  @is_two_numbers(a.number, b.number) or @is_two_days(a.date, b.date)
-}
-
-// What one takes for a decimal mark, the other takes for a group mark, and no grouped number is 0.
-fn Reading.is_two_numbers(self, a: NumberLayout, b: NumberLayout) -> Bool {
-  fits_both = @as_number[Int(a)] is not none and @as_number[Int(b)] is not none
-  fits_both and @has_mark and a.decimal_mark != b.decimal_mark
-}
-
-// Only M/D/Y and D/M/Y share any values.
-fn Reading.is_two_days(self, a: DateLayout, b: DateLayout) -> Bool {
-  fits_both = @as_date[Int(a)] is not none and @as_date[Int(b)] is not none
-  fits_both and a != b and not @day_equals_month
+  if @type_in(a) == :text or @type_in(b) == :text { return false }
+  match self {
+    :fixed(_) => false
+    // One's decimal mark is the other's group mark, and no grouped number is 0.
+    :marked_number(_) => a.number.decimal_mark != b.number.decimal_mark
+    // Only M/D/Y and D/M/Y share any values.
+    :day(types) => a.date != b.date and not types.day_equals_month
+  }
 }
