@@ -36,6 +36,8 @@ fn field_end(value: [u8], start: Size) -> Int {
 
 // The hour may have one digit, but std's parser needs two.
 fn is_local_time(value: [u8]) -> Bool {
+  proved require value.size < Size.max_items()  // The proofs of the counts need it to return.
+
   if value.get(1) != ':' { return time.TimeOfDay.parse(value) is not none }
   time.TimeOfDay.parse(concat(["0", value])) is not none
 }

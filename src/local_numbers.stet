@@ -34,6 +34,12 @@ fn types_with_point(value: [u8], kind: Type) -> NumberTypes {
 }
 
 fn is_padded_in_any_layout(value: [u8]) -> Bool {
+  claim result == is_zero_padded_in_any_layout(value)
+
+  proof local_number_has_number_bytes(value, :comma_groups)
+  proof local_number_has_number_bytes(value, :decimal_comma)
+  proof unmarked_is_unchanged(value, :comma_groups)
+  proof unmarked_is_unchanged(value, :decimal_comma)
   if value[skip_sign(value, 0)..] is not ['0', '0'..='9', ..] { return false }
   if read_numeral(value) is not none { return true }
   may_be_marked_number(value)
@@ -41,6 +47,8 @@ fn is_padded_in_any_layout(value: [u8]) -> Bool {
 }
 
 fn is_numeral_in(value: [u8], layout: NumberLayout) -> Bool {
+  claim result == (has_marks_in_place(value, layout) and spells_number(respelled(value, layout)))
+
   in_plain_layout(value, layout) is some(plain) and read_numeral(plain) is not none
 }
 
@@ -51,6 +59,9 @@ fn is_grouped(value: [u8], layout: NumberLayout) -> Bool {
 // Removes a value's group marks, and makes its decimal mark a point. Returns none if a group mark
 // is out of place. The first group may start with 0, so that a leading zero can be noticed.
 fn in_plain_layout(value: [u8], layout: NumberLayout) -> List<u8>? {
+  claim (result is not none) == has_marks_in_place(value, layout)
+  claim if result is some(plain) { plain == respelled(value, layout) }
+
   if is_grouped(value, layout) and not has_groups_of_three(value[skip_sign(value, 0)..], layout) {
     return none
   }

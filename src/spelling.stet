@@ -13,6 +13,22 @@ pub spec fn is_zero_padded_number(value: [u8]) -> Bool {
   number.size >= 2 and number[0] == '0' and '0' <= number[1] <= '9' and spells_number(value)
 }
 
+// The same in any layout, which takes in 01,5 and 012,345.
+spec fn is_zero_padded_in_any_layout(value: [u8]) -> Bool {
+  is_zero_padded_number(value)
+    or is_zero_padded_in(value, :comma_groups)
+    or is_zero_padded_in(value, :decimal_comma)
+}
+
+spec fn is_zero_padded_in(value: [u8], layout: NumberLayout) -> Bool {
+  number = unsigned(value)
+  number.size >= 2
+    and number[0] == '0'
+    and '0' <= number[1] <= '9'
+    and has_marks_in_place(value, layout)
+    and spells_number(respelled(value, layout))
+}
+
 // The same, with anything around it that would be blank by itself, since an importer may trim that.
 pub spec fn holds_zero_padded_number(value: [u8]) -> Bool {
   any start in 0..=value.size {
@@ -23,7 +39,7 @@ pub spec fn holds_zero_padded_number(value: [u8]) -> Bool {
 spec fn is_zero_padded_between(value: [u8], start: Int, end: Int) -> Bool {
   0 <= start <= end <= value.size
     and is_whitespace(value[..start])
-    and is_zero_padded_number(value[start..end])
+    and is_zero_padded_in_any_layout(value[start..end])
     and is_whitespace(value[end..])
 }
 
@@ -43,6 +59,34 @@ spec fn spells_number(value: [u8]) -> Bool {
 spec fn spells_mantissa(value: [u8]) -> Bool {
   point = value.find_where(byte => byte == '.') else return value.size > 0 and is_all_digits(value)
   value.size > 1 and is_all_digits(value[..point]) and is_all_digits(value[point + 1..])
+}
+
+// A value with its group marks removed, and its decimal mark made a point.
+spec fn respelled(value: [u8], layout: NumberLayout) -> [u8] {
+  value
+    .filter(byte => byte != layout.group_mark)
+    .map(byte => if byte == layout.decimal_mark { u8('.') } else { byte })
+}
+
+spec fn has_group_mark(value: [u8], layout: NumberLayout) -> Bool {
+  any byte in value { byte == layout.group_mark }
+}
+
+// Only the whole part may be grouped, and it needn't be.
+spec fn has_marks_in_place(value: [u8], layout: NumberLayout) -> Bool {
+  number = unsigned(value)
+  end = number.find_where(byte => byte is not '0'..='9' and byte != layout.group_mark)
+    else number.size
+  not has_group_mark(value, layout)
+    or (spells_groups(number[..end], layout) and not has_group_mark(number[end..], layout))
+}
+
+// One to three digits, and then any number of times a mark and three digits.
+spec fn spells_groups(whole: [u8], layout: NumberLayout) -> Bool {
+  first = whole.size % 4
+  first >= 1 and every at in 0..whole.size {
+    if at % 4 == first { whole[at] == layout.group_mark } else { '0' <= whole[at] <= '9' }
+  }
 }
 
 spec fn spells_integer(value: [u8]) -> Bool {

@@ -24,14 +24,19 @@ pub type TypeCounts {
   claim @total == @entries.size and is_in_row_order(@entries)
   claim every entry in @entries { entry.row >= 1 }
   claim @leading_zeros.is_of(zero_padded(@entries), @max_examples)
+  claim every entry in @entries { @by_reading.has(reading_of(entry.value)) }
   claim every reading: Reading {
-    (@by_reading.get(reading) else Sample {}).is_of(read_as(@entries, reading), kept(@max_examples))
+    sample_of(@by_reading, reading).is_of(read_as(@entries, reading), kept(@max_examples))
   }
 
 // A rival layout needs an example, even if no exceptions are to be shown.
 fn kept(max_examples: Size) -> Size { max(max_examples, 1) }
 
 pub spec fn TypeCounts.values(self) -> [Text] { @entries.map(entry => entry.value) }
+
+spec fn sample_of(by_reading: Map<Reading, Sample>, reading: Reading) -> Sample {
+  by_reading.get(reading) else Sample {}
+}
 
 spec fn read_as(entries: [Example], reading: Reading) -> [Example] {
   entries.filter(entry => reading_of(entry.value) == reading)
@@ -70,6 +75,21 @@ pub fn TypeCounts.merge(edit self, later: TypeCounts, earlier_rows: Size) {
   claim @max_examples == old @max_examples
 
   for reading, other in later.by_reading {
+    invariant every each: Reading {
+      if later.by_reading.has(each) and not _rest.has(each) {
+        @by_reading.has(each)
+          and sample_of(@by_reading, each).is_joined(
+            sample_of(old @by_reading, each),
+            sample_of(later.by_reading, each),
+            earlier_rows,
+            kept(@max_examples),
+          )
+      } else {
+        identical(@by_reading.get(each), (old @by_reading).get(each))
+      }
+    }
+
+    prove other.is_of(read_as(later.entries, reading), kept(@max_examples))
     @by_reading.get_or_insert(reading, Sample {}).append(other, earlier_rows, kept(@max_examples))
   }
 
@@ -87,6 +107,20 @@ pub fn TypeCounts.merge(edit self, later: TypeCounts, earlier_rows: Size) {
     earlier_rows,
     @max_examples,
   )
+  prove every reading: Reading {
+    sample_of(@by_reading, reading).is_of(read_as(@entries, reading), kept(@max_examples))
+  } by {
+    sample.joining_keeps_first(
+      sample_of(@by_reading, reading),
+      sample_of(old @by_reading, reading),
+      sample_of(later.by_reading, reading),
+      old @entries,
+      later.entries,
+      value => reading_of(value) == reading,
+      earlier_rows,
+      kept(@max_examples),
+    )
+  }
 }
 
 // How many of the values fit a type.
@@ -94,10 +128,26 @@ pub fn TypeCounts.fitting(self, candidate: Type, layouts: Layouts) -> Int {
   claim result == @values().count(value => candidate.includes(type_of(value, layouts)))
 
   var count = 0
+  spec var taken: [Reading] = []
   for reading, each in @by_reading {
-    if candidate.includes(reading.type_in(layouts)) { count += each.count }
+    invariant every other: Reading {
+      taken.has(other)
+        == (candidate.includes(other.type_in(layouts))
+          and @by_reading.has(other)
+          and not _rest.has(other))
+    }
+
+    invariant count == read_among(@entries, taken).size
+
+    if candidate.includes(reading.type_in(layouts)) {
+      proof one_more_reading(@entries, taken, reading)
+      spec taken = taken + [reading]
+      count += each.count
+    }
   }
 
+  prove read_among(@entries, taken)
+    == @entries.filter(entry => candidate.includes(type_of(entry.value, layouts)))
   count
 }
 
@@ -117,12 +167,52 @@ pub fn TypeCounts.first_difference(self, a: Layouts, b: Layouts) -> Example? {
 }
 
 fn TypeCounts.sample_where(self, keep: pure fn(Reading) -> Bool) -> Sample {
+  claim result.is_of(@entries.filter(entry => keep(reading_of(entry.value))), kept(@max_examples))
+
   var found = Sample {}
+  spec var taken: [Reading] = []
   for reading, each in @by_reading {
-    if keep(reading) { found.merge(each, kept(@max_examples), proof_only(@entries)) }
+    invariant every other: Reading {
+      taken.has(other) == (keep(other) and @by_reading.has(other) and not _rest.has(other))
+    }
+
+    invariant found.is_of(read_among(@entries, taken), kept(@max_examples))
+
+    if keep(reading) {
+      proof one_more_reading(@entries, taken, reading)
+      spec taken = taken + [reading]
+      spec both = read_among(@entries, taken)
+      proof sample.parts_have_first(
+        found,
+        each,
+        both,
+        entry => reading_of(entry.value) == reading,
+        kept(@max_examples),
+      )
+      found.merge(each, kept(@max_examples), proof_only(both))
+    }
   }
 
+  prove read_among(@entries, taken) == @entries.filter(entry => keep(reading_of(entry.value)))
   found
+}
+
+// The entries that have any of these readings.
+spec fn read_among(entries: [Example], readings: [Reading]) -> [Example] {
+  claim if is_in_row_order(entries) { is_in_row_order(result) }
+
+  entries.filter(entry => readings.has(reading_of(entry.value)))
+}
+
+proof fn one_more_reading(entries: [Example], taken: [Reading], reading: Reading) {
+  require not taken.has(reading)
+
+  spec before = read_among(entries, taken)
+  spec after = read_among(entries, taken + [reading])
+
+  claim after.filter(entry => reading_of(entry.value) != reading) == before
+  claim read_as(after, reading) == read_as(entries, reading)
+  claim after.size == before.size + read_as(entries, reading).size
 }
 
 // Returns the narrowest type that's allowed, or none if there are no values to go by.

@@ -93,7 +93,7 @@ fn is_visible_ascii(byte: u8) -> Bool { byte is '!'..='~' }
 
 // The texts in a proof have no size limit, and real ones do. These answer for any size.
 pub spec fn reading_of(value: Text) -> Reading {
-  if value.size <= Size.max_items() { Reading.of(value) } else { Reading.of("") }
+  if value.size <= Size.max_items() { Reading.of(value) } else { :fixed(:text) }
 }
 
 pub spec fn type_of(value: Text, layouts: Layouts) -> Type { reading_of(value).type_in(layouts) }

@@ -1,5 +1,5 @@
 // Why a number that has only whitespace around it runs from the first visible ASCII byte to the
-// last.
+// last, and which layouts a value could be a number in.
 
 part of types
 
@@ -15,8 +15,11 @@ proof fn whitespace_is_invisible(value: [u8]) {
 }
 
 proof fn number_ends_are_visible(value: [u8]) {
-  require is_zero_padded_number(value)
+  require is_zero_padded_in_any_layout(value)
   claim value.size > 0 and is_visible_ascii(value[0]) and is_visible_ascii(value[value.size - 1])
+
+  local_number_has_number_bytes(value, :comma_groups)
+  local_number_has_number_bytes(value, :decimal_comma)
 }
 
 proof fn number_lies_between_whitespace(value: [u8]) {
@@ -33,5 +36,26 @@ proof fn number_lies_between_whitespace(value: [u8]) {
       whitespace_is_invisible(value[end..])
       number_ends_are_visible(value[start..end])
     }
+  }
+}
+
+proof fn number_has_number_bytes(value: [u8]) {
+  claim if spells_number(value) {
+    every byte in value { byte is '0'..='9' | '+' | '-' | '.' | 'e' | 'E' }
+  }
+}
+
+proof fn local_number_has_number_bytes(value: [u8], layout: NumberLayout) {
+  claim if spells_number(respelled(value, layout)) {
+    every byte in value { byte is '0'..='9' | '+' | '-' | '.' | ',' | 'e' | 'E' }
+  }
+
+  number_has_number_bytes(respelled(value, layout))
+  prove every byte in value { byte is '.' | ',' or respelled(value, layout).has(byte) }
+}
+
+proof fn unmarked_is_unchanged(value: [u8], layout: NumberLayout) {
+  claim if not value.has(',') and not has_group_mark(value, layout) {
+    respelled(value, layout) == value
   }
 }
