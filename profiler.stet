@@ -8,6 +8,7 @@ must only panic explicitly
 must terminate
 
 import ./src/column
+import ./src/layout_choice
 import ./src/layouts
 import ./src/pattern
 import ./src/pattern_counts
@@ -217,6 +218,14 @@ pub fn Profile.report(
 
   claim every index, each in result.columns {
     column.are_right_lengths(each.lengths, @entries(index))
+  }
+
+  claim every index, each in result.columns {
+    layout_choice.are_right_layouts(each.layouts, @values(index), number_layout, date_layout)
+  }
+
+  claim every index, each in result.columns {
+    column.has_right_rivals(each, @entries(index), tolerance, number_layout, date_layout)
   }
 
   // Whatever the tolerance, following a proposal never strips the zeros from a code such as 02134.

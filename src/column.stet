@@ -132,6 +132,8 @@ pub fn Column.report(
   claim is_right_proposal(result.proposal?.kind, @values(), tolerance, result.layouts)
   claim are_right_lengths(result.lengths, @entries())
   claim has_right_counts(result, @entries(), @max_examples())
+  claim layout_choice.are_right_layouts(result.layouts, @values(), number_layout, date_layout)
+  claim has_right_rivals(result, @entries(), tolerance, number_layout, date_layout)
 
   layouts = choose_layouts(@types, number_layout, date_layout)
   ColumnReport {
@@ -204,6 +206,28 @@ spec fn is_right_candidate(
   failing = type_counts.failing(entries, candidate.kind, layouts)
   candidate.fitting == entries.size - failing.size
     and candidate.exceptions.is_of(failing, max_examples)
+}
+
+pub spec fn has_right_rivals(
+  found: ColumnReport,
+  entries: [Example],
+  tolerance: Tolerance,
+  number_layout: NumberLayout?,
+  date_layout: DateLayout?,
+) -> Bool {
+  for_numbers = if number_layout is none {
+    layout_choice.are_number_rivals(found.number_rivals, entries, found.layouts.number, tolerance)
+  } else {
+    found.number_rivals.size == 0
+  }
+
+  for_dates = if date_layout is none {
+    layout_choice.are_date_rivals(found.date_rivals, entries, found.layouts.date, tolerance)
+  } else {
+    found.date_rivals.size == 0
+  }
+
+  for_numbers and for_dates
 }
 
 pub spec fn are_right_lengths(lengths: [LengthCount], entries: [Example]) -> Bool {

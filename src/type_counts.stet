@@ -46,6 +46,10 @@ pub spec fn failing(entries: [Example], candidate: Type, layouts: Layouts) -> [E
   entries.filter(entry => not candidate.includes(type_of(entry.value, layouts)))
 }
 
+pub spec fn differing(entries: [Example], a: Layouts, b: Layouts) -> [Example] {
+  entries.filter(entry => reading_of(entry.value).differs_between(a, b))
+}
+
 pub spec fn zero_padded(entries: [Example]) -> [Example] {
   entries.filter(entry => would_lose_zero(entry.value))
 }
@@ -162,8 +166,10 @@ pub fn TypeCounts.exceptions(self, candidate: Type, layouts: Layouts) -> Sample 
 
 // The first value that fits both, but means a different number or day in each.
 pub fn TypeCounts.first_difference(self, a: Layouts, b: Layouts) -> Example? {
-  differing = @sample_where(reading => reading.differs_between(a, b))
-  differing.first.first()
+  claim result == differing(@entries, a, b).first()
+
+  found = @sample_where(reading => reading.differs_between(a, b))
+  found.first.first()
 }
 
 fn TypeCounts.sample_where(self, keep: pure fn(Reading) -> Bool) -> Sample {
