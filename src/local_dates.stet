@@ -6,6 +6,18 @@ part of types
 data LocalDate { first: Int, second: Int, year: Int, separator: u8, has_time: Bool }
 
 fn read_local_date(value: [u8]) -> LocalDate? {
+  claim if result is some(date) {
+    date.separator is '/' | '.'
+      and date.has_time == (value.size > 10)
+      and date_fields(value, date.separator) is some((first, second, year))
+      and first == date.first
+      and second == date.second
+      and year == date.year
+  }
+
+  claim if date_fields(value, '/') is not none { result?.separator == '/' }
+  claim if date_fields(value, '.') is not none { result?.separator == '.' }
+
   first_end = field_end(value, 0)
   separator = try value.get(first_end)
   if separator is not '/' | '.' { return none }
@@ -37,6 +49,7 @@ fn field_end(value: [u8], start: Size) -> Int {
 // The hour may have one digit, but std's parser needs two.
 fn is_local_time(value: [u8]) -> Bool {
   proved require value.size < Size.max_items()  // The proofs of the counts need it to return.
+  claim result == spells_local_time(value)
 
   if value.get(1) != ':' { return time.TimeOfDay.parse(value) is not none }
   time.TimeOfDay.parse(concat(["0", value])) is not none

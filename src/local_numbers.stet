@@ -10,18 +10,33 @@ fn may_be_marked_number(value: [u8]) -> Bool {
 }
 
 fn number_type_in(value: [u8], layout: NumberLayout) -> Type {
+  claim result == type_as_number(value, layout)
+
   // 0,500 is never five hundred.
   if value.get(skip_sign(value, 0)) == '0' and is_grouped(value, layout) { return :text }
 
   plain = in_plain_layout(value, layout) else return :text
-  numeral = read_numeral(plain) else return :text
-  number_type(plain, numeral)
+  plain_number_type(plain)
+}
+
+fn plain_number_type(value: [u8]) -> Type {
+  claim result == plain_type(value)
+
+  numeral = read_numeral(value) else return :text
+  number_type(value, numeral)
 }
 
 // The types of a number that has a point, and is of this kind in the default layout.
 fn types_with_point(value: [u8], kind: Type) -> NumberTypes {
+  proved require kind is :decimal | :float, kind == plain_type(value), value.has('.')
+  claim result.plain == kind and result.comma_groups == kind
+  claim result.decimal_comma == type_as_number(value, :decimal_comma)
+
+  proof decimal_as_grouped(value)
+
   // Decimals are too common to copy and read again. They're grouped only from 1.000 to 999.999.
   number = value[skip_sign(value, 0)..]
+  prove number == unsigned(value)
   decimal_comma = if kind != :decimal {
     number_type_in(value, :decimal_comma)
   } else if 5 <= number.size <= 7 and number[number.size - 4] == '.' and number[0] != '0' {

@@ -20,7 +20,30 @@ pub data DateTypes {
 
 // Most values have a type in the default layouts, which leaves little or nothing more to read.
 pub fn Reading.of(value: Str) -> Reading {
+  claim result.type_in(Layouts {}) == narrowest_type(value)
+  claim every layouts: Layouts { is_right_type(result.type_in(layouts), value, layouts) }
+  claim every layouts: Layouts {
+    every kind in [Type.boolean, Type.timestamp, Type.time] {
+      (result.type_in(layouts) == kind) == (narrowest_type(value) == kind)
+    }
+  }
+
+  claim misses_no_difference(result, value)
+
   kind = narrowest_type(value)
+  proof unmarked_has_plain_type(value)
+  proof number_has_number_bytes(value)
+  proof local_date_is_no_number(value)
+  prove if kind == :date { is_no_number(value) and is_no_local_date(value) } by {
+    iso_date_is_nothing_else(value)
+  }
+
+  prove if kind is :boolean | :datetime | :timestamp | :time {
+    is_no_number(value) and is_no_local_date(value)
+  } by {
+    word_or_time_is_nothing_else(value)
+  }
+
   match kind {
     :decimal | :float if value.has('.') => :marked_number(types_with_point(value, kind))
     :boolean | :integer | :decimal | :float | :timestamp | :time => :fixed(kind)
@@ -31,6 +54,14 @@ pub fn Reading.of(value: Str) -> Reading {
 
 // Reads a value that's text in the default layouts.
 fn local_reading(value: [u8]) -> Reading {
+  proved require plain_type(value) == :text, type_as_date(value, :iso) == :text
+  claim every layouts: Layouts { is_right_type(result.type_in(layouts), value, layouts) }
+  claim every layouts: Layouts { result.type_in(layouts) is not :boolean | :timestamp | :time }
+  claim misses_no_difference(result, value)
+
+  proof unmarked_has_plain_type(value)
+  proof other_bytes_make_no_number(value)
+  proof local_date_is_no_number(value)
   if read_local_date(value) is some(date) {
     return :day(DateTypes {
       month_first: date.type_in(:month_first),
@@ -74,5 +105,27 @@ pub fn Reading.differs_between(self, a: Layouts, b: Layouts) -> Bool {
     :marked_number(_) => a.number.decimal_mark != b.number.decimal_mark
     // Only M/D/Y and D/M/Y share any values.
     :day(types) => a.date != b.date and not types.day_equals_month
+  }
+}
+
+spec fn is_right_type(kind: Type, value: [u8], layouts: Layouts) -> Bool {
+  type_as_number(value, layouts.number) == (if kind.is_number() { kind } else { :text })
+    and type_as_date(value, layouts.date) == (if kind is :date | :datetime { kind } else { :text })
+}
+
+// Two layouts that both take a value, and aren't said to differ, read the same number or day.
+spec fn misses_no_difference(reading: Reading, value: [u8]) -> Bool {
+  every a: Layouts {
+    every b: Layouts {
+      if reading.type_in(a) != :text
+          and reading.type_in(b) != :text
+          and not reading.differs_between(a, b) {
+        if reading.type_in(a).is_number() {
+          respelled(value, a.number) == respelled(value, b.number)
+        } else {
+          local_day(value, a.date) == local_day(value, b.date)
+        }
+      }
+    }
   }
 }

@@ -81,6 +81,23 @@ spec fn has_marks_in_place(value: [u8], layout: NumberLayout) -> Bool {
     or (spells_groups(number[..end], layout) and not has_group_mark(number[end..], layout))
 }
 
+// The type that a value has as a number in a layout, or text.
+spec fn type_as_number(value: [u8], layout: NumberLayout) -> Type {
+  starts_with_zero = has_group_mark(value, layout) and unsigned(value).first() == '0'
+  if starts_with_zero or not has_marks_in_place(value, layout) { return :text }
+  plain_type(respelled(value, layout))
+}
+
+spec fn plain_type(value: [u8]) -> Type {
+  if value.size > Size.max_items() or not spells_number(value) { return :text }
+  if is_zero_padded_number(value) or spells_phone_number(value) { return :text }
+  if spells_integer(value) { return :integer }
+
+  is_decimal = spells_mantissa(unsigned(value))
+  if is_decimal and value.size <= 308 { return :decimal }
+  if is_too_large(value) { :text } else if is_decimal { :decimal } else { :float }
+}
+
 // One to three digits, and then any number of times a mark and three digits.
 spec fn spells_groups(whole: [u8], layout: NumberLayout) -> Bool {
   first = whole.size % 4
@@ -118,6 +135,46 @@ spec fn spells_date_and_time(value: [u8]) -> Bool {
     and spells_date(value[..10])
     and value[10] is 'T' | 't' | ' '
     and spells_time(value[11..])
+}
+
+// The day that a value means in a layout other than Y-M-D, with or without a time after it.
+spec fn local_day(value: [u8], layout: DateLayout) -> time.Date? {
+  if layout == :iso { return none }
+  (first, second, year) = try date_fields(value, layout.separator)
+  if layout == :month_first {
+    time.Date.of(year, first, second)
+  } else {
+    time.Date.of(year, second, first)
+  }
+}
+
+// Two numbers of one or two digits and one of four, and then perhaps a space and a time.
+spec fn date_fields(value: [u8], separator: u8) -> (u16, u16, u16)? {
+  first_end = try value.find(separator)
+  rest = value[first_end + 1..]
+  second_end = try rest.find(separator)
+  last = rest[second_end + 1..]
+  if first_end > 2 or second_end > 2 or last.size < 4 { return none }
+  if last.size > 4 and not (last[4] == ' ' and spells_local_time(last[5..])) { return none }
+  (
+    try field_value(value[..first_end]),
+    try field_value(rest[..second_end]),
+    try field_value(last[..4]),
+  )
+}
+
+spec fn field_value(field: [u8]) -> u16? { u16.of(try field.parse_digits(10)) }
+
+spec fn spells_local_time(value: [u8]) -> Bool {
+  spells_time(value) or spells_time([u8('0')] + value)
+}
+
+// The type that a value has as a date in a layout, or text.
+spec fn type_as_date(value: [u8], layout: DateLayout) -> Type {
+  if layout == :iso and spells_date(value) { return :date }
+  if layout == :iso and spells_date_and_time(value) { return :datetime }
+  if local_day(value, layout) is none { return :text }
+  if value.size > "DD/MM/YYYY".size { :datetime } else { :date }
 }
 
 // As RFC 3339 has it, or as it would with :00 after the minutes. A fraction needs its seconds.

@@ -1,6 +1,6 @@
 // The types that a column can be given, and which values fit them.
 
-part local_dates, local_numbers, reading, spelling, types_lemmas
+part local_dates, local_numbers, reading, reading_lemmas, spelling, types_lemmas
 
 import time
 import ./layouts { DateLayout, Layouts, NumberLayout }
@@ -53,6 +53,7 @@ pub fn narrowest_type(value: Str) -> Type {
     result.is_number() or value.to_float() is none or spells_phone_number(value)
   }
 
+  claim plain_type(value) == if result.is_number() { result } else { :text }
   claim if spells_phone_number(value) { result == :text }
   claim (result == :date) == spells_date(value)
   claim (result == :datetime) == spells_date_and_time(value)
@@ -141,9 +142,11 @@ fn number_type(value: [u8], numeral: Numeral) -> Type {
   if value.to_int() is not none { return :integer }
 
   may_overflow = numeral.has_exponent or value.size > safe_float_digits
-  if may_overflow and value.to_float() is none { return :text }
+  if may_overflow and is_too_large(value) { return :text }
   if numeral.has_exponent { :float } else { :decimal }
 }
+
+fn is_too_large(number: [u8]) -> Bool { number.to_float() is none }
 
 // An import would silently drop its plus. Only its length tells it from a signed integer.
 fn is_phone_number(value: [u8]) -> Bool {

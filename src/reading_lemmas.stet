@@ -1,0 +1,163 @@
+// Why a value's type in the default layouts spares most of the work of reading it in the others.
+
+part of types
+
+spec fn is_no_number(value: [u8]) -> Bool {
+  type_as_number(value, :plain) == :text
+    and type_as_number(value, :comma_groups) == :text
+    and type_as_number(value, :decimal_comma) == :text
+}
+
+spec fn is_no_local_date(value: [u8]) -> Bool {
+  date_fields(value, '/') is none and date_fields(value, '.') is none
+}
+
+proof fn unmarked_has_plain_type(value: [u8]) {
+  claim type_as_number(value, :plain) == plain_type(value) and respelled(value, :plain) == value
+  claim if not value.has(',') {
+    type_as_number(value, :comma_groups) == plain_type(value)
+      and respelled(value, :comma_groups) == value
+  }
+
+  claim if not value.has(',') and not value.has('.') {
+    type_as_number(value, :decimal_comma) == plain_type(value)
+      and respelled(value, :decimal_comma) == value
+  }
+
+  unmarked_is_unchanged(value, :comma_groups)
+  unmarked_is_unchanged(value, :decimal_comma)
+  prove respelled(value, :plain) == value
+}
+
+proof fn other_bytes_make_no_number(value: [u8]) {
+  claim if any byte in value { byte is not '0'..='9' | '+' | '-' | '.' | ',' | 'e' | 'E' } {
+    is_no_number(value)
+  }
+
+  local_number_has_number_bytes(value, :plain)
+  local_number_has_number_bytes(value, :comma_groups)
+  local_number_has_number_bytes(value, :decimal_comma)
+}
+
+proof fn local_date_has_two_separators(value: [u8], separator: u8) {
+  claim if date_fields(value, separator) is not none {
+    value.size >= 8
+      and '0' <= value[0] <= '9'
+      and ((value[1] == separator and (value[3] == separator or value[4] == separator))
+        or (value[2] == separator and (value[4] == separator or value[5] == separator)))
+  }
+}
+
+proof fn number_has_one_point(value: [u8]) {
+  claim if spells_number(value) {
+    every j in 0..value.size {
+      every i in 0..j { not (value[i] == '.' and value[j] == '.') }
+    }
+  }
+}
+
+proof fn local_date_has_no_comma(value: [u8]) {
+  claim if date_fields(value, '.') is not none { not value.has(',') }
+}
+
+proof fn local_date_is_no_number(value: [u8]) {
+  claim is_no_local_date(value) or is_no_number(value)
+
+  local_date_has_two_separators(value, '/')
+  local_date_has_two_separators(value, '.')
+  other_bytes_make_no_number(value)
+  if date_fields(value, '.') is not none {
+    local_date_has_no_comma(value)
+    unmarked_has_plain_type(value)
+    number_has_one_point(value)
+    prove not spells_number(value)
+    prove not has_marks_in_place(value, :decimal_comma)
+  }
+}
+
+proof fn iso_date_is_nothing_else(value: [u8]) {
+  require spells_date(value)
+  claim is_no_number(value) and is_no_local_date(value)
+
+  prove not value.has(',') and not value.has('.') and not value.has('/')
+  prove not spells_number(value)
+
+  unmarked_has_plain_type(value)
+}
+
+proof fn word_or_time_is_nothing_else(value: [u8]) {
+  require spells_boolean(value)
+    or spells_time(value)
+    or spells_date_and_time(value)
+    or spells_timestamp(value)
+  claim is_no_number(value) and is_no_local_date(value)
+
+  prove if spells_boolean(value) { value.size > 0 and value[0] > 'E' and value[0] != 'e' }
+  prove if spells_date_and_time(value) or spells_timestamp(value) {
+    value.size > 13 and value[13] == ':' and '0' <= value[1] and '0' <= value[2]
+  }
+
+  other_bytes_make_no_number(value)
+  local_date_has_two_separators(value, '/')
+  local_date_has_two_separators(value, '.')
+}
+
+spec fn is_thousands(number: [u8]) -> Bool {
+  5 <= number.size <= 7 and number[number.size - 4] == '.'
+}
+
+proof fn decimal_as_grouped(value: [u8]) {
+  claim if plain_type(value) == :decimal and value.has('.') {
+    type_as_number(value, :decimal_comma)
+      == if is_thousands(unsigned(value)) and unsigned(value)[0] != '0' { :integer } else { :text }
+  }
+
+  if plain_type(value) == :decimal and value.has('.') {
+    one_point_groups_only_thousands(value)
+    if is_thousands(unsigned(value)) and unsigned(value)[0] != '0' {
+      thousands_are_an_integer(value)
+    }
+  }
+}
+
+proof fn one_point_groups_only_thousands(value: [u8]) {
+  require spells_mantissa(unsigned(value)), value.has('.')
+  claim has_marks_in_place(value, :decimal_comma) == is_thousands(unsigned(value))
+
+  number = unsigned(value)
+  prove number.has('.')
+  prove every byte in number { byte is '0'..='9' | '.' }
+  prove has_marks_in_place(value, :decimal_comma) == spells_groups(number, :decimal_comma)
+  prove if spells_groups(number, :decimal_comma) {
+    number.size > 4 and number[number.size % 4] == '.' and number[number.size - 4] == '.'
+  }
+}
+
+proof fn thousands_are_an_integer(value: [u8]) {
+  require spells_mantissa(unsigned(value)), is_thousands(unsigned(value)), unsigned(value)[0] != '0'
+  claim plain_type(respelled(value, :decimal_comma)) == :integer
+
+  (before, after) = (value[..value.size - 4], value[value.size - 3..])
+  prove is_all_digits(unsigned(before)) and is_all_digits(after)
+  prove value == before + [u8('.')] + after
+  unmarked_is_unchanged(before, :decimal_comma)
+  unmarked_is_unchanged(after, :decimal_comma)
+  respelling_joins(before, ['.'], :decimal_comma)
+  respelling_joins(before + [u8('.')], after, :decimal_comma)
+  prove respelled(['.'], :decimal_comma) == []
+  prove respelled(value, :decimal_comma) == before + after
+  few_digits_are_an_integer(before + after)
+}
+
+proof fn respelling_joins(a: [u8], b: [u8], layout: NumberLayout) {
+  claim respelled(a + b, layout) == respelled(a, layout) + respelled(b, layout)
+}
+
+proof fn few_digits_are_an_integer(value: [u8]) {
+  require 1 <= unsigned(value).size <= 6, is_all_digits(unsigned(value)), unsigned(value)[0] != '0'
+  claim plain_type(value) == :integer
+
+  prove value_of_digits(unsigned(value), 10) < 1_000_000 by {
+    unfold value_of_digits(unsigned(value), 10) 7
+  }
+}
