@@ -54,7 +54,7 @@ It stops with an error at input that isn't valid CSV or UTF-8.
 | `add(cells)` | Counts the next row. It fails with `WrongWidth` if there are too few or too many cells. |
 | `skip()` | Passes over a header or a refused row, so that later rows keep their numbers. |
 | `merge(later)` | Adds a profile of the rows that come next, and renumbers them. It fails with `Mismatch` unless the names and options are the same. |
-| `report(tolerance, max_patterns)` | Reports on the rows so far, with at most 8 patterns for a column by default. The tolerance is the least share that has to fit: above 0, and at most 1. |
+| `report(tolerance, max_patterns, number_layout, date_layout)` | Reports on the rows so far, with at most 8 patterns for a column by default. The tolerance is the least share that has to fit: above 0, and at most 1. A layout that you leave out is chosen for each column. |
 
 | Option | Default | |
 |-|-|-|
@@ -78,6 +78,8 @@ A profile keeps only those examples and patterns, and a count for each length. T
 | `time` | `09:30`, `09:30:00` or `09:30:00.25` |
 | `text` | Anything |
 
+Numbers and dates may also be in the other layouts below.
+
 A single number with a leading zero, such as `02134`, rules out integer, decimal and float for its
 column, whatever the tolerance. A column with only blanks gets no proposal. If a column is left as
 text though most of its values fit another type that isn't ruled out, `near_miss()` gives that type
@@ -89,6 +91,48 @@ types, which the tolerance can excuse. The rule goes by length alone, so a signe
 length is taken for a phone number, and a shorter phone number for an integer.
 
 Fitting float doesn't promise that a value is stored without rounding, even to zero: `1e-999` fits.
+
+## Layouts
+| Layout | Case | Examples |
+|-|-|-|
+| `1234.5` | `NumberLayout.plain` | `1008.15` |
+| `1,234.5` | `NumberLayout.comma_groups` | `1,008.15` or `1008.15` |
+| `1.234,5` | `NumberLayout.decimal_comma` | `1.008,15`, `1008,15` or `1,5e-7` |
+| `Y-M-D` | `DateLayout.iso` | `2027-01-06` |
+| `M/D/Y` | `DateLayout.month_first` | `01/06/2027` or `1/6/2027 9:30` |
+| `D/M/Y` | `DateLayout.day_first` | `06/01/2027` or `6/1/2027 9:30` |
+| `D.M.Y` | `DateLayout.dotted` | `06.01.2027` or `6.1.2027 9:30` |
+
+If a number's whole part is grouped, the first group has one to three digits and doesn't start with
+0, and every other has three. The number has the type that it would with its group marks removed and
+its decimal comma made a point. Leading zeros are noticed in all three layouts, whichever is used, as
+in `01,5` and `012,345`. `0.500` and `0,500` have none, and neither is ever five hundred.
+
+In the last three date layouts, the day and the month have one or two digits, and the year has four.
+With a space and a time, whose hour may have one digit, it's a datetime. It can't have a T or a zone.
+
+Two-digit years, month names, AM and PM, currency signs and other groupings, such as `1,23,456` and
+`1 234`, stay text. A code such as `192.168.100.200` is taken for a grouped number.
+
+Each column is judged in one number layout and one date layout, which are its `layouts.number` and
+`layouts.date`. They're the ones in which most of its values fit float and datetime, whatever the
+tolerance, and a tie goes to the earlier in the table. A value that fits a type only in another
+layout is an exception to it.
+
+If the values don't settle the layout, `number_rivals` or `date_rivals` says so. A rival fits as many
+values, or enough to meet the tolerance, and some value fits both layouts but means a different
+number or day in each. The rival's `example` is the first such value, with its row. The printed
+report shows the layout of the proposal or the near miss, if it has a rival or isn't `1234.5` or
+`Y-M-D`:
+
+```text
+  layout      M/D/Y
+              or D/M/Y, which differs at row 2: "03/04/2027"
+```
+If you know the source, name either layout or both, as in
+`profile.report(1, date_layout: :day_first)`. That takes no second pass. A named layout is used for
+every column, however few values fit it, and has no rivals. To test one value as the report did,
+call `kind.fits(value, column.layouts)`. Without the layouts, it goes by `1234.5` and `Y-M-D`.
 
 ## Patterns
 `A` is a letter in any script, `9` is a digit from 0 to 9, `␣` is a space, and `9{12}` is 12 digits.
@@ -111,21 +155,28 @@ be. Which patterns are shown, and in how much detail, can then depend on the ord
 ## What's proved
 For any text, in rows that are added, skipped and merged in any way:
 - Each column's pattern counts plus its blanks equal the row count.
+- A column's layouts are the ones that you named, or else the earliest of those that most of its
+  values fit. Its proposal, candidates and exceptions, as below, are all judged in those layouts.
+- A named layout has no rivals. Otherwise, every layout that fits as many values or meets the
+  tolerance, and reads a value that fits both as a different number or day, is given as a rival.
+  Each rival fits that many, and no value before its example differs.
 - A column gets a proposal exactly when it has a nonblank value. The share of those values that fit
   the proposed type meets the tolerance, and no narrower type that's allowed meets it.
 - For the proposal and every other candidate, `fitting` and `exceptions.count` are exact. The
   exceptions that are shown are the first `max_examples` that would fail, each with its own row's
   number. The same goes for `leading_zeros`.
-- The blanks and each length are counted exactly. So a merge gives the same blanks, lengths and
-  candidates as one pass.
+- The blanks and each length are counted exactly. So a merge gives the same blanks, lengths,
+  layouts, rivals and candidates as one pass.
 - A column that holds a number with a leading zero never has integer, decimal or float as its
-  proposal or its near miss. That covers `02134`, `-01`, `01.5` and `01e3`, with or without
-  whitespace around them, Unicode's included. A value that you list in `blank_markers` doesn't
-  count.
-- A value fits boolean, integer, date, datetime or time exactly when it's spelled as one
-  (src/spelling.stet). Decimal and float take only numbers of their own form, and take all those
-  that a float can hold and that have no leading zero. The one exception is a phone number, which
-  fits only text.
+  proposal or its near miss. That covers `02134`, `-01`, `01.5`, `01e3`, `01,5` and `012,345`, with
+  or without whitespace around them, Unicode's included. A value that you list in `blank_markers`
+  doesn't count.
+- A value fits boolean, integer, date, datetime or time exactly when it's spelled as one in the
+  column's layouts (src/spelling.stet). Decimal and float take only numbers of their own form, and in
+  `1234.5` take all those that a float can hold and that have no leading zero. The one exception is a
+  phone number, which fits only text.
+- In the other two number layouts, a value fits a number type exactly when it's well grouped or not
+  grouped, and would fit once it was rewritten in `1234.5`.
 - A value fits timestamp exactly when std's RFC 3339 rules accept it, or it has no fraction and they
   would with `:00` after its minutes.
 - For a column that's left as text, `near_miss()` gives a type exactly when one that isn't ruled out
@@ -143,6 +194,8 @@ For any text, in rows that are added, skipped and merged in any way:
 ## What's only tested
 - Which values are blank. The proofs above take that as given.
 - That a number which is too large for a float is text.
+- That a rival's example really means two different numbers or days, so that no warning is needless,
+  and that rivals are listed once each, in order.
 - Which of two unrelated types is proposed, when both meet a low tolerance, and which is the near
   miss when two fit equally many.
 - That each value is counted under a pattern that it matches, which patterns are generalized and how
