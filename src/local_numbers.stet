@@ -36,7 +36,6 @@ fn types_with_point(value: [u8], kind: Type) -> NumberTypes {
 
   // Decimals are too common to copy and read again. They're grouped only from 1.000 to 999.999.
   number = value[skip_sign(value, 0)..]
-  prove number == unsigned(value)
   decimal_comma = if kind != :decimal {
     number_type_in(value, :decimal_comma)
   } else if 5 <= number.size <= 7 and number[number.size - 4] == '.' and number[0] != '0' {
@@ -53,8 +52,6 @@ fn is_padded_in_any_layout(value: [u8]) -> Bool {
 
   proof local_number_has_number_bytes(value, :comma_groups)
   proof local_number_has_number_bytes(value, :decimal_comma)
-  proof unmarked_is_unchanged(value, :comma_groups)
-  proof unmarked_is_unchanged(value, :decimal_comma)
   if value[skip_sign(value, 0)..] is not ['0', '0'..='9', ..] { return false }
   if read_numeral(value) is not none { return true }
   may_be_marked_number(value)

@@ -26,7 +26,6 @@ proof fn unmarked_has_plain_type(value: [u8]) {
 
   unmarked_is_unchanged(value, :comma_groups)
   unmarked_is_unchanged(value, :decimal_comma)
-  prove respelled(value, :plain) == value
 }
 
 proof fn other_bytes_make_no_number(value: [u8]) {
@@ -35,8 +34,6 @@ proof fn other_bytes_make_no_number(value: [u8]) {
   }
 
   local_number_has_number_bytes(value, :plain)
-  local_number_has_number_bytes(value, :comma_groups)
-  local_number_has_number_bytes(value, :decimal_comma)
 }
 
 proof fn local_date_has_two_separators(value: [u8], separator: u8) {
@@ -63,7 +60,6 @@ proof fn local_date_has_no_comma(value: [u8]) {
 proof fn local_date_is_no_number(value: [u8]) {
   claim is_no_local_date(value) or is_no_number(value)
 
-  local_date_has_two_separators(value, '/')
   local_date_has_two_separators(value, '.')
   other_bytes_make_no_number(value)
   if date_fields(value, '.') is not none {
@@ -71,6 +67,8 @@ proof fn local_date_is_no_number(value: [u8]) {
     unmarked_has_plain_type(value)
     number_has_one_point(value)
     prove not spells_number(value)
+
+    // A year has four digits, and a group has three.
     prove not has_marks_in_place(value, :decimal_comma)
   }
 }
@@ -92,14 +90,11 @@ proof fn word_or_time_is_nothing_else(value: [u8]) {
     or spells_timestamp(value)
   claim is_no_number(value) and is_no_local_date(value)
 
-  prove if spells_boolean(value) { value.size > 0 and value[0] > 'E' and value[0] != 'e' }
   prove if spells_date_and_time(value) or spells_timestamp(value) {
     value.size > 13 and value[13] == ':' and '0' <= value[1] and '0' <= value[2]
   }
 
   other_bytes_make_no_number(value)
-  local_date_has_two_separators(value, '/')
-  local_date_has_two_separators(value, '.')
 }
 
 spec fn is_thousands(number: [u8]) -> Bool {
@@ -123,14 +118,6 @@ proof fn decimal_as_grouped(value: [u8]) {
 proof fn one_point_groups_only_thousands(value: [u8]) {
   require spells_mantissa(unsigned(value)), value.has('.')
   claim has_marks_in_place(value, :decimal_comma) == is_thousands(unsigned(value))
-
-  number = unsigned(value)
-  prove number.has('.')
-  prove every byte in number { byte is '0'..='9' | '.' }
-  prove has_marks_in_place(value, :decimal_comma) == spells_groups(number, :decimal_comma)
-  prove if spells_groups(number, :decimal_comma) {
-    number.size > 4 and number[number.size % 4] == '.' and number[number.size - 4] == '.'
-  }
 }
 
 proof fn thousands_are_an_integer(value: [u8]) {
@@ -142,9 +129,7 @@ proof fn thousands_are_an_integer(value: [u8]) {
   prove value == before + [u8('.')] + after
   unmarked_is_unchanged(before, :decimal_comma)
   unmarked_is_unchanged(after, :decimal_comma)
-  respelling_joins(before, ['.'], :decimal_comma)
   respelling_joins(before + [u8('.')], after, :decimal_comma)
-  prove respelled(['.'], :decimal_comma) == []
   prove respelled(value, :decimal_comma) == before + after
   few_digits_are_an_integer(before + after)
 }
@@ -156,8 +141,4 @@ proof fn respelling_joins(a: [u8], b: [u8], layout: NumberLayout) {
 proof fn few_digits_are_an_integer(value: [u8]) {
   require 1 <= unsigned(value).size <= 6, is_all_digits(unsigned(value)), unsigned(value)[0] != '0'
   claim plain_type(value) == :integer
-
-  prove value_of_digits(unsigned(value), 10) < 1_000_000 by {
-    unfold value_of_digits(unsigned(value), 10) 7
-  }
 }

@@ -81,7 +81,6 @@ internal proof fn joining_keeps_first(
     count,
   )
 
-  filter_join(earlier, renumbered(later, earlier_rows), entry => keep(entry.value))
   filter_ignores_rows(later, keep, earlier_rows)
 }
 

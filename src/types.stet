@@ -84,7 +84,6 @@ pub fn has_leading_zero(value: Str) -> Bool {
   end = (value.bytes.find_last_where(is_visible_ascii) else never) + 1
   if not is_padded_in_any_layout(value.bytes[start..end]) { return false }
   proof utf8_part(value, 0, start)
-  proof utf8_part(value, end, value.size)
   prove (value[..start].is_blank() and value[end..].is_blank())
     == is_zero_padded_between(value, start, end)
   value[..start].is_blank() and value[end..].is_blank()

@@ -19,7 +19,6 @@ proof fn number_ends_are_visible(value: [u8]) {
   claim value.size > 0 and is_visible_ascii(value[0]) and is_visible_ascii(value[value.size - 1])
 
   local_number_has_number_bytes(value, :comma_groups)
-  local_number_has_number_bytes(value, :decimal_comma)
 }
 
 proof fn number_lies_between_whitespace(value: [u8]) {
@@ -50,7 +49,7 @@ proof fn local_number_has_number_bytes(value: [u8], layout: NumberLayout) {
     every byte in value { byte is '0'..='9' | '+' | '-' | '.' | ',' | 'e' | 'E' }
   }
 
-  number_has_number_bytes(respelled(value, layout))
+  // Respelling touches only the marks.
   prove every byte in value { byte is '.' | ',' or respelled(value, layout).has(byte) }
 }
 
