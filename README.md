@@ -105,11 +105,12 @@ Fitting float doesn't promise that a value is stored without rounding, even to z
 
 If a number's whole part is grouped, the first group has one to three digits and doesn't start with
 0, and every other has three. The number has the type that it would with its group marks removed and
-its decimal comma made a point. Leading zeros are noticed in all three layouts, whichever is used, as
-in `01,5` and `012,345`. `0.500` and `0,500` have none, and neither is ever five hundred.
+its decimal comma made a point. Leading zeros are noticed in all three layouts, whichever is used,
+as in `01,5` and `012,345`. `0.500` and `0,500` have none, and neither is ever five hundred.
 
 In the last three date layouts, the day and the month have one or two digits, and the year has four.
-With a space and a time, whose hour may have one digit, it's a datetime. It can't have a T or a zone.
+With a space and a time, whose hour may have one digit, it's a datetime. It can't have a T or a
+zone.
 
 Two-digit years, month names, AM and PM, currency signs and other groupings, such as `1,23,456` and
 `1 234`, stay text. A code such as `192.168.100.200` is taken for a grouped number.
@@ -119,8 +120,8 @@ Each column is judged in one number layout and one date layout, which are its `l
 tolerance, and a tie goes to the earlier in the table. A value that fits a type only in another
 layout is an exception to it.
 
-If the values don't settle the layout, `number_rivals` or `date_rivals` says so. A rival fits as many
-values, or enough to meet the tolerance, and some value fits both layouts but means a different
+If the values don't settle the layout, `number_rivals` or `date_rivals` says so. A rival fits as
+many values, or enough to meet the tolerance, and some value fits both layouts but means a different
 number or day in each. The rival's `example` is the first such value, with its row. The printed
 report shows the layout of the proposal or the near miss, if it has a rival or isn't `1234.5` or
 `Y-M-D`:
@@ -172,9 +173,9 @@ For any text, in rows that are added, skipped and merged in any way:
   or without whitespace around them, Unicode's included. A value that you list in `blank_markers`
   doesn't count.
 - A value fits boolean, integer, date, datetime or time exactly when it's spelled as one in the
-  column's layouts (src/spelling.stet). Decimal and float take only numbers of their own form, and in
-  `1234.5` take all those that a float can hold and that have no leading zero. The one exception is a
-  phone number, which fits only text.
+  column's layouts (src/spelling.stet). Decimal and float take only numbers of their own form, and
+  in `1234.5` take all those that a float can hold and that have no leading zero. The one exception
+  is a phone number, which fits only text.
 - In the other two number layouts, a value fits a number type exactly when it's well grouped or not
   grouped, and would fit once it was rewritten in `1234.5`.
 - A value fits timestamp exactly when std's RFC 3339 rules accept it, or it has no fraction and they
