@@ -1,9 +1,7 @@
 # Notes
 
 ## Open questions
-- Has `0123,456,789` a leading zero? It would be well grouped with its zero taken off, but not with
-  another digit in the zero's place. For now the zero counts among the first group's three digits,
-  so it has none, and is an ordinary exception to the number types.
+None.
 
 ## What must always hold
 1. A column is given a type only when the share of its nonblank values that fit meets my tolerance.
@@ -24,11 +22,20 @@
     layout.
 12. Unless I named the layout, I'm always told when another meets my tolerance and would read an
     accepted value as a different number or day.
+13. A number in parentheses fits exactly the types that it would with a minus instead, in every
+    layout.
+14. The count of numbers in parentheses and the first of them are exact, even after merging
+    profiles.
 
 ## Other rules
 - Values aren't trimmed, so ` 42` is text, and its pattern shows the space. A leading zero is still
   noticed behind a sign or anything that would be blank by itself, such as a no-break space or a
   byte-order mark, and in a number such as `01.5`.
+- `(007)` has a leading zero, as `-007` does. So it rules out the number types, and isn't counted
+  among the numbers in parentheses. `( 007 )` and `(020) 7946 0958` aren't numbers, and have none.
+- A zero counts among the three digits of a number's first group. So `0123,456,789` is badly
+  grouped, has no leading zero, and is an ordinary exception to the number types.
+- A number in parentheses counts toward a column's layout, and can be a rival's example.
 - A blank marker has to equal the whole value, in the same case. Profiles are merged only if they
   list their markers in the same order.
 - A number that's too large for a 64-bit float is text, and so are `NaN` and `inf`.
