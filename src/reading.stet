@@ -2,7 +2,9 @@
 
 part of types
 
-pub type Reading =
+pub data Reading { meaning: Meaning, in_parentheses: Bool = false }
+
+pub type Meaning =
   | fixed(Type)                 // It means the same in every layout.
   | marked_number(NumberTypes)  // It has a point or a comma.
   | day(DateTypes)
@@ -18,8 +20,23 @@ pub data DateTypes {
   day_equals_month: Bool = false,
 }
 
-// Most values have a type in the default layouts, which leaves little or nothing more to read.
+// Only a number can start with a minus, so no other kind of value gains by its parentheses.
 pub fn Reading.of(value: Str) -> Reading {
+  if with_minus(value) is some(negative) {
+    return Reading { meaning: Meaning.of(negative), in_parentheses: true }
+  }
+
+  Reading { meaning: Meaning.of(value) }
+}
+
+// Rewrites (12.50) as -12.50. Returns none unless the value is in parentheses.
+fn with_minus(value: [u8]) -> List<u8>? {
+  if value is not ['(', .., ')'] { return none }
+  concat(["-", value[1..value.size - 1]])
+}
+
+// Most values have a type in the default layouts, which leaves little or nothing more to read.
+fn Meaning.of(value: [u8]) -> Meaning {
   claim result.type_in(Layouts {}) == narrowest_type(value)
   claim every layouts: Layouts { is_right_type(result.type_in(layouts), value, layouts) }
   claim every layouts: Layouts {
@@ -48,12 +65,12 @@ pub fn Reading.of(value: Str) -> Reading {
     :decimal | :float if value.has('.') => :marked_number(types_with_point(value, kind))
     :boolean | :integer | :decimal | :float | :timestamp | :time => :fixed(kind)
     :date | :datetime => :day(DateTypes { iso: kind })
-    :text => local_reading(value)
+    :text => local_meaning(value)
   }
 }
 
 // Reads a value that's text in the default layouts.
-fn local_reading(value: [u8]) -> Reading {
+fn local_meaning(value: [u8]) -> Meaning {
   proved require plain_type(value) == :text, type_as_date(value, :iso) == :text
   claim every layouts: Layouts { is_right_type(result.type_in(layouts), value, layouts) }
   claim every layouts: Layouts { result.type_in(layouts) is not :boolean | :timestamp | :time }
@@ -79,7 +96,9 @@ fn local_reading(value: [u8]) -> Reading {
 }
 
 // The value's narrowest type in these layouts.
-pub fn Reading.type_in(self, layouts: Layouts) -> Type {
+pub fn Reading.type_in(self, layouts: Layouts) -> Type { @meaning.type_in(layouts) }
+
+fn Meaning.type_in(self, layouts: Layouts) -> Type {
   match self {
     :fixed(kind) => kind
     :marked_number(types) => match layouts.number {
@@ -98,6 +117,10 @@ pub fn Reading.type_in(self, layouts: Layouts) -> Type {
 
 // Whether the value fits both, but means a different number or day in each.
 pub fn Reading.differs_between(self, a: Layouts, b: Layouts) -> Bool {
+  @meaning.differs_between(a, b)
+}
+
+fn Meaning.differs_between(self, a: Layouts, b: Layouts) -> Bool {
   if @type_in(a) == :text or @type_in(b) == :text { return false }
   match self {
     :fixed(_) => false
@@ -114,13 +137,13 @@ spec fn is_right_type(kind: Type, value: [u8], layouts: Layouts) -> Bool {
 }
 
 // Two layouts that both take a value, and aren't said to differ, read the same number or day.
-spec fn misses_no_difference(reading: Reading, value: [u8]) -> Bool {
+spec fn misses_no_difference(meaning: Meaning, value: [u8]) -> Bool {
   every a: Layouts {
     every b: Layouts {
-      if reading.type_in(a) != :text
-          and reading.type_in(b) != :text
-          and not reading.differs_between(a, b) {
-        if reading.type_in(a).is_number() {
+      if meaning.type_in(a) != :text
+          and meaning.type_in(b) != :text
+          and not meaning.differs_between(a, b) {
+        if meaning.type_in(a).is_number() {
           respelled(value, a.number) == respelled(value, b.number)
         } else {
           local_day(value, a.date) == local_day(value, b.date)

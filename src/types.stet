@@ -42,8 +42,9 @@ pub fn Type.fits(self, value: Str, layouts: Layouts = Layouts {}) -> Bool {
   @includes(Reading.of(value).type_in(layouts))
 }
 
-// A value's narrowest type in the default layouts, 1234.5 and Y-M-D.
-pub fn narrowest_type(value: Str) -> Type {
+// A value's narrowest type in the default layouts, 1234.5 and Y-M-D. A negative number needs its
+// minus here, which `Reading.of` puts in place of parentheses.
+pub fn narrowest_type(value: [u8]) -> Type {
   claim (result == :boolean) == spells_boolean(value)
   claim (result == :integer) == (spells_integer(value) and not spells_phone_number(value))
   claim if result.is_number() { spells_number(value) }
@@ -93,7 +94,11 @@ fn is_visible_ascii(byte: u8) -> Bool { byte is '!'..='~' }
 
 // The texts in a proof have no size limit, and real ones do. These answer for any size.
 pub spec fn reading_of(value: Text) -> Reading {
-  if value.size <= Size.max_items() { Reading.of(value) } else { :fixed(:text) }
+  if value.size <= Size.max_items() {
+    Reading.of(value)
+  } else {
+    Reading { meaning: :fixed(:text) }
+  }
 }
 
 pub spec fn type_of(value: Text, layouts: Layouts) -> Type { reading_of(value).type_in(layouts) }
@@ -155,7 +160,7 @@ fn is_phone_number(value: [u8]) -> Bool {
 
 const boolean_words: [Str; 8] = ["true", "false", "t", "f", "yes", "no", "y", "n"]
 
-fn is_boolean(value: Str) -> Bool { boolean_words.any(word => value.equals_no_case_ascii(word)) }
+fn is_boolean(value: [u8]) -> Bool { boolean_words.any(word => value.equals_no_case_ascii(word)) }
 
 const date_size = "YYYY-MM-DD".size
 

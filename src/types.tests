@@ -79,6 +79,11 @@ test number_types {
   "192.168.100.200" => "text text integer"
   "1 234"           => "text text text"
   "$1,234"          => "text text text"
+  "(42)"            => "integer integer integer"
+  "(1.500)"         => "decimal decimal integer"
+  "(1,008.15)"      => "text decimal text"
+  "(1.008,15)"      => "text text decimal"
+  "(1,5e-7)"        => "text text float"
 }
 
 // In Y-M-D, M/D/Y, D/M/Y and D.M.Y.

@@ -47,7 +47,7 @@ fn check_neighbors(value: Str) {
     check_value(before)
     check_value(after)
     check_value("{before}{rest}")
-    for char in "0123469+-.,:/_ \teETtZzxé".chars {
+    for char in "0123469+-().,:/_ \teETtZzxé".chars {
       check_value("{before}{char}{after}")
       check_value("{before}{char}{rest}")
     }
@@ -72,6 +72,20 @@ test "values that nearly have a leading zero in a local layout" {
 
 test "local numbers at the ends of their ranges" {
   check_neighbors(each("-9,223,372,036,854,775,808", "+1.234.567.890", "1.797,6e305"))
+}
+
+test "values that are nearly numbers in parentheses" {
+  check_neighbors(each("(5)", "(0)", "(12.50)", "(.5)", "(1.5e-7)", "(1,008.15)", "(1.008,15)"))
+}
+
+test "numbers in parentheses at the ends of their ranges" {
+  check_neighbors(each("(9223372036854775808)", "(9.223.372.036.854.775.808)", "(1.797,6e305)"))
+}
+
+test "other kinds of value in parentheses" {
+  check_value(
+    each("(y)", "(09:30)", "(1/6/2027)", "(6.1.2027)", "(2027-01-06 09:30)", "(2027-01-06T09:30Z)")
+  )
 }
 
 test "values that are nearly phone numbers" {

@@ -1,30 +1,7 @@
 // Which layouts a column is judged in, and which others the report warns of.
 
-import profiler {
-  ColumnReport, Example, Layouts, NumberRival, Options, Profile, Sample, Tolerance, Type,
-}
-
-fn one_column(values: [Text], options: Options = Options {}) -> Profile {
-  var profile = Profile.new(["only"], options)
-  for value in values { profile.add([value]) }
-  profile
-}
-
-fn fitting(found: ColumnReport, kind: Type) -> Int { found.candidates[Int(kind)].fitting }
-
-fn report_on(values: [Text], tolerance: Tolerance = 1) -> ColumnReport {
-  one_column(values).report(tolerance).columns[0]
-}
-
-// The proposal and both layouts, and then each rival with its row.
-fn verdict(found: ColumnReport) -> Text {
-  var text = "{found.proposal?.kind.name else "none"} {found.layouts.number} {found.layouts.date}"
-  for rival in found.number_rivals { text.add(" or {rival.layout} @{rival.example.row}") }
-  for rival in found.date_rivals { text.add(" or {rival.layout} @{rival.example.row}") }
-  text
-}
-
-fn rows(sample: Sample?) -> List<Int>? { (try sample).first.map(example => Int(example.row)) }
+import profiler { Example, Layouts, NumberRival, Options, Profile }
+import ./columns { fitting, one_column, report_on, rows, verdict }
 
 test "a named layout is used for every column, however few values fit it" {
   var profile = Profile.new(["local price", "price", "local day", "day"])

@@ -16,6 +16,7 @@ table Cell   | value: Str             | types: Str                   | patterns:
   dozen      | "12"                   | "integer decimal float text" | "99 9+ [9]+ *"
   thousand   | "1000"                 | "integer decimal float text" | "9999 9+ [9]+ *"
   negative   | "-5"                   | "integer decimal float text" | "-9 -9+ [9#]+ *"
+  debit      | "(5)"                  | "integer decimal float text" | "(9) (9+) [9#]+ *"
   padded     | "007"                  | "text"                       | "999 9+ [9]+ *"
   phone      | "+4512345678"          | "text"                       | `\+9{10} \+9+ [9#]+ *`
   price      | "9.99"                 | "decimal float text"         | "9.99 9+.9+ [9#]+ *"
@@ -68,6 +69,10 @@ table Local            | value: Str {
   comma_groups         | "1,008.15"
   point_groups         | "1.234.567"
   decimal_comma        | "0,5"
+  either_debit         | "(1.500)"
+  grouped_debit        | "(1,008.15)"
+  comma_debit          | "(12,5)"
+  whole_debit          | "(7)"
   padded               | "012,345"
   either_day           | "03/04/2027"
   either_morning       | "1/6/2027 9:30"

@@ -27,8 +27,15 @@ fn fits_plain(kind: Type, value: Str) -> Bool {
   }
 }
 
+// One pair of parentheses around the whole value stands for a minus.
+fn signed(value: Str) -> Text {
+  inside = value.strip_prefix("(")?.strip_suffix(")") else return value
+  "-{inside}"
+}
+
 // Rewrites a value as in 1234.5, going by a layout's name. Returns none if it's badly grouped.
-fn as_plain(value: Str, layout: NumberLayout) -> Text? {
+fn as_plain(written: Str, layout: NumberLayout) -> Text? {
+  value = signed(written)
   name = "{layout}"
   if name == "1234.5" { return value }
   (group_mark, decimal_mark) = (name[1..2], name[5..6])
