@@ -83,11 +83,16 @@ pub fn has_leading_zero(value: Str) -> Bool {
   proof number_lies_between_whitespace(value)
   start = value.bytes.find_where(is_visible_ascii) else return false
   end = (value.bytes.find_last_where(is_visible_ascii) else never) + 1
-  if not is_padded_in_any_layout(value.bytes[start..end]) { return false }
+  if not is_padded_number(value.bytes[start..end]) { return false }
   proof utf8_part(value, 0, start)
   prove (value[..start].is_blank() and value[end..].is_blank())
     == is_zero_padded_between(value, start, end)
   value[..start].is_blank() and value[end..].is_blank()
+}
+
+fn is_padded_number(value: [u8]) -> Bool {
+  if with_minus(value) is some(negative) { return is_padded_in_any_layout(negative) }
+  is_padded_in_any_layout(value)
 }
 
 fn is_visible_ascii(byte: u8) -> Bool { byte is '!'..='~' }

@@ -131,6 +131,13 @@ test has_leading_zero {
   "06.01.27"               => false
   "06.01.2027"             => false
   "01-A"                   => false
+  "(007)"                  => true
+  " (01.5) "               => true
+  "(012,345)"              => true
+  "(0.50)"                 => false
+  "(-007)"                 => false
+  "( 007 )"                => false
+  "(020) 7946 0958"        => false
 }
 
 test "a number has to be within a float's range" {

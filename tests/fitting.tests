@@ -78,6 +78,10 @@ test "values that are nearly numbers in parentheses" {
   check_neighbors(each("(5)", "(0)", "(12.50)", "(.5)", "(1.5e-7)", "(1,008.15)", "(1.008,15)"))
 }
 
+test "values that nearly have a leading zero in parentheses" {
+  check_neighbors(each("(007)", " (01.5) ", "(012,345.6)", "(01,5e3)"))
+}
+
 test "numbers in parentheses at the ends of their ranges" {
   check_neighbors(each("(9223372036854775808)", "(9.223.372.036.854.775.808)", "(1.797,6e305)"))
 }

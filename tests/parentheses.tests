@@ -38,6 +38,12 @@ test "a number in parentheses makes a rival only if the layouts read it differen
   expect found.number_rivals[0].example.value == "(1,500)"
 }
 
+test "a leading zero in parentheses rules out numbers" {
+  found = report_on(["12", "(5)", "(007)"], each(0.5, 1))
+  expect found.proposal?.kind == :text and found.near_miss() is none
+  expect found.leading_zeros.first == [Example { row: 3, value: "(007)" }]
+}
+
 fn type_alone(value: Str) -> Type? { report_on([value]).proposal?.kind }
 
 test type_alone {

@@ -59,7 +59,7 @@ pub fn magnitude(value: Str, layout: NumberLayout) -> (Text, Int)? {
 
 // Whether a value is a number with a leading zero in any layout, perhaps with whitespace around it.
 pub fn is_padded(value: Str) -> Bool {
-  trimmed = unicode.trim_where(value, char => "{char}".is_blank())
+  trimmed = signed(unicode.trim_where(value, char => "{char}".is_blank()))
   if unsigned(trimmed).bytes is not ['0', '0'..='9', ..] { return false }
   without_zero = "1{unsigned(trimmed)[1..]}"
   NumberLayout.all.any(
