@@ -156,6 +156,7 @@ pub fn Column.report(
     } else {
       []
     },
+    in_parentheses: @types.in_parentheses(layouts),
   }
 }
 

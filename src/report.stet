@@ -30,6 +30,10 @@ pub data ColumnReport {
   // Other layouts that the values leave open. A layout that was named has none.
   number_rivals: List<Rival<NumberLayout>> = [],
   date_rivals: List<Rival<DateLayout>> = [],
+
+  // The values such as (12.50) that fit float in the number layout. It keeps just the first of
+  // them, whatever `max_examples` is.
+  in_parentheses: Sample = Sample {},
 }
 
 // How well a type suits a column. A blank neither fits nor is an exception.

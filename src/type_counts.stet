@@ -29,7 +29,7 @@ pub type TypeCounts {
     sample_of(@by_reading, reading).is_of(read_as(@entries, reading), kept(@max_examples))
   }
 
-// A rival layout needs an example, even if no exceptions are to be shown.
+// A rival layout and the numbers in parentheses need an example, even if no exceptions are shown.
 fn kept(max_examples: Size) -> Size { max(max_examples, 1) }
 
 pub spec fn TypeCounts.values(self) -> [Text] { @entries.map(entry => entry.value) }
@@ -170,6 +170,14 @@ pub fn TypeCounts.first_difference(self, a: Layouts, b: Layouts) -> Example? {
 
   found = @sample_where(reading => reading.differs_between(a, b))
   found.first.first()
+}
+
+// The values in parentheses that are numbers in these layouts. Just the first is kept.
+pub fn TypeCounts.in_parentheses(self, layouts: Layouts) -> Sample {
+  var found =
+    @sample_where(reading => reading.in_parentheses and reading.type_in(layouts).is_number())
+  found.first.truncate(1)
+  found
 }
 
 fn TypeCounts.sample_where(self, keep: pure fn(Reading) -> Bool) -> Sample {

@@ -350,6 +350,12 @@ fn check_candidates(column: ColumnReport, values: [Entry], max_examples: Size) {
   padded = values.filter(entry => entry.is_padded).map(each => each.example)
   expect column.leading_zeros.count == padded.size
   expect column.leading_zeros.first == padded.first_items(max_examples)
+
+  negatives = values
+    .map(each => each.example)
+    .filter(each => reference.is_number_in_parentheses(each.value, column.layouts))
+  expect column.in_parentheses.count == negatives.size
+  expect column.in_parentheses.first == negatives.first_items(1)
 }
 
 fn would_lose_zeros(kind: Type, values: [Entry]) -> Bool {

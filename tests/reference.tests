@@ -27,6 +27,10 @@ fn fits_plain(kind: Type, value: Str) -> Bool {
   }
 }
 
+pub fn is_number_in_parentheses(value: Str, layouts: Layouts) -> Bool {
+  value.has('(') and fits(:float, value, layouts)
+}
+
 // One pair of parentheses around the whole value stands for a minus.
 fn signed(value: Str) -> Text {
   inside = value.strip_prefix("(")?.strip_suffix(")") else return value
