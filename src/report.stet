@@ -87,6 +87,7 @@ pub ColumnReport is Shown {
     add_section(edit text, "blanks", [@blanks.with_commas()])
     add_section(edit text, "lengths", length_lines(@lengths))
     add_section(edit text, "layout", @layout_lines())
+    add_section(edit text, "negatives", @negative_lines())
     if @proposal is some(proposal) {
       add_section(edit text, "exceptions", exception_lines(proposal, @nonblanks))
     }
@@ -116,9 +117,11 @@ fn length_lines(lengths: [LengthCount]) -> List<Text> {
   ["{lengths[0].length} to {lengths[lengths.size - 1].length}, most often {commonest.length}"]
 }
 
-// Only the layout of the proposal or the near miss matters to a reader.
+// How values are written matters to a reader only for the near miss, or else the proposal.
+fn ColumnReport.likely_type(self) -> Type? { @near_miss()?.kind else @proposal?.kind }
+
 fn ColumnReport.layout_lines(self) -> List<Text> {
-  kind = @near_miss()?.kind else @proposal?.kind else return []
+  kind = @likely_type() else return []
   default = Layouts {}
   match kind {
     :integer | :decimal | :float => choice_lines(@layouts.number, default.number, @number_rivals)
@@ -139,6 +142,13 @@ fn choice_lines<Layout: Plain + Equal + Shown>(
   }
 
   lines
+}
+
+fn ColumnReport.negative_lines(self) -> List<Text> {
+  kind = @likely_type() else return []
+  if not kind.is_number() { return [] }
+  first = @in_parentheses.first.first() else return []
+  ["{@in_parentheses.count.with_commas()} in parentheses, first at {example_text(first)}"]
 }
 
 fn exception_lines(candidate: Candidate, nonblanks: Size) -> List<Text> {

@@ -11,7 +11,7 @@ fn check(is_true: Bool, rule: Str) {
 }
 
 fn profile_of(first_row: Int, last_row: Int) -> Profile {
-  var profile = Profile.new(["id", "code", "noise", "amount", "day"])
+  var profile = Profile.new(["id", "code", "noise", "amount", "day", "balance"])
   var rng = random.new(u64(first_row))
   for row in first_row..=last_row {
     id = if row % 50_000 == 0 { Text("missing") } else { "{row}" }
@@ -20,7 +20,8 @@ fn profile_of(first_row: Int, last_row: Int) -> Profile {
     for _ in 0..if row == 7 { 1_000_000 } else { 12 } { noise.push("a1 -./:_"[rng.below(8)]) }
     amount = if row == 7 { "1{",000".repeat(250_000)}" } else { row.with_commas() }
     day = "{if row == rows { 13 } else { 1 + row % 12 }}/1/2027"
-    profile.add([id, code, noise, amount, day])
+    balance = if row % 7 == 0 { "({amount})" } else { "{amount}.50" }
+    profile.add([id, code, noise, amount, day, balance])
   }
 
   profile
@@ -53,4 +54,9 @@ fn main() {
   days = report.columns[4]
   check(days.layouts.date == :day_first, "the last row puts the day first")
   check(days.date_rivals.map(rival => rival.layout) == [:month_first], "the other order is a rival")
+
+  balances = report.columns[5]
+  check(balances.proposal?.kind == :decimal, "debits and credits are decimals")
+  check(balances.in_parentheses.count == rows / 7 - 1, "every debit but the huge one is counted")
+  check(balances.in_parentheses.first.map(each => each.row) == [14], "the first debit is found")
 }

@@ -1,4 +1,5 @@
 import profiler { Layouts, Options, Profile, Tolerance }
+import ./columns { one_column }
 
 fn printed(values: [Text], tolerance: Tolerance, options: Options = Options {}) -> Text {
   var profile = Profile.new(["cell"], options)
@@ -94,6 +95,48 @@ test "a datetime shows its layout, and each rival has a line" {
       + ` | or 1,234.5, which differs at row 1: "1,500"`
 }
 
+test "negatives in parentheses follow the lengths" {
+  expect printed(["133.53", "(12.50)", "-4.25", "(7)"], 1) == """
+    "cell": decimal
+      blanks      0
+      lengths     3 to 7, most often 3
+      negatives   2 in parentheses, first at row 2: "(12.50)"
+      patterns    1  999.99   row 1: "133.53"
+                  1  (99.99)  row 2: "(12.50)"
+                  1  -9.99    row 3: "-4.25"
+                  1  (9)      row 4: "(7)"
+    """
+}
+
+// The labels of the sections between the lengths and the patterns.
+fn middle_sections(values: Str, tolerance: Tolerance) -> Text {
+  text = printed(values.split('|').map(value => Text(value)), tolerance)
+  labels = text.lines()[1..].map(line => Text(line[..14].trim())).filter(label => label != "")
+  labels[2..labels.size - 1].join(", ")
+}
+
+test middle_sections {
+  "775.44|(1,008.15)|20", 1 => "layout, negatives"
+  "10|(2.5)|(3)|40", 0.75   => "negatives, exceptions"
+  "10|(3)|n/a", 1           => "negatives, near miss"
+  "(1.5e-7)", 1             => "negatives"
+  "10|-3", 1                => ""
+  "see note|(1)|none", 1    => ""
+  "yes|no|(1)", 1           => "near miss"
+  "yes|no|(1)", 0.6         => "exceptions"
+  "10|(3)|007", 0.5         => "leading 0"
+}
+
+test "a value in parentheses that doesn't fit the named layout isn't a negative" {
+  profile = one_column(["775.44", "(1,008.15)", "20"])
+  expect not "{profile.report(1, number_layout: :plain)}".contains("negatives")
+}
+
+test "the count of negatives has commas, and the first is shown even if no examples are kept" {
+  text = printed(List.filled(1200, Text("(5)")), 1, Options { max_examples: 0 })
+  expect text.lines().has(`  negatives   1,200 in parentheses, first at row 1: "(5)"`)
+}
+
 test "a blank column has no type" {
   var profile = Profile.new(["unused"])
   profile.skip()
@@ -132,7 +175,7 @@ test "no name or value can control the terminal" (value: Text) {
   lines = "{column}".split('\n').map(line => Text(line))
   rivals = column.number_rivals.size + column.date_rivals.size
   layout_lines = if column.layouts == Layouts {} and rivals == 0 { 0 } else { 1 + rivals }
-  expect lines.size
-    == if cell.is_blank() { 2 } else { 4 + layout_lines + 2 * column.leading_zeros.count }
+  number_lines = column.in_parentheses.count + 2 * column.leading_zeros.count
+  expect lines.size == if cell.is_blank() { 2 } else { 4 + layout_lines + number_lines }
   expect lines.all(line => not line.chars.any(char => char.is_unsafe_to_print()))
 }
