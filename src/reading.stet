@@ -22,16 +22,22 @@ pub data DateTypes {
 
 // Only a number can start with a minus, so no other kind of value gains by its parentheses.
 pub fn Reading.of(value: Str) -> Reading {
-  if with_minus(value) is some(negative) {
-    return Reading { meaning: Meaning.of(negative), in_parentheses: true }
+  if may_be_parenthesized_number(value) {
+    return Reading { meaning: Meaning.of(with_minus(value)), in_parentheses: true }
   }
 
   Reading { meaning: Meaning.of(value) }
 }
 
-// Rewrites (12.50) as -12.50. Returns none unless the value is in parentheses.
-fn with_minus(value: [u8]) -> List<u8>? {
-  if value is not ['(', .., ')'] { return none }
+// The test of the second byte spares text such as (none) from being copied.
+fn may_be_parenthesized_number(value: [u8]) -> Bool {
+  value is ['(', '0'..='9' | '.' | ',', .., ')']
+}
+
+// Rewrites (12.50) as -12.50.
+fn with_minus(value: [u8]) -> List<u8> {
+  proved require may_be_parenthesized_number(value)
+
   concat(["-", value[1..value.size - 1]])
 }
 

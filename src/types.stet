@@ -91,7 +91,7 @@ pub fn has_leading_zero(value: Str) -> Bool {
 }
 
 fn is_padded_number(value: [u8]) -> Bool {
-  if with_minus(value) is some(negative) { return is_padded_in_any_layout(negative) }
+  if may_be_parenthesized_number(value) { return is_padded_in_any_layout(with_minus(value)) }
   is_padded_in_any_layout(value)
 }
 
