@@ -37,6 +37,7 @@ fn may_be_parenthesized_number(value: [u8]) -> Bool {
 // Rewrites (12.50) as -12.50.
 fn with_minus(value: [u8]) -> List<u8> {
   proved require may_be_parenthesized_number(value)
+  claim result == signed(value)
 
   concat(["-", value[1..value.size - 1]])
 }

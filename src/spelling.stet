@@ -29,7 +29,8 @@ spec fn is_zero_padded_in(value: [u8], layout: NumberLayout) -> Bool {
     and spells_number(respelled(value, layout))
 }
 
-// The same, with anything around it that would be blank by itself, since an importer may trim that.
+// The same, perhaps in parentheses, and with anything around it that would be blank by itself,
+// since an importer may trim that.
 pub spec fn holds_zero_padded_number(value: [u8]) -> Bool {
   any start in 0..=value.size {
     any end in start..=value.size { is_zero_padded_between(value, start, end) }
@@ -39,12 +40,21 @@ pub spec fn holds_zero_padded_number(value: [u8]) -> Bool {
 spec fn is_zero_padded_between(value: [u8], start: Int, end: Int) -> Bool {
   0 <= start <= end <= value.size
     and is_whitespace(value[..start])
-    and is_zero_padded_in_any_layout(value[start..end])
+    and is_zero_padded_in_any_layout(signed(value[start..end]))
     and is_whitespace(value[end..])
 }
 
 spec fn is_whitespace(value: [u8]) -> Bool {
   is_utf8(value) and every code in utf8_chars(value) { is_blank_char(code) }
+}
+
+pub spec fn is_in_parentheses(value: [u8]) -> Bool {
+  value.size >= 2 and value[0] == '(' and value[value.size - 1] == ')'
+}
+
+// A value with a minus in place of one pair of parentheses around the whole of it.
+spec fn signed(value: [u8]) -> [u8] {
+  if is_in_parentheses(value) { [u8('-')] + value[1..value.size - 1] } else { value }
 }
 
 // A sign, a mantissa and an exponent, of which only the mantissa is needed.

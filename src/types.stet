@@ -91,6 +91,8 @@ pub fn has_leading_zero(value: Str) -> Bool {
 }
 
 fn is_padded_number(value: [u8]) -> Bool {
+  claim result == is_zero_padded_in_any_layout(signed(value))
+
   if may_be_parenthesized_number(value) { return is_padded_in_any_layout(with_minus(value)) }
   is_padded_in_any_layout(value)
 }

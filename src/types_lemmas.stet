@@ -15,7 +15,7 @@ proof fn whitespace_is_invisible(value: [u8]) {
 }
 
 proof fn number_ends_are_visible(value: [u8]) {
-  require is_zero_padded_in_any_layout(value)
+  require is_zero_padded_in_any_layout(signed(value))
   claim value.size > 0 and is_visible_ascii(value[0]) and is_visible_ascii(value[value.size - 1])
 
   local_number_has_number_bytes(value, :comma_groups)
