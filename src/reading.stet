@@ -22,11 +22,48 @@ pub data DateTypes {
 
 // Only a number can start with a minus, so no other kind of value gains by its parentheses.
 pub fn Reading.of(value: Str) -> Reading {
+  claim if not is_in_parentheses(value) { result.type_in(Layouts {}) == narrowest_type(value) }
+  claim every layouts: Layouts {
+    is_right_type(result.type_in(layouts), signed(value), layouts)
+  }
+
+  claim every layouts: Layouts {
+    every kind in [Type.boolean, Type.timestamp, Type.time] {
+      (result.type_in(layouts) == kind) == (narrowest_type(value) == kind)
+    }
+  }
+
+  claim every layouts: Layouts {
+    if is_in_parentheses(value) {
+      result.type_in(layouts) is :integer | :decimal | :float | :text
+    }
+  }
+
+  claim misses_no_difference(result.meaning, signed(value))
+
+  proof parentheses_are_nothing_as_written(value)
+  proof only_a_number_is_negative(signed(value))
+  proof other_parentheses_hold_no_number(value)
   if may_be_parenthesized_number(value) {
     return Reading { meaning: Meaning.of(with_minus(value)), in_parentheses: true }
   }
 
   Reading { meaning: Meaning.of(value) }
+}
+
+// NOTES.md's rule for parentheses, in terms of the call that users make.
+pub proof fn parentheses_fit_what_a_minus_does(bracketed: Str, negative: Str) {
+  require negative.size >= 1 and negative[0] == '-'
+  require bracketed.bytes == [u8('(')] + negative.bytes[1..] + [u8(')')]
+  claim every kind: Type {
+    every layouts: Layouts {
+      kind.fits(bracketed, layouts) == kind.fits(negative, layouts)
+    }
+  }
+
+  prove signed(bracketed) == negative.bytes
+
+  only_a_number_is_negative(negative)
 }
 
 // The test of the second byte spares text such as (none) from being copied.

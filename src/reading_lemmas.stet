@@ -97,6 +97,44 @@ proof fn word_or_time_is_nothing_else(value: [u8]) {
   other_bytes_make_no_number(value)
 }
 
+spec fn is_no_word_date_or_time(value: [u8]) -> Bool {
+  not spells_boolean(value)
+    and not spells_time(value)
+    and not spells_date(value)
+    and not spells_date_and_time(value)
+    and not spells_timestamp(value)
+    and is_no_local_date(value)
+}
+
+proof fn only_a_number_is_negative(value: [u8]) {
+  claim if value.size > 0 and value[0] == '-' { is_no_word_date_or_time(value) }
+
+  local_date_has_two_separators(value, '/')
+  local_date_has_two_separators(value, '.')
+}
+
+proof fn parentheses_are_nothing_as_written(value: [u8]) {
+  claim if is_in_parentheses(value) { is_no_number(value) and is_no_word_date_or_time(value) }
+
+  other_bytes_make_no_number(value)
+  local_date_has_two_separators(value, '/')
+  local_date_has_two_separators(value, '.')
+}
+
+proof fn other_parentheses_hold_no_number(value: [u8]) {
+  claim if is_in_parentheses(value) and not may_be_parenthesized_number(value) {
+    is_no_number(signed(value))
+  }
+
+  negative_starts_with_digit_or_mark(signed(value))
+}
+
+proof fn negative_starts_with_digit_or_mark(value: [u8]) {
+  claim if value.size > 0 and value[0] == '-' and value is not [_, '0'..='9' | '.' | ',', ..] {
+    is_no_number(value)
+  }
+}
+
 spec fn is_thousands(number: [u8]) -> Bool {
   5 <= number.size <= 7 and number[number.size - 4] == '.'
 }
