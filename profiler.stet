@@ -228,6 +228,11 @@ pub fn Profile.report(
     column.has_right_rivals(each, @entries(index), tolerance, number_layout, date_layout)
   }
 
+  // The numbers in parentheses are counted exactly, and the first is shown whatever the options.
+  claim every index, each in result.columns {
+    each.in_parentheses.is_of(type_counts.numbers_in_parentheses(@entries(index), each.layouts), 1)
+  }
+
   // Whatever the tolerance, following a proposal never strips the zeros from a code such as 02134.
   claim every index, each in result.columns {
     if each.proposal?.kind is some(:integer | :decimal | :float) {
@@ -253,6 +258,13 @@ pub fn Profile.report(
   claim every index, each in result.columns {
     if tolerance == 1 and each.proposal is some(proposal) {
       every value in @values(index) { proposal.kind.includes(types.type_of(value, each.layouts)) }
+    }
+  }
+
+  // Nor does the import of a number column meet parentheses that the report left out.
+  claim every index, each in result.columns {
+    if tolerance == 1 and each.proposal?.kind is some(:integer | :decimal | :float) {
+      each.in_parentheses.count == @values(index).count(value => types.is_in_parentheses(value))
     }
   }
 

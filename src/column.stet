@@ -5,7 +5,7 @@ import ./layouts { DateLayout, Layouts, NumberLayout }
 import ./pattern_counts { PatternCounts, PatternLimit }
 import ./report { Candidate, ColumnReport, LengthCount }
 import ./sample { Example, ends_by, max_rows, renumbered }
-import ./type_counts { Tolerance, TypeCounts, is_right_proposal }
+import ./type_counts { Tolerance, TypeCounts, is_right_proposal, numbers_in_parentheses }
 import ./types { Type }
 
 // What a profile collects. The examples and patterns that it keeps decide how much memory it takes.
@@ -134,6 +134,7 @@ pub fn Column.report(
   claim has_right_counts(result, @entries(), @max_examples())
   claim layout_choice.are_right_layouts(result.layouts, @values(), number_layout, date_layout)
   claim has_right_rivals(result, @entries(), tolerance, number_layout, date_layout)
+  claim result.in_parentheses.is_of(numbers_in_parentheses(@entries(), result.layouts), 1)
 
   layouts = choose_layouts(@types, number_layout, date_layout)
   ColumnReport {

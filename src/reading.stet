@@ -40,6 +40,9 @@ pub fn Reading.of(value: Str) -> Reading {
   }
 
   claim misses_no_difference(result.meaning, signed(value))
+  claim every layouts: Layouts {
+    if result.type_in(layouts).is_number() { result.in_parentheses == is_in_parentheses(value) }
+  }
 
   proof parentheses_are_nothing_as_written(value)
   proof only_a_number_is_negative(signed(value))

@@ -2,7 +2,9 @@
 
 import ./layouts { Layouts }
 import ./sample { Example, Sample, ends_by, is_in_row_order, max_rows, renumbered }
-import ./types { Reading, Type, has_leading_zero, reading_of, type_of, would_lose_zero }
+import ./types {
+  Reading, Type, has_leading_zero, is_in_parentheses, reading_of, type_of, would_lose_zero,
+}
 
 // The least share of a column's nonblank values that have to fit its type. 1 allows no exceptions.
 pub type Tolerance = Share where 0 < it <= 1
@@ -48,6 +50,12 @@ pub spec fn failing(entries: [Example], candidate: Type, layouts: Layouts) -> [E
 
 pub spec fn differing(entries: [Example], a: Layouts, b: Layouts) -> [Example] {
   entries.filter(entry => reading_of(entry.value).differs_between(a, b))
+}
+
+pub spec fn numbers_in_parentheses(entries: [Example], layouts: Layouts) -> [Example] {
+  entries.filter(
+    entry => is_in_parentheses(entry.value) and Type.float.includes(type_of(entry.value, layouts))
+  )
 }
 
 pub spec fn zero_padded(entries: [Example]) -> [Example] {
@@ -174,6 +182,8 @@ pub fn TypeCounts.first_difference(self, a: Layouts, b: Layouts) -> Example? {
 
 // The values in parentheses that are numbers in these layouts. Just the first is kept.
 pub fn TypeCounts.in_parentheses(self, layouts: Layouts) -> Sample {
+  claim result.is_of(numbers_in_parentheses(@entries, layouts), 1)
+
   var found =
     @sample_where(reading => reading.in_parentheses and reading.type_in(layouts).is_number())
   found.first.truncate(1)
