@@ -78,7 +78,7 @@ A profile keeps only those examples and patterns, and a count for each length. T
 | `time` | `09:30`, `09:30:00` or `09:30:00.25` |
 | `text` | Anything |
 
-Numbers and dates may also be in the other layouts below.
+Numbers and dates may also be in the other layouts below, and a negative number in parentheses.
 
 A single number with a leading zero, such as `02134`, rules out integer, decimal and float for its
 column, whatever the tolerance. A column with only blanks gets no proposal. If a column is left as
@@ -135,6 +135,25 @@ If you know the source, name either layout or both, as in
 every column, however few values fit it, and has no rivals. To test one value as the report did,
 call `kind.fits(value, column.layouts)`. Without the layouts, it goes by `1234.5` and `Y-M-D`.
 
+## Negatives in parentheses
+A number between `(` and `)` is negative, as in a ledger. In every number layout, it fits a type
+exactly when it would with a minus in front instead. So `(42)` is an integer, `(1,008.15)` is a
+decimal in `1,234.5`, and `(007)` has a leading zero. One column may have both `-5` and `(5)`.
+
+There's just one pair, around the whole number, with no space inside and no sign. So `(-5)`, `-(5)`,
+`( 5 )` and `(555) 123-4567` stay text, and so do `(yes)` and `(2027-01-06)`. The rule goes by
+spelling alone, so a footnote mark such as `(1)` is taken for a negative number. Blanks, lengths,
+patterns and examples go by the value as it's written.
+
+Your import has to handle the parentheses, so every column's `in_parentheses` tells of them. Its
+`count` is how many values in parentheses fit float in the column's number layout. Its `first` holds
+the first of them with its row, even if `max_examples` is 0. If there are any, and the proposal or
+the near miss is a number type, the printed report says so:
+
+```text
+  negatives   2 in parentheses, first at row 2: "(12.50)"
+```
+
 ## Patterns
 `A` is a letter in any script, `9` is a digit from 0 to 9, `␣` is a space, and `9{12}` is 12 digits.
 When there are too many patterns, the rare ones are generalized so that they share lines. Each line
@@ -168,10 +187,14 @@ For any text, in rows that are added, skipped and merged in any way:
   number. The same goes for `leading_zeros`.
 - The blanks and each length are counted exactly. So a merge gives the same blanks, lengths,
   layouts, rivals and candidates as one pass.
+- `in_parentheses` counts exactly the values in parentheses that fit float in the column's number
+  layout, and gives the first of them with its row, whatever `max_examples` is.
 - A column that holds a number with a leading zero never has integer, decimal or float as its
-  proposal or its near miss. That covers `02134`, `-01`, `01.5`, `01e3`, `01,5` and `012,345`, with
-  or without whitespace around them, Unicode's included. A value that you list in `blank_markers`
-  doesn't count.
+  proposal or its near miss. That covers `02134`, `-01`, `(01)`, `01.5`, `01e3`, `01,5` and
+  `012,345`, with or without whitespace around them, Unicode's included. A value that you list in
+  `blank_markers` doesn't count.
+- In every layout, a value in parentheses fits exactly the types that it would with a minus in their
+  place, and never any but a number type or text. The next two rules take it with that minus.
 - A value fits boolean, integer, date, datetime or time exactly when it's spelled as one in the
   column's layouts (src/spelling.stet). Decimal and float take only numbers of their own form, and
   in `1234.5` take all those that a float can hold and that have no leading zero. The one exception
