@@ -64,8 +64,6 @@ pub proof fn parentheses_fit_what_a_minus_does(bracketed: Str, negative: Str) {
     }
   }
 
-  prove signed(bracketed) == negative.bytes
-
   only_a_number_is_negative(negative)
 }
 

@@ -66,7 +66,6 @@ proof fn local_date_is_no_number(value: [u8]) {
     local_date_has_no_comma(value)
     unmarked_has_plain_type(value)
     number_has_one_point(value)
-    prove not spells_number(value)
 
     // A year has four digits, and a group has three.
     prove not has_marks_in_place(value, :decimal_comma)
@@ -108,9 +107,6 @@ spec fn is_no_word_date_or_time(value: [u8]) -> Bool {
 
 proof fn only_a_number_is_negative(value: [u8]) {
   claim if value.size > 0 and value[0] == '-' { is_no_word_date_or_time(value) }
-
-  local_date_has_two_separators(value, '/')
-  local_date_has_two_separators(value, '.')
 }
 
 proof fn parentheses_are_nothing_as_written(value: [u8]) {
@@ -163,17 +159,11 @@ proof fn thousands_are_an_integer(value: [u8]) {
   claim plain_type(respelled(value, :decimal_comma)) == :integer
 
   (before, after) = (value[..value.size - 4], value[value.size - 3..])
-  prove is_all_digits(unsigned(before)) and is_all_digits(after)
   prove value == before + [u8('.')] + after
   unmarked_is_unchanged(before, :decimal_comma)
   unmarked_is_unchanged(after, :decimal_comma)
-  respelling_joins(before + [u8('.')], after, :decimal_comma)
   prove respelled(value, :decimal_comma) == before + after
   few_digits_are_an_integer(before + after)
-}
-
-proof fn respelling_joins(a: [u8], b: [u8], layout: NumberLayout) {
-  claim respelled(a + b, layout) == respelled(a, layout) + respelled(b, layout)
 }
 
 proof fn few_digits_are_an_integer(value: [u8]) {

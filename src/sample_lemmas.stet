@@ -54,7 +54,6 @@ internal proof fn parts_have_first(
   early_stays_early(entries, entry => not is_in_b(entry), count)
   filter_keeps_order(entries, is_in_b)
   filter_keeps_order(entries, entry => not is_in_b(entry))
-  prove is_in_row_order(a.first) and is_in_row_order(b.first)
   prove every example in a.first { entries.has(example) and not is_in_b(example) }
   prove every example in b.first { entries.has(example) and is_in_b(example) }
   prove every x in a.first {
