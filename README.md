@@ -193,8 +193,8 @@ For any text, in rows that are added, skipped and merged in any way:
   proposal or its near miss. That covers `02134`, `-01`, `(01)`, `01.5`, `01e3`, `01,5` and
   `012,345`, with or without whitespace around them, Unicode's included. A value that you list in
   `blank_markers` doesn't count.
-- In every layout, a value in parentheses fits exactly the types that it would with a minus in their
-  place, and never any but a number type or text. The next two rules take it with that minus.
+- In every layout, a value in parentheses fits exactly the types that it would with a minus in front
+  instead, and those are only number types and text. The next two rules judge it with that minus.
 - A value fits boolean, integer, date, datetime or time exactly when it's spelled as one in the
   column's layouts (src/spelling.stet). Decimal and float take only numbers of their own form, and
   in `1234.5` take all those that a float can hold and that have no leading zero. The one exception
