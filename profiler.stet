@@ -228,11 +228,6 @@ pub fn Profile.report(
     column.has_right_rivals(each, @entries(index), tolerance, number_layout, date_layout)
   }
 
-  // The numbers in parentheses are counted exactly, and the first is shown whatever the options.
-  claim every index, each in result.columns {
-    each.in_parentheses.is_of(type_counts.numbers_in_parentheses(@entries(index), each.layouts), 1)
-  }
-
   // Whatever the tolerance, following a proposal never strips the zeros from a code such as 02134.
   claim every index, each in result.columns {
     if each.proposal?.kind is some(:integer | :decimal | :float) {
@@ -259,9 +254,21 @@ pub fn Profile.report(
     if tolerance == 1 and each.proposal is some(proposal) {
       every value in @values(index) { proposal.kind.includes(types.type_of(value, each.layouts)) }
     }
+  } by {
+    // Going by the count spares the prover a long search.
+    if tolerance == 1 and each.proposal is some(proposal) {
+      prove @values(index)
+          .count(value => proposal.kind.includes(types.type_of(value, each.layouts)))
+        == @values(index).size
+    }
   }
 
-  // Nor does the import of a number column meet parentheses that the report left out.
+  // The numbers in parentheses are counted exactly, and the first is shown whatever the options.
+  claim every index, each in result.columns {
+    each.in_parentheses.is_of(type_counts.numbers_in_parentheses(@entries(index), each.layouts), 1)
+  }
+
+  // At a tolerance of 1, a number column has no parentheses that the report leaves out.
   claim every index, each in result.columns {
     if tolerance == 1 and each.proposal?.kind is some(:integer | :decimal | :float) {
       each.in_parentheses.count == @values(index).count(value => types.is_in_parentheses(value))

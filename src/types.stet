@@ -65,13 +65,6 @@ pub fn narrowest_type(value: [u8]) -> Type {
   claim never panics
   claim terminates
 
-  // Its colon keeps a datetime from being taken for a number, and spares the prover a long search.
-  prove if spells_date_and_time(value) {
-    value.size > 13 and value[13] == ':' and not spells_number(value) and not spells_time(value)
-  } by {
-    number_has_number_bytes(value)
-  }
-
   if read_numeral(value) is some(numeral) { return number_type(value, numeral) }
   if is_boolean(value) { return :boolean }
   if time.TimeOfDay.parse(value) is not none { return :time }
@@ -180,6 +173,8 @@ const date_size = "YYYY-MM-DD".size
 
 // Returns the type of a value that starts with a date, or none if it has no such type.
 fn calendar_type(value: [u8]) -> Type? {
+  claim (result == :datetime) == spells_date_and_time(value)
+
   _ = try time.Date.parse(try value.slice(0, date_size))
   separator = value.get(date_size) else return :date
   if separator is not 'T' | 't' | ' ' { return none }
