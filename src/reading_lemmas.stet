@@ -65,7 +65,7 @@ proof fn local_date_is_no_number(value: [u8]) {
   if date_fields(value, '.') is not none {
     local_date_has_no_comma(value)
     unmarked_has_plain_type(value)
-    number_has_one_point(value)
+    number_has_one_point(value)  // A date has two.
 
     // A year has four digits, and a group has three.
     prove not has_marks_in_place(value, :decimal_comma)
@@ -162,7 +162,7 @@ proof fn thousands_are_an_integer(value: [u8]) {
   prove value == before + [u8('.')] + after
   unmarked_is_unchanged(before, :decimal_comma)
   unmarked_is_unchanged(after, :decimal_comma)
-  prove respelled(value, :decimal_comma) == before + after
+  prove respelled(value, :decimal_comma) == before + after  // Just the point is removed.
   few_digits_are_an_integer(before + after)
 }
 

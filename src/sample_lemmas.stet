@@ -54,8 +54,12 @@ internal proof fn parts_have_first(
   early_stays_early(entries, entry => not is_in_b(entry), count)
   filter_keeps_order(entries, is_in_b)
   filter_keeps_order(entries, entry => not is_in_b(entry))
+
+  // Each sample's examples are from its own part.
   prove every example in a.first { entries.has(example) and not is_in_b(example) }
   prove every example in b.first { entries.has(example) and is_in_b(example) }
+
+  // So the two have no row in common.
   prove every x in a.first {
     every y in b.first { x.row != y.row }
   }
