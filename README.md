@@ -177,11 +177,12 @@ For any text, in rows that are added, skipped and merged in any way:
 - Each column's pattern counts plus its blanks equal the row count.
 - A column's layouts are the ones that you named, or else the earliest of those that most of its
   values fit. Its proposal, candidates and exceptions, as below, are all judged in those layouts.
-- A named layout has no rivals. Otherwise, every layout that fits as many values or meets the
-  tolerance, and reads a value that fits both as a different number or day, is given as a rival.
-  Each rival fits that many, and no value before its example differs.
+- A named layout has no rivals. Otherwise, no rival is left out. Each one fits as many values as the
+  chosen layout, or meets the tolerance. No value before its example means a different number or day
+  in the two layouts.
 - A column gets a proposal exactly when it has a nonblank value. The share of those values that fit
-  the proposed type meets the tolerance, and no narrower type that's allowed meets it.
+  the proposed type meets the tolerance. No narrower type meets it, unless a leading zero rules that
+  type out.
 - For the proposal and every other candidate, `fitting` and `exceptions.count` are exact. The
   exceptions that are shown are the first `max_examples` that would fail, each with its own row's
   number. The same goes for `leading_zeros`.
@@ -194,20 +195,24 @@ For any text, in rows that are added, skipped and merged in any way:
   `012,345`, with or without whitespace around them, Unicode's included. A value that you list in
   `blank_markers` doesn't count.
 - In every layout, a value in parentheses fits exactly the types that it would with a minus in front
-  instead, and those are only number types and text. The next two rules judge it with that minus.
+  instead, and those are only number types and text. So below, read `(5)` as `-5`.
 - A value fits boolean, integer, date, datetime or time exactly when it's spelled as one in the
-  column's layouts (src/spelling.stet). Decimal and float take only numbers of their own form, and
-  in `1234.5` take all those that a float can hold and that have no leading zero. The one exception
-  is a phone number, which fits only text.
+  column's layouts (src/spelling.stet). But a phone number fits only text.
+- Only numbers fit float, and only those with no exponent fit decimal. In `1234.5`, every such
+  number fits, unless it has a leading zero, is a phone number or is too large for a float.
 - In the other two number layouts, a value fits a number type exactly when it's well grouped or not
-  grouped, and would fit once it was rewritten in `1234.5`.
-- A value fits timestamp exactly when std's RFC 3339 rules accept it, or it has no fraction and they
-  would with `:00` after its minutes.
-- For a column that's left as text, `near_miss()` gives a type exactly when one that isn't ruled out
-  fits more than half of its nonblank values. Of those types, none but text fits more.
+  grouped, and would fit once it was rewritten in `1234.5`. So `+1,234,567,890` is taken for a phone
+  number too.
+- A value fits timestamp exactly when Stet's RFC 3339 parser accepts it, with `:00` added if it has
+  no seconds. That parser takes only the years 0 to 9999 in UTC, so `9999-12-31T23:59:59-05:00` is
+  text.
+- A column that's left as text has a near miss exactly when another type fits more than half of its
+  nonblank values, and no leading zero rules that type out. The near miss is the one of those types
+  that fits most.
 - A column shows at most `max_patterns` patterns, commonest first, and ties go by their examples'
   rows.
-- A row or a merge is refused only for the reasons above, and then changes nothing.
+- A row is refused exactly when its width is wrong, and a merge exactly when the names or options
+  differ. Either then changes nothing.
 - Every call ends. `new`, `add`, `skip`, `merge`, `report` and printing a report never panic, unless
   a profile would pass 2^56 rows, counting skipped ones. That limit is checked at run time. Running
   out of memory isn't covered, and memory grows with the size of the values that are kept.
@@ -218,6 +223,7 @@ For any text, in rows that are added, skipped and merged in any way:
 ## What's only tested
 - Which values are blank. The proofs above take that as given.
 - That a number which is too large for a float is text.
+- That `kind.fits(value, layouts)` judges a value as the report does.
 - That a rival's example really means two different numbers or days, so that no warning is needless,
   and that rivals are listed once each, in order.
 - Which of two unrelated types is proposed, when both meet a low tolerance, and which is the near
