@@ -1,0 +1,51 @@
+// A text column has no exceptions, so its patterns have to show its odd values.
+
+import profiler { PatternLimit, Profile }
+import ./columns { one_column }
+
+fn lines_of(profile: Profile, max_patterns: PatternLimit = 8) -> List<Text> {
+  profile.report(1, max_patterns).columns[0].patterns
+    .map(line => "{line.count} {line.pattern} @{line.example.row}")
+}
+
+// Ten rounds of an address for each pair of lengths, with the user's changing fastest.
+fn addresses(users: (Size, Size), hosts: (Size, Size)) -> List<Text> {
+  var values = List<Text>()
+  for _ in 0..10 {
+    for host in hosts.0..=hosts.1 {
+      for user in users.0..=users.1 { values.push("{"a".repeat(user)}@{"b".repeat(host)}.com") }
+    }
+  }
+
+  values
+}
+
+const oddities: List<Text> = ["N/A", "555-1234", "unknown"]
+
+test "good addresses give up lines to bad ones, wherever the table is split" {
+  values = addresses((3, 7), (4, 7)) + oddities
+  split = each(0, 7, 201, 203)
+  var profile = one_column(values[..split])
+  profile.merge(one_column(values[split..]))
+  expect lines_of(profile) == [
+    "160 A+@A+.A+ @5",
+    "10 AAA@AAAA.AAA @1",
+    "10 AAAA@AAAA.AAA @2",
+    "10 AAAAA@AAAA.AAA @3",
+    `10 A{6}@AAAA.AAA @4`,
+    "1 A/A @201",
+    "1 999-9999 @202",
+    `1 A{7} @203`,
+  ]
+}
+
+fn codes_and_strays(codes: Size) -> Text {
+  values = List.filled(codes, Text("AB1234")) + ["x1", "x22", "x333", "N/A", "555-1234"]
+  lines_of(one_column(values), 3).join(", ")
+}
+
+test codes_and_strays {
+  2  => "5 A+9+ @1, 1 A/A @6, 1 999-9999 @7"
+  3  => "3 AA9999 @1, 3 A+9+ @4, 2 * @7"
+  10 => "10 AA9999 @1, 3 A+9+ @11, 2 * @14"
+}
