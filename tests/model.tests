@@ -5,6 +5,7 @@ import profiler {
   ColumnReport, DateLayout, DateRival, Example, Layouts, NumberLayout, NumberRival, Options,
   PatternCount, Profile, Tolerance, Type,
 }
+import random
 import ./reference
 
 // Generated values are made from these.
@@ -270,6 +271,47 @@ test "merging shows the same patterns as one pass, ties included" (
   expect merged.report(1, shown) == whole.report(1, shown)
 }
 
+// A column whose values come in families, so that its lines often cover one another.
+fn drawn_column(edit rng: random.Rng) -> List<Text> {
+  forms = "a@a a.a a/a a 1 1-1 1.1 a1 1a a-1 a_a a_1 1_1 a_a. -".words().list()
+  var values = List<Text>()
+  for _ in 0..1 + rng.below(10) {
+    form = forms[rng.below(forms.size)].replace("_", " ")
+    most_repeats = 1 + rng.below(5)
+    for _ in 0..1 + rng.below(6) {
+      value = form.chars.map(char => "{char}".repeat(1 + rng.below(3))).join("")
+      values.grow_by(1 + rng.below(most_repeats), value)
+    }
+  }
+
+  if rng.below(2) == 0 { rng.shuffle(edit values) }
+  values
+}
+
+// Profiles a drawn column in parts, and merges them.
+fn check_drawn_column(seed: u64, tracked: Int) {
+  var rng = random.new(seed)
+  empty = Profile.new(["only"], Options { max_tracked_patterns: tracked })
+  var profile = copy empty, values = List<Entry>()
+  for part in drawn_column(edit rng).chunks(1 + rng.below(120)) {
+    var later = copy empty
+    for value in part {
+      later.add([value])
+      values.push(Entry.of(Example { row: values.size + 1, value }))
+    }
+
+    profile.merge(later)
+  }
+
+  for shown in 1..=10 {
+    check_patterns(profile.report(1, shown).columns[0], values, tracked, shown)
+  }
+}
+
+test "families of patterns share their lines as in the model" {
+  for seed in 0..150 { check_drawn_column(u64(seed), 256) }
+}
+
 fn join_last(edit parts: List<Profile>) {
   later = parts.remove(parts.size - 1)
   parts[parts.size - 1].merge(later)
@@ -410,10 +452,14 @@ fn check_patterns(column: ColumnReport, values: [Entry], tracked: Int, shown: In
   distinct = Set.of(values.map(entry => entry.patterns[0])).size
   if distinct <= tracked {
     check_exact_patterns(lines, values)
-    expect lines.map(line => (-line.count, Int(line.example.row))) == expected_ranks(values, shown)
+    expect lines.map(line => (-line.count, Int(line.example.row)))
+      == expected_groups(values, shown).map(group => group.rank()).sorted()
 
     // Whatever the rule for ties, no line is given up that the report had room for.
     expect lines.size == min(distinct, shown)
+
+    // Nor do odd values go unseen for the sake of a detail.
+    if lines.any(line => "{line.pattern}" == "*") { expect minor_lines(lines).is_empty() }
   }
 
   if distinct <= min(tracked, shown) { expect lines.all(line => line.pattern.detail == :exact) }
@@ -436,6 +482,20 @@ fn check_patterns(column: ColumnReport, values: [Entry], tracked: Int, shown: In
   }
 }
 
+// Returns the next more general of the listed patterns, other than `*`, given all that a value has.
+fn covering(pattern: Str, own: [Text], listed: [Text]) -> Int? {
+  at = try own.find_last_where(each => each == pattern)
+  own[at + 1..].filter(each => each != "*").filter_map(each => listed.find(each)).first()
+}
+
+fn minor_lines(lines: [PatternCount]) -> List<PatternCount> {
+  listed = lines.map(line => "{line.pattern}")
+  lines.filter(line => {
+    covering("{line.pattern}", reference.patterns(line.example.value), listed) is some(at)
+      and lines[at].count > line.count
+  })
+}
+
 // If every pattern could be tracked, each value is counted under the most detailed line that it
 // matches, and each line has the most detailed pattern that its values share.
 fn check_exact_patterns(lines: [PatternCount], values: [Entry]) {
@@ -452,33 +512,82 @@ fn check_exact_patterns(lines: [PatternCount], values: [Entry]) {
   }
 }
 
+// The values that share a line, as their places in the column, in order.
+data Group { places: List<Int>, first_row: Int, pattern: Text }
+
+fn Group.of(values: [Entry], places: [Int]) -> Group {
+  first = values[places.min() else panic("a group has values")]
+  pattern = first.patterns.first_where(each => places.all(at => values[at].patterns.has(each)))
+  Group {
+    places: places.sorted(),
+    first_row: first.example.row,
+    pattern: pattern else panic("every value matches *"),
+  }
+}
+
 // A group's count, negated, and its first row. So the rarer of two groups has the greater rank.
 type Rank = (Int, Int)
 
+fn Group.rank(self) -> Rank { (-@places.size, @first_row) }
+
+// Minor lines give way, rarest first, until each pattern under `*` could have a line.
+fn expected_groups(values: [Entry], shown: Int) -> List<Group> {
+  var groups = shared_groups(values, List.filled_by(values.size, at => at), shown)
+  while groups.find_where(group => group.pattern == "*") is some(at) {
+    odd = groups.remove(at)
+    wanted = Set.of(odd.places.map(place => values[place].patterns[0])).size
+    while shown - groups.size < wanted and rarest_minor(values, groups) is some((minor, cover)) {
+      groups[cover] = Group.of(values, groups[cover].places + groups[minor].places)
+      _ = groups.remove(minor)
+    }
+
+    room = shown - groups.size
+    groups.append(shared_groups(values, odd.places, room))
+    if room == 1 { break }
+  }
+
+  groups
+}
+
+// Returns the positions of the rarest minor group and of the one that covers it.
+fn rarest_minor(values: [Entry], groups: [Group]) -> (Int, Int)? {
+  listed = groups.map(group => group.pattern)
+  for at in List.filled_by(groups.size, at => at).sorted_by(at => groups[at].rank()).reversed() {
+    group = groups[at]
+    cover = covering(group.pattern, values[group.places[0]].patterns, listed) else continue
+    if groups[cover].places.size > group.places.size { return (at, cover) }
+  }
+
+  none
+}
+
 // Gives up the rarest line, and then the next rarest, until the lines fit.
-fn expected_ranks(values: [Entry], shown: Int) -> List<Rank> {
+fn shared_groups(values: [Entry], places: [Int], shown: Int) -> List<Group> {
   var given_up: Rank = (0, 0)
   loop {
-    ranks = ranks_kept(values, given_up)
-    if ranks.size <= shown { return ranks }
-    given_up = ranks.last_where(rank => rank < given_up) else panic("only one line can be *")
+    groups = groups_kept(values, places, given_up)
+    if groups.size <= shown { return groups }
+    given_up = groups.map(group => group.rank()).filter(rank => rank < given_up).max()
+      else panic("only one line can be *")
   }
 }
 
 // Groups the values by their most detailed patterns. A group gets a line if it's commoner than
 // `given_up`, and the values that are left are grouped again with less detail.
-fn ranks_kept(values: [Entry], given_up: Rank) -> List<Rank> {
-  var ranks = List<Rank>(), left = List.filled_by(values.size, at => at)
+fn groups_kept(values: [Entry], places: [Int], given_up: Rank) -> List<Group> {
+  var kept = List<Group>(), left = copy places
   for detail in 0..4 {
-    groups = left.group_by(at => values[at].patterns[detail])
+    alike = left.group_by(at => values[at].patterns[detail])
     left.clear()
-    for pattern, group in groups {
-      rank: Rank = (-group.size, values[group[0]].example.row)
-      if rank < given_up or pattern == "*" { ranks.push(rank) } else { left.extend(group) }
+    for pattern, members in alike {
+      group = Group.of(values, members)
+      if group.rank() < given_up or pattern == "*" {
+        kept.push(group)
+      } else {
+        left.extend(members)
+      }
     }
-
-    left.sort()
   }
 
-  ranks.sorted()
+  kept
 }
