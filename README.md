@@ -167,6 +167,12 @@ When a report has to generalize and patterns are equally rare, the one whose fir
 counts as the rarer. They're generalized only as far down that order as `max_patterns` requires. So
 the order of the rows may decide a tie.
 
+A line is *minor* if the next more general line that covers it, `*` aside, counts more values. Minor
+lines give way to the values under `*`, which are often the ones that you're looking for. One at a
+time, rarest first, each joins the line that covers it, until there's a line for each pattern under
+`*` or no minor line is left. Those values share the lines that they get as above, and this repeats
+if some are still under `*`.
+
 Each value is counted under just one pattern, so `A+-9+` leaves out those that are listed under
 `AA-9999`. If a column has more than `max_tracked_patterns` patterns, a value may be generalized
 before its pattern turns out to be common. That pattern's `max_missed` says how short its count could

@@ -12,6 +12,7 @@ import ./src/layout_choice
 import ./src/layouts
 import ./src/pattern
 import ./src/pattern_counts
+import ./src/pattern_lines
 import ./src/report
 import ./src/sample { max_rows }
 import ./src/type_counts
@@ -30,7 +31,7 @@ pub type Report = report.Report
 pub type ColumnReport = report.ColumnReport
 pub type Candidate = report.Candidate
 pub type LengthCount = report.LengthCount
-pub type PatternCount = pattern_counts.PatternCount
+pub type PatternCount = pattern_lines.PatternCount
 pub type PatternLimit = pattern_counts.PatternLimit
 pub type Pattern = pattern.Pattern
 pub type Detail = pattern.Detail
@@ -206,7 +207,7 @@ pub fn Profile.report(
   }
 
   claim every each in result.columns { each.patterns.size <= max_patterns }
-  claim every each in result.columns { pattern_counts.is_commonest_first(each.patterns) }
+  claim every each in result.columns { pattern_lines.is_commonest_first(each.patterns) }
   claim every index, each in result.columns {
     type_counts.is_right_proposal(each.proposal?.kind, @values(index), tolerance, each.layouts)
   }

@@ -3,6 +3,7 @@
 import ./layout_choice { choose_layouts, date_rivals, number_rivals }
 import ./layouts { DateLayout, Layouts, NumberLayout }
 import ./pattern_counts { PatternCounts, PatternLimit }
+import ./pattern_lines
 import ./report { Candidate, ColumnReport, LengthCount }
 import ./sample { Example, ends_by, max_rows, renumbered }
 import ./type_counts { Tolerance, TypeCounts, is_right_proposal, numbers_in_parentheses }
@@ -128,7 +129,7 @@ pub fn Column.report(
   claim result.blanks == @rows() - @entries().size
   claim result.patterns.sum(line => line.count) + result.blanks == @rows()
   claim result.patterns.size <= max_patterns
-  claim pattern_counts.is_commonest_first(result.patterns)
+  claim pattern_lines.is_commonest_first(result.patterns)
   claim is_right_proposal(result.proposal?.kind, @values(), tolerance, result.layouts)
   claim are_right_lengths(result.lengths, @entries())
   claim has_right_counts(result, @entries(), @max_examples())

@@ -15,6 +15,8 @@ pub type Pattern { pub readonly detail: Detail, mask: Text }
 
 pub Pattern is Equal
 
+pub const star = Pattern { detail: :anything, mask: "" }
+
 // Returns the exact pattern of a value.
 pub fn Pattern.of(value: Str) -> Pattern {
   var mask = ""
@@ -42,7 +44,7 @@ pub fn Pattern.generalized(self) -> Pattern {
       mask: without_repeats(@mask),
     }
     :exact | :runs => Pattern { detail: :classes, mask: classes_in(@mask) }
-    :classes | :anything => Pattern { detail: :anything, mask: "" }
+    :classes | :anything => star
   }
 }
 

@@ -3,31 +3,12 @@
 // Each value is counted under exactly one pattern. When there are too many patterns, the rare ones
 // hand their counts on to more general ones, so the total is always exact.
 
-import ./pattern { Detail, Pattern }
+import ./pattern { Detail, Pattern, star }
+import ./pattern_lines { Lines, PatternCount, is_commonest_first }
 import ./sample { Example, max_rows }
 
 // The most general pattern matches everything, so any column can be described by one.
 pub type PatternLimit = Size where it >= 1
-
-pub data PatternCount {
-  pattern: Pattern,
-  count: Size,
-
-  // Up to this many more values that belong here were counted under a more general pattern, because
-  // this one was rare when they went by. It's 0 if the column never had too many patterns to track.
-  max_missed: Size,
-
-  example: Example,  // The first of the values that are counted here.
-}
-
-// Ties go by their examples' rows.
-pub spec fn is_commonest_first(lines: [PatternCount]) -> Bool {
-  every at in 1..lines.size {
-    lines[at - 1].count > lines[at].count
-      or (lines[at - 1].count == lines[at].count
-        and lines[at - 1].example.row <= lines[at].example.row)
-  }
-}
 
 data Tally { count: Size, max_missed: Size, example: Example }
 
@@ -223,27 +204,53 @@ pub fn PatternCounts.summary(self, limit: PatternLimit) -> List<PatternCount> {
   claim result.size <= limit
   claim is_commonest_first(result)
 
-  left = @generalized_at(@cutoff(limit))
-  detailed = @shared_patterns(left)
-  var lines = left.tallies.map((general, tally) => {
-    pattern = detailed.get(general) else general
-    PatternCount {
-      pattern,
-      count: tally.count,
-      max_missed: @max_missed_of(pattern),
-      example: tally.example,
-    }
-  })
+  var lines = Lines.new()
+  var odd = @add_lines(edit lines, @grouped(limit))
+  while not odd.tallies.is_empty() {
+    decreases odd.tallies.size
 
-  lines.sort_by(line => (-line.count, line.example.row))
-  lines
+    lines.give_way(limit - odd.tallies.size)
+    odd = @add_lines(edit lines, odd.grouped(limit - lines.size()))
+  }
+
+  lines.commonest_first()
 }
 
-// Maps each pattern that's left after generalizing to the most detailed one that its values share.
-// A rare pattern that found nothing to join has gone all the way to `*`, and saved no line by that.
-fn PatternCounts.shared_patterns(self, left: PatternCounts) -> Map<Pattern, Pattern> {
-  var shared = Map<Pattern, Pattern>()
-  for pattern, _ in @tallies {
+// Adds a line for each group. But one that would show as `*` is returned instead, since it may yet
+// get more lines. If it's the only group, it has already been offered all that there are.
+fn PatternCounts.add_lines(self, edit lines: Lines, take groups: Groups) -> PatternCounts {
+  var odd = PatternCounts.new()
+  if groups.size > 1 and groups.get(star) is some(group) and @line_for(group).pattern == star {
+    odd = groups.swap_remove(star) else never
+  }
+
+  for _, group in groups { lines.add(@line_for(group)) }
+  odd
+}
+
+// A line has the most detailed pattern that its values share. A rare pattern that found nothing to
+// join has gone all the way to `*`, and saved no line by that.
+fn PatternCounts.line_for(self, group: PatternCounts) -> PatternCount {
+  proved require group.tallies.size > 0
+  claim result.count == group.total
+
+  var pattern = copy group.tallies.key_at(0), example = group.tallies.value_at(0).example
+  for other, tally in group.tallies {
+    pattern = pattern.shared_with(other)
+    if tally.example.row < example.row { example = tally.example }
+  }
+
+  PatternCount { pattern, count: group.total, max_missed: @max_missed_of(pattern), example }
+}
+
+// The tallies that share each line, by the pattern that they were generalized to.
+type Groups = Map<Pattern, PatternCounts>
+
+// Splits the tallies into at most `limit` groups, by generalizing the rarest.
+fn PatternCounts.grouped(self, limit: PatternLimit) -> Groups {
+  left = @generalized_at(@cutoff(limit))
+  var groups = Map<Pattern, PatternCounts>()
+  for pattern, tally in @tallies {
     var general = pattern
     while general.detail != :anything and not left.tallies.has(general) {
       decreases Int(Detail.anything) - Int(general.detail)
@@ -251,11 +258,13 @@ fn PatternCounts.shared_patterns(self, left: PatternCounts) -> Map<Pattern, Patt
       general = general.generalized()
     }
 
-    edit so_far = shared.get_or_insert(general, pattern)
-    so_far = so_far.shared_with(pattern)
+    edit group = groups.get_or_insert_by(general, () => PatternCounts.new())
+    group.tallies.put(pattern, Tally { ..tally, max_missed: 0 })
+    group.total += tally.count
+    group.last_row = @last_row
   }
 
-  shared
+  groups
 }
 
 // Where a report starts to generalize. A pattern is rare if it has a lower count than this, or the

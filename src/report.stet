@@ -3,7 +3,7 @@
 import unicode
 import ./layouts { DateLayout, Layouts, NumberLayout, Rival }
 import ./pattern { visible }
-import ./pattern_counts { PatternCount }
+import ./pattern_lines { PatternCount }
 import ./sample { Example, Sample }
 import ./type_counts { is_ruled_out }
 import ./types { Type }

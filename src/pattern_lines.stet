@@ -1,0 +1,102 @@
+// The lines of a column's patterns in a report, and which of them give way.
+//
+// A line is covered by the next more general line that matches its values, other than `*`. It's
+// minor if that one counts more values.
+
+import ./pattern { Detail, Pattern }
+import ./sample { Example, max_rows }
+
+pub data PatternCount {
+  pattern: Pattern,
+  count: Size,
+
+  // Up to this many more values that belong here were counted under a more general pattern, because
+  // this one was rare when they went by. It's 0 if the column never had too many patterns to track.
+  max_missed: Size,
+
+  example: Example,  // The first of the values that are counted here.
+}
+
+// Ties go by their examples' rows.
+pub spec fn is_commonest_first(lines: [PatternCount]) -> Bool {
+  every at in 1..lines.size {
+    lines[at - 1].count > lines[at].count
+      or (lines[at - 1].count == lines[at].count
+        and lines[at - 1].example.row <= lines[at].example.row)
+  }
+}
+
+// The rarer of two lines has the greater rank.
+fn PatternCount.rank(self) -> (Int, Int) { (-@count, @example.row) }
+
+pub type Lines { by_pattern: Map<Pattern, PatternCount> = Map() }
+
+pub fn Lines.new() -> Lines { Lines {} }
+
+pub fn Lines.size(self) -> Size { @by_pattern.size }
+
+pub spec fn Lines.total(self) -> Int { @by_pattern.values().sum(line => line.count) }
+
+// Adds a line, or joins it to the one that has its pattern.
+pub fn Lines.add(edit self, take line: PatternCount) {
+  proved require @total() + line.count <= max_rows
+  claim @total() == (old self).total() + (old line).count
+  claim @size() == (old self).size() + Int(not (old @by_pattern).has((old line).pattern))
+
+  if edit @by_pattern.get(line.pattern) is some(same) {
+    same.count += line.count
+    if line.example.row < same.example.row { same.example = line.example }
+    return
+  }
+
+  @by_pattern.put(line.pattern, line)
+}
+
+// Minor lines join the ones that cover them, rarest first, until at most `room` lines are left or
+// none is minor.
+pub fn Lines.give_way(edit self, room: Int) {
+  proved require @total() <= max_rows
+  claim @total() == (old self).total() and @size() <= (old self).size()
+
+  while @size() > room {
+    decreases @size()
+
+    rarest = @minor_lines().max_by(line => line.rank()) else return
+    @join_cover(rarest.pattern)
+  }
+}
+
+fn Lines.minor_lines(self) -> List<PatternCount> {
+  @by_pattern.filter_map((_, line) => if @is_minor(line) { line } else { none })
+}
+
+fn Lines.is_minor(self, line: PatternCount) -> Bool {
+  @cover_of(line.pattern) is some(cover) and cover.count > line.count
+}
+
+fn Lines.cover_of(self, pattern: Pattern) -> read PatternCount? {
+  var general = pattern.generalized()
+  while general.detail != :anything {
+    decreases Int(Detail.anything) - Int(general.detail)
+
+    if @by_pattern.get(general) is some(line) { return line }
+    general = general.generalized()
+  }
+
+  none
+}
+
+fn Lines.join_cover(edit self, pattern: Pattern) {
+  cover = @cover_of(pattern)?.pattern else never
+  line = @by_pattern.swap_remove(pattern) else never
+  @add(PatternCount { ..line, pattern: cover })
+}
+
+pub fn Lines.commonest_first(self) -> List<PatternCount> {
+  claim result.sum(line => line.count) == @total() and result.size == @size()
+  claim is_commonest_first(result)
+
+  var lines = @by_pattern.values()
+  lines.sort_by(line => line.rank())
+  lines
+}
