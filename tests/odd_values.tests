@@ -49,3 +49,20 @@ test codes_and_strays {
   3  => "3 AA9999 @1, 3 A+9+ @4, 2 * @7"
   10 => "10 AA9999 @1, 3 A+9+ @11, 2 * @14"
 }
+
+test "past 256 patterns, ordinary ones aren't shown as rare" {
+  expect lines_of(one_column(addresses((1, 20), (1, 20)))) == ["4000 A+@A+.A+ @1"]
+}
+
+test "past 256 patterns, bad values still get a line each, wherever the table is split" {
+  good = addresses((1, 20), (1, 20))
+  values = good[..2000] + oddities + good[2000..]
+  split = each(0, 200, 2000, 2002, 2003, 3900)
+  var profile = one_column(values[..split])
+  profile.merge(one_column(values[split..]))
+  lines = profile.report(1).columns[0].patterns
+  expect lines.map(line => "{line.count} @{line.example.row}")
+    == ["4000 @1", "1 @2001", "1 @2002", "1 @2003"]
+  expect "{lines[0].pattern}" == "A+@A+.A+"
+  expect lines.all(line => line.pattern.detail != :anything)
+}
