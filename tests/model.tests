@@ -303,13 +303,34 @@ fn check_drawn_column(seed: u64, tracked: Int) {
     profile.merge(later)
   }
 
-  for shown in 1..=10 {
+  for shown in [1, 2, 3, 4, 5, 6, 7, 8, 9, 10, tracked + 1] {
     check_patterns(profile.report(1, shown).columns[0], values, tracked, shown)
   }
 }
 
 test "families of patterns share their lines as in the model" {
   for seed in 0..150 { check_drawn_column(u64(seed), 256) }
+}
+
+test "families of patterns that can't all be tracked don't mislead" {
+  for seed in 0..150 {
+    check_drawn_column(u64(seed), [4, 15, 16, 16, 17, 24][seed % 6])
+  }
+}
+
+test "with 16 patterns tracked, there's room for every line of classes" (seed: u64) {
+  var rng = random.new(seed), profile = Profile.new(["only"], Options { max_tracked_patterns: 16 })
+  for _ in 0..4 {
+    var later = Profile.new(["only"], Options { max_tracked_patterns: 16 })
+    for _ in 0..rng.below(100) {
+      later.add([
+        List.filled_by(1 + rng.below(5), _ => ["a", "1", " ", "-"][rng.below(4)]).join(""),
+      ])
+    }
+
+    profile.merge(later)
+    expect profile.report(1, 16).columns[0].patterns.all(line => line.pattern.detail != :anything)
+  }
 }
 
 fn join_last(edit parts: List<Profile>) {
@@ -457,9 +478,15 @@ fn check_patterns(column: ColumnReport, values: [Entry], tracked: Int, shown: In
 
     // Whatever the rule for ties, no line is given up that the report had room for.
     expect lines.size == min(distinct, shown)
+  }
 
-    // Nor do odd values go unseen for the sake of a detail.
-    if lines.any(line => "{line.pattern}" == "*") { expect minor_lines(lines).is_empty() }
+  // No line makes an ordinary pattern look rare.
+  minor = minor_lines(lines)
+  expect minor.all(line => line.count >= line.max_missed)
+
+  // Odd values don't go unseen for the sake of a detail, or while there's a line to spare.
+  if (distinct <= tracked or tracked >= 16) and lines.any(line => "{line.pattern}" == "*") {
+    expect minor.is_empty() and lines.size == shown
   }
 
   if distinct <= min(tracked, shown) { expect lines.all(line => line.pattern.detail == :exact) }
