@@ -64,6 +64,8 @@ None.
 - When a report breaks a tie between patterns, one that rarer patterns have joined goes by the first
   of all its values. As rows go by, equally rare patterns are generalized together, so a column with
   more than `max_tracked_patterns` may show fewer than `max_patterns`.
+- Minor lines whose counts are less than their `max_missed` join first, so the others give way only
+  if the values under `*` still need lines.
 - Patterns are listed commonest first, and ties go by their examples' rows.
 - The printed report cuts names and values at 40 characters, and patterns at a width of 40. It
   escapes what's invisible or could control a terminal. The report's data has them whole.

@@ -176,7 +176,9 @@ if some are still under `*`.
 Each value is counted under just one pattern, so `A+-9+` leaves out those that are listed under
 `AA-9999`. If a column has more than `max_tracked_patterns` patterns, a value may be generalized
 before its pattern turns out to be common. That pattern's `max_missed` says how short its count could
-be. Which patterns are shown, and in how much detail, can then depend on the order of the rows.
+be. Which patterns are shown, and in how much detail, can then depend on the order of the rows. A
+minor line whose count is less than its `max_missed` always joins the line that covers it, even if
+that leaves lines unused. So a rare value can go unseen if a commoner line covers it.
 
 ## What's proved
 For any text, in rows that are added, skipped and merged in any way:

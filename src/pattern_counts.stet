@@ -206,14 +206,13 @@ pub fn PatternCounts.summary(self, limit: PatternLimit) -> List<PatternCount> {
 
   var lines = Lines.new()
   var odd = @add_lines(edit lines, @grouped(limit))
-  while not odd.tallies.is_empty() {
+  loop {
     decreases odd.tallies.size
 
     lines.give_way(limit - odd.tallies.size)
+    if odd.tallies.is_empty() { return lines.commonest_first() }
     odd = @add_lines(edit lines, odd.grouped(limit - lines.size()))
   }
-
-  lines.commonest_first()
 }
 
 // Adds a line for each group. But one that would show as `*` is returned instead, since it may yet

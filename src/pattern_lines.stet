@@ -29,6 +29,9 @@ pub spec fn is_commonest_first(lines: [PatternCount]) -> Bool {
 // The rarer of two lines has the greater rank.
 fn PatternCount.rank(self) -> (Int, Int) { (-@count, @example.row) }
 
+// It may have missed more values than it counts, so its pattern may not be rare at all.
+fn PatternCount.is_doubtful(self) -> Bool { @count < @max_missed }
+
 pub type Lines { by_pattern: Map<Pattern, PatternCount> = Map() }
 
 pub fn Lines.new() -> Lines { Lines {} }
@@ -52,22 +55,48 @@ pub fn Lines.add(edit self, take line: PatternCount) {
   @by_pattern.put(line.pattern, line)
 }
 
-// Minor lines join the ones that cover them, rarest first, until at most `room` lines are left or
-// none is minor.
+// Minor lines join the ones that cover them. The doubtful ones always do, and the others go rarest
+// first, until at most `room` lines are left.
 pub fn Lines.give_way(edit self, room: Int) {
   proved require @total() <= max_rows
   claim @total() == (old self).total() and @size() <= (old self).size()
 
+  @join_doubtful()
   while @size() > room {
     decreases @size()
 
-    rarest = @minor_lines().max_by(line => line.rank()) else return
-    @join_cover(rarest.pattern)
+    rarest = @rarest_first(line => @is_minor(line)).first() else return
+    @join_cover(rarest)
+    @join_doubtful()
   }
 }
 
-fn Lines.minor_lines(self) -> List<PatternCount> {
-  @by_pattern.filter_map((_, line) => if @is_minor(line) { line } else { none })
+// A line that has been joined counts more, which can make others minor. So this may take a few
+// rounds.
+fn Lines.join_doubtful(edit self) {
+  proved require @total() <= max_rows
+  claim @total() == (old self).total() and @size() <= (old self).size()
+
+  loop {
+    decreases @size()
+
+    size = @size()
+    for pattern in @rarest_first(line => line.is_doubtful()) {
+      if @by_pattern.get(pattern) is some(line) and line.is_doubtful() and @is_minor(line) {
+        @join_cover(pattern)
+      }
+    }
+
+    if @size() == size { return }
+  }
+}
+
+fn Lines.rarest_first(self, is_wanted: fn(PatternCount) -> Bool) -> List<Pattern> {
+  @by_pattern
+    .filter_map((pattern, line) => if is_wanted(line) { (line.rank(), pattern) } else { none })
+    .sorted_by(((rank, _)) => rank)
+    .reversed()
+    .map(((_, pattern)) => pattern)
 }
 
 fn Lines.is_minor(self, line: PatternCount) -> Bool {
