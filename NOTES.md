@@ -15,8 +15,9 @@ None.
 8. No text in a table can make the package panic or loop forever.
 9. If a column holds a number with a leading zero, I'm never offered a number type for it, as its
    proposal or as its near miss.
-10. So long as a column's patterns can all be tracked, merging the profiles of a table's parts shows
-    the same patterns, counts and examples as one pass, ties included.
+10. So long as a column's patterns can all be tracked, their counts are exact, and merging the
+    profiles of a table's parts shows the same patterns, counts and examples as one pass, ties
+    included.
 11. All of a column's values are judged in the layouts that its report gives. A type never meets my
     tolerance by mixing layouts, and the exceptions are the first rows that would fail in that
     layout.
@@ -26,6 +27,8 @@ None.
     layout.
 14. The count of numbers in parentheses and the first of them are exact, even after merging
     profiles.
+15. If at least 16 patterns are tracked, `*` is shown only when every line is in use and none is
+    minor.
 
 ## Other rules
 - Values aren't trimmed, so ` 42` is text, and its pattern shows the space. A leading zero is still

@@ -180,6 +180,9 @@ be. Which patterns are shown, and in how much detail, can then depend on the ord
 minor line whose count is less than its `max_missed` always joins the line that covers it, even if
 that leaves lines unused. So a rare value can go unseen if a commoner line covers it.
 
+If `max_tracked_patterns` is at least 16, a value is generalized no further than its classes as rows
+go by, or in a merge. Then `*` is shown only when every line is in use and none is minor.
+
 ## What's proved
 For any text, in rows that are added, skipped and merged in any way:
 - Each column's pattern counts plus its blanks equal the row count.

@@ -104,6 +104,10 @@ spec fn PatternCounts.steps_left(self) -> Int {
   @tallies.entry_list().sum(entry => Int(Detail.anything) - Int(entry.key.detail))
 }
 
+// There are 15 patterns of classes. With a higher limit, they can all be kept, so no value has to
+// be lost under `*`.
+const class_patterns = 15
+
 // Generalizes the rarer half of the patterns at a time, so that this is seldom needed.
 fn PatternCounts.shrink_to(edit self, limit: PatternLimit) {
   claim @total == old @total and @last_row == old @last_row
@@ -111,44 +115,51 @@ fn PatternCounts.shrink_to(edit self, limit: PatternLimit) {
   claim never panics
   claim terminates
 
+  coarsest = if limit > class_patterns { Detail.classes } else { :anything }
   while @tallies.size > limit {
     decreases @steps_left()
 
     counts = @tallies
       .filter_map((pattern, tally) => {
-        if pattern.detail == :anything { none } else { tally.max_count() }
+        if Int(pattern.detail) < Int(coarsest) { tally.max_count() } else { none }
       })
       .sorted()
 
     median = counts[(counts.size - 1) / 2]
-    @generalize(tally => tally.max_count() <= median)
+    @generalize(coarsest, tally => tally.max_count() <= median)
 
     // A tally's count and its bound may stand for the same values, so their sum can pass the total.
     @max_missed = max(@max_missed, min(median, @total))
   }
 }
 
-// The most detailed patterns go first, since several rare ones may add up to a common one.
-fn PatternCounts.generalize(edit self, is_rare: fn(Tally) -> Bool) {
+// Hands on the rare patterns, as far as `coarsest`. The most detailed go first, since several rare
+// ones may add up to a common one.
+fn PatternCounts.generalize(edit self, coarsest: Detail, is_rare: fn(Tally) -> Bool) {
   claim @total == old @total and @last_row == old @last_row
   claim @tallies.size <= old @tallies.size
-  claim every pattern, tally in @tallies { pattern.detail == :anything or not is_rare(tally) }
+  claim every pattern, tally in @tallies {
+    Int(pattern.detail) >= Int(coarsest) or not is_rare(tally)
+  }
+
   claim @steps_left() <= (old self).steps_left()
-  claim if any pattern, tally in old @tallies { pattern.detail != :anything and is_rare(tally) } {
+  claim if any pattern, tally in old @tallies {
+    Int(pattern.detail) < Int(coarsest) and is_rare(tally)
+  } {
     @steps_left() < (old self).steps_left()
   }
 
-  for done, detail in [Detail.exact, :runs, :classes] {
+  for done in 0..Int(coarsest) {
     invariant every pattern, tally in @tallies { Int(pattern.detail) >= done or not is_rare(tally) }
     invariant identical(self, old self) or @steps_left() < (old self).steps_left()
 
     rare = @tallies.filter_map((pattern, tally) => {
-      if pattern.detail == detail and is_rare(tally) { pattern } else { none }
+      if Int(pattern.detail) == done and is_rare(tally) { pattern } else { none }
     })
 
-    prove every pattern in rare { @tallies.has(pattern) and pattern.detail == detail }
+    prove every pattern in rare { @tallies.has(pattern) and Int(pattern.detail) == done }
     prove every pattern, tally in @tallies {
-      if pattern.detail == detail and is_rare(tally) { rare.size > 0 }
+      if Int(pattern.detail) == done and is_rare(tally) { rare.size > 0 }
     }
 
     prove every j in 0..rare.size {
@@ -319,6 +330,6 @@ fn PatternCounts.generalized_at(self, cutoff: Cutoff) -> PatternCounts {
   claim if cutoff == Cutoff { count: @total } { result.tallies.size <= 1 }
 
   var counts = self
-  counts.generalize(tally => cutoff.covers(tally))
+  counts.generalize(:anything, tally => cutoff.covers(tally))
   counts
 }
