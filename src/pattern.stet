@@ -12,13 +12,43 @@ pub type Detail =
 // In a mask, A stands for letters and 9 for digits, so it never holds any others.
 pub type Pattern { pub readonly detail: Detail, mask: Text }
   claim if @detail == :anything { @mask == "" }  // So there's only one `*`.
+  claim if @detail == :classes { @mask == "" or class_masks.has(@mask) }
 
 pub Pattern is Equal
 
 pub const star = Pattern { detail: :anything, mask: "" }
 
+const class_masks: [Str; 15] = [
+  "A", "9", " ", "#", "A9", "A ", "A#", "9 ", "9#", " #", "A9 ", "A9#", "A #", "9 #", "A9 #",
+]
+
+// How many patterns of classes there are, for values that aren't empty.
+pub const class_patterns = class_masks.size
+
+pub spec fn Pattern.is_of_empty_value(self) -> Bool { @detail != :anything and @mask.size == 0 }
+
+// Only the patterns of classes and `*` are less detailed than runs.
+pub proof fn few_are_vague(patterns: [Pattern]) {
+  require patterns.all_distinct(pattern => pattern)
+  require every pattern in patterns { not pattern.is_of_empty_value() }
+  claim if patterns.size > class_patterns + 1 {
+    any pattern in patterns { pattern.detail is :exact | :runs }
+  }
+
+  if every pattern in patterns { pattern.detail is :classes | :anything } {
+    pigeonhole_in_range(
+      patterns,
+      pattern => class_masks.find(pattern.mask) else class_patterns,
+      0,
+      class_patterns + 1,
+    )
+  }
+}
+
 // Returns the exact pattern of a value.
 pub fn Pattern.of(value: Str) -> Pattern {
+  claim if value.size > 0 { not result.is_of_empty_value() }
+
   var mask = ""
   for char in value.chars {
     mask.push_char(if char is '0'..='9' { '9' } else if is_letter(char) { 'A' } else { char })
@@ -36,6 +66,7 @@ fn is_letter(char: Char) -> Bool {
 // Returns the pattern with less detail. It matches all that this one does.
 pub fn Pattern.generalized(self) -> Pattern {
   claim Int(result.detail) > Int(@detail) or result.detail == :anything
+  claim if not @is_of_empty_value() { not result.is_of_empty_value() }
 
   match @detail {
     // Without a letter or a digit, the runs would be the same pattern under another name.
@@ -65,6 +96,8 @@ pub fn Pattern.shared_with(self, other: Pattern) -> Pattern {
 }
 
 fn without_repeats(mask: Str) -> Text {
+  claim if mask.size > 0 { result.size > 0 }
+
   var runs = "", previous: Char? = none
   for char in mask.chars {
     if char is not 'A' | '9' or previous != char { runs.push_char(char) }
@@ -75,6 +108,8 @@ fn without_repeats(mask: Str) -> Text {
 }
 
 fn classes_in(mask: Str) -> Text {
+  claim if mask.size > 0 { class_masks.has(result) } else { result == "" }
+
   var classes = ""
   for class in "A9 ".bytes {
     if mask.has(class) { classes.push(class) }

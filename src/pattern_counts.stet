@@ -3,7 +3,7 @@
 // Each value is counted under exactly one pattern. When there are too many patterns, the rare ones
 // hand their counts on to more general ones, so the total is always exact.
 
-import ./pattern { Detail, Pattern, star }
+import ./pattern { Detail, Pattern, class_patterns, few_are_vague, star }
 import ./pattern_lines { Lines, PatternCount, is_commonest_first }
 import ./sample { Example, max_rows }
 
@@ -23,6 +23,7 @@ pub type PatternCounts {
   pub readonly last_row: ProofOnly<Size> = proof_only(0),  // No later row has been counted.
 }
   claim every _, tally in @tallies { tally.example.row <= @last_row }
+  claim every pattern, _ in @tallies { not pattern.is_of_empty_value() }
   claim @total == @tallies.values().sum(tally => tally.count)
   claim @max_missed <= @total and every _, tally in @tallies { tally.max_missed <= @total }
 
@@ -33,7 +34,7 @@ pub fn PatternCounts.new() -> PatternCounts {
 }
 
 pub fn PatternCounts.add(edit self, row: Size, value: Str, limit: PatternLimit) {
-  proved require row > @last_row, @total < max_rows
+  proved require row > @last_row, @total < max_rows, value.size > 0
   claim @total == old @total + 1 and @last_row == row
 
   @total += 1
@@ -104,10 +105,6 @@ spec fn PatternCounts.steps_left(self) -> Int {
   @tallies.entry_list().sum(entry => Int(Detail.anything) - Int(entry.key.detail))
 }
 
-// There are 15 patterns of classes. With a higher limit, they can all be kept, so no value has to
-// be lost under `*`.
-const class_patterns = 15
-
 // Generalizes the rarer half of the patterns at a time, so that this is seldom needed.
 fn PatternCounts.shrink_to(edit self, limit: PatternLimit) {
   claim @total == old @total and @last_row == old @last_row
@@ -115,10 +112,12 @@ fn PatternCounts.shrink_to(edit self, limit: PatternLimit) {
   claim never panics
   claim terminates
 
+  // If there's room for every pattern of classes, no value has to be lost under `*`.
   coarsest = if limit > class_patterns { Detail.classes } else { :anything }
   while @tallies.size > limit {
     decreases @steps_left()
 
+    proof few_are_vague(@tallies.keys())
     counts = @tallies
       .filter_map((pattern, tally) => {
         if Int(pattern.detail) < Int(coarsest) { tally.max_count() } else { none }
@@ -142,6 +141,7 @@ fn PatternCounts.generalize(edit self, coarsest: Detail, is_rare: fn(Tally) -> B
     Int(pattern.detail) >= Int(coarsest) or not is_rare(tally)
   }
 
+  claim every pattern, _ in old @tallies { covers(@tallies, pattern) }
   claim @steps_left() <= (old self).steps_left()
   claim if any pattern, tally in old @tallies {
     Int(pattern.detail) < Int(coarsest) and is_rare(tally)
@@ -151,6 +151,7 @@ fn PatternCounts.generalize(edit self, coarsest: Detail, is_rare: fn(Tally) -> B
 
   for done in 0..Int(coarsest) {
     invariant every pattern, tally in @tallies { Int(pattern.detail) >= done or not is_rare(tally) }
+    invariant every pattern, _ in old @tallies { covers(@tallies, pattern) }
     invariant identical(self, old self) or @steps_left() < (old self).steps_left()
 
     rare = @tallies.filter_map((pattern, tally) => {
@@ -174,6 +175,7 @@ fn PatternCounts.generalize(edit self, coarsest: Detail, is_rare: fn(Tally) -> B
         }
       }
 
+      invariant every other, _ in old @tallies { covers(@tallies, other) }
       invariant every later in at..rare.size { @tallies.has(rare[later]) }
       invariant if at == 0 { identical(self, before) } else { @steps_left() < before.steps_left() }
 
@@ -195,6 +197,10 @@ fn PatternCounts.hand_on(edit self, pattern: Pattern) {
   }
 
   claim every other, _ in old @tallies { other == pattern or @tallies.has(other) }
+  claim every other: Pattern {
+    if covers(old @tallies, other) { covers(@tallies, other) }
+  }
+
   claim never panics
 
   detailed = @tallies.swap_remove(pattern) else never
@@ -218,6 +224,8 @@ pub fn PatternCounts.summary(self, limit: PatternLimit) -> List<PatternCount> {
   var lines = Lines.new()
   var odd = @add_lines(edit lines, @grouped(limit))
   loop {
+    invariant lines.total + odd.total == @total
+    invariant lines.size() + min(odd.tallies.size, 1) <= limit
     decreases odd.tallies.size
 
     lines.give_way(limit - odd.tallies.size)
@@ -229,12 +237,27 @@ pub fn PatternCounts.summary(self, limit: PatternLimit) -> List<PatternCount> {
 // Adds a line for each group. But one that would show as `*` is returned instead, since it may yet
 // get more lines. If it's the only group, it has already been offered all that there are.
 fn PatternCounts.add_lines(self, edit lines: Lines, take groups: Groups) -> PatternCounts {
+  proved require every _, group in groups { group.tallies.size > 0 }
+  proved require lines.total + total_of(groups) <= max_rows
+  claim lines.total + result.total == old lines.total + total_of(old groups)
+  claim lines.size() + min(result.tallies.size, 1) <= (old lines).size() + old groups.size
+  claim result.tallies.size == 0
+    or (old groups.size > 1 and identical((old groups).get(star), some(result)))
+
   var odd = PatternCounts.new()
   if groups.size > 1 and groups.get(star) is some(group) and @line_for(group).pattern == star {
     odd = groups.swap_remove(star) else never
   }
 
-  for _, group in groups { lines.add(@line_for(group)) }
+  spec before = lines
+  for _, group in groups {
+    invariant lines.total + _rest.entry_list().sum(entry => entry.value.total)
+      == before.total + total_of(groups)
+    invariant lines.size() + _rest.size() <= before.size() + groups.size
+
+    lines.add(@line_for(group))
+  }
+
   odd
 }
 
@@ -256,25 +279,66 @@ fn PatternCounts.line_for(self, group: PatternCounts) -> PatternCount {
 // The tallies that share each line, by the pattern that they were generalized to.
 type Groups = Map<Pattern, PatternCounts>
 
+spec fn total_of(groups: Groups) -> Int { groups.values().sum(group => group.total) }
+
 // Splits the tallies into at most `limit` groups, by generalizing the rarest.
 fn PatternCounts.grouped(self, limit: PatternLimit) -> Groups {
+  claim result.size <= limit and total_of(result) == @total
+  claim every _, group in result { 0 < group.tallies.size <= @tallies.size - result.size + 1 }
+
   left = @generalized_at(@cutoff(limit))
   var groups = Map<Pattern, PatternCounts>()
   for pattern, tally in @tallies {
-    var general = pattern
-    while general.detail != :anything and not left.tallies.has(general) {
-      decreases Int(Detail.anything) - Int(general.detail)
-
-      general = general.generalized()
+    invariant total_of(groups) + _rest.entry_list().sum(entry => entry.value.count) == @total
+    invariant every general, group in groups {
+      left.tallies.has(general)
+        and 0 < group.tallies.size <= @tallies.size - _rest.size() - groups.size + 1
+        and every member, _ in group.tallies { not _rest.has(member) }
     }
 
-    edit group = groups.get_or_insert_by(general, () => PatternCounts.new())
-    group.tallies.put(pattern, Tally { ..tally, max_missed: 0 })
-    group.total += tally.count
-    group.last_row = @last_row
+    edit group = groups.get_or_insert(left.counted_under(pattern), PatternCounts.new())
+    group.include(pattern, tally)
   }
 
+  proof pigeonhole(groups.keys(), general => general, left.tallies.keys())
   groups
+}
+
+// Adds a tally to a group. It needs no `max_missed` there, since a line's comes from the column.
+fn PatternCounts.include(edit self, pattern: Pattern, tally: Tally) {
+  proved require not @tallies.has(pattern), not pattern.is_of_empty_value()
+  proved require @total + tally.count <= max_rows
+  claim @total == old @total + tally.count and @tallies.size == old @tallies.size + 1
+  claim every other, _ in @tallies { other == pattern or (old @tallies).has(other) }
+
+  @tallies.put(pattern, Tally { ..tally, max_missed: 0 })
+  @total += tally.count
+  @last_row = proof_only(max(@last_row, tally.example.row))
+}
+
+// Returns the pattern that this one's values have been handed on to, which may be itself.
+fn PatternCounts.counted_under(self, pattern: Pattern) -> Pattern {
+  proved require covers(@tallies, pattern)
+  claim @tallies.has(result)
+
+  var general = pattern
+  while not @tallies.has(general) {
+    invariant covers(@tallies, general)
+    decreases Int(Detail.anything) - Int(general.detail)
+
+    general = general.generalized()
+  }
+
+  general
+}
+
+// Whether a pattern has a tally, or can be generalized to one that has.
+spec fn covers(tallies: Map<Pattern, Tally>, pattern: Pattern) -> Bool {
+  tallies.has(star)
+    or tallies.has(pattern)
+    or (if pattern.generalized() returns next {
+      tallies.has(next) or (if next.generalized() returns last { tallies.has(last) })
+    })
 }
 
 // Where a report starts to generalize. A pattern is rare if it has a lower count than this, or the
@@ -327,9 +391,10 @@ fn least_enough(most: Size, is_enough: fn(Size) -> Bool) -> Size {
 
 fn PatternCounts.generalized_at(self, cutoff: Cutoff) -> PatternCounts {
   claim result.total == @total and result.tallies.size <= @tallies.size
+  claim every pattern, _ in @tallies { covers(result.tallies, pattern) }
   claim if cutoff == Cutoff { count: @total } { result.tallies.size <= 1 }
 
-  var counts = self
+  var counts = copy self
   counts.generalize(:anything, tally => cutoff.covers(tally))
   counts
 }

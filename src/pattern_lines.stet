@@ -32,20 +32,24 @@ fn PatternCount.rank(self) -> (Int, Int) { (-@count, @example.row) }
 // It may have missed more values than it counts, so its pattern may not be rare at all.
 fn PatternCount.is_doubtful(self) -> Bool { @count < @max_missed }
 
-pub type Lines { by_pattern: Map<Pattern, PatternCount> = Map() }
+pub type Lines {
+  by_pattern: Map<Pattern, PatternCount>,
+  pub readonly total: Size,  // How many values they count.
+}
+  claim @total == @by_pattern.values().sum(line => line.count)
+  claim every pattern, line in @by_pattern { line.pattern == pattern }
 
-pub fn Lines.new() -> Lines { Lines {} }
+pub fn Lines.new() -> Lines { Lines { by_pattern: Map(), total: 0 } }
 
 pub fn Lines.size(self) -> Size { @by_pattern.size }
 
-pub spec fn Lines.total(self) -> Int { @by_pattern.values().sum(line => line.count) }
-
 // Adds a line, or joins it to the one that has its pattern.
 pub fn Lines.add(edit self, take line: PatternCount) {
-  proved require @total() + line.count <= max_rows
-  claim @total() == (old self).total() + (old line).count
+  proved require @total + line.count <= max_rows
+  claim @total == old @total + (old line).count
   claim @size() == (old self).size() + Int(not (old @by_pattern).has((old line).pattern))
 
+  @total += line.count
   if edit @by_pattern.get(line.pattern) is some(same) {
     same.count += line.count
     if line.example.row < same.example.row { same.example = line.example }
@@ -58,8 +62,7 @@ pub fn Lines.add(edit self, take line: PatternCount) {
 // Minor lines join the ones that cover them. The doubtful ones always do, and the others go rarest
 // first, until at most `room` lines are left.
 pub fn Lines.give_way(edit self, room: Int) {
-  proved require @total() <= max_rows
-  claim @total() == (old self).total() and @size() <= (old self).size()
+  claim @total == old @total and @size() <= (old self).size()
 
   @join_doubtful()
   while @size() > room {
@@ -74,8 +77,7 @@ pub fn Lines.give_way(edit self, room: Int) {
 // A line that has been joined counts more, which can make others minor. So this may take a few
 // rounds.
 fn Lines.join_doubtful(edit self) {
-  proved require @total() <= max_rows
-  claim @total() == (old self).total() and @size() <= (old self).size()
+  claim @total == old @total and @size() <= (old self).size()
 
   loop {
     decreases @size()
@@ -92,6 +94,8 @@ fn Lines.join_doubtful(edit self) {
 }
 
 fn Lines.rarest_first(self, is_wanted: fn(PatternCount) -> Bool) -> List<Pattern> {
+  claim every pattern in result { @by_pattern.get(pattern) is some(line) and is_wanted(line) }
+
   @by_pattern
     .filter_map((pattern, line) => if is_wanted(line) { (line.rank(), pattern) } else { none })
     .sorted_by(((rank, _)) => rank)
@@ -104,6 +108,8 @@ fn Lines.is_minor(self, line: PatternCount) -> Bool {
 }
 
 fn Lines.cover_of(self, pattern: Pattern) -> read PatternCount? {
+  claim if result is some(cover) { cover.pattern != pattern and @by_pattern.has(cover.pattern) }
+
   var general = pattern.generalized()
   while general.detail != :anything {
     decreases Int(Detail.anything) - Int(general.detail)
@@ -116,13 +122,17 @@ fn Lines.cover_of(self, pattern: Pattern) -> read PatternCount? {
 }
 
 fn Lines.join_cover(edit self, pattern: Pattern) {
+  proved require @by_pattern.get(pattern) is some(line) and @is_minor(line)
+  claim @total == old @total and @size() < (old self).size()
+
   cover = @cover_of(pattern)?.pattern else never
   line = @by_pattern.swap_remove(pattern) else never
+  @total -= line.count
   @add(PatternCount { ..line, pattern: cover })
 }
 
 pub fn Lines.commonest_first(self) -> List<PatternCount> {
-  claim result.sum(line => line.count) == @total() and result.size == @size()
+  claim result.sum(line => line.count) == @total and result.size == @size()
   claim is_commonest_first(result)
 
   var lines = @by_pattern.values()
