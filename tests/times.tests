@@ -1,0 +1,40 @@
+// The years and zones that a date, a datetime or a timestamp may have.
+
+import profiler { Type }
+import ./columns { fitting, report_on, rows }
+
+fn type_alone(value: Str) -> Type? { report_on([value]).proposal?.kind }
+
+test "a timestamp's year goes by how it's written, and not by UTC" {
+  found = report_on([
+    "2027-01-06T09:30:00-05:00",
+    "9999-12-31T23:59:59-05:00",
+    "9999-12-31 23:59-14",
+    "9999-12-31T23:59:59.999999-0800",
+    "0001-01-01T00:00:00+14:00",
+    "2016-12-31T18:59:60-05:00",
+  ])
+  expect found.proposal?.kind == :timestamp and fitting(found, :timestamp) == 6
+}
+
+test "a placeholder in the year 0 is an exception to date" {
+  found = report_on(["2027-01-06", "0000-01-01", "0001-01-01"])
+  expect found.proposal?.kind == :text and found.near_miss()?.kind == :date
+  expect rows(found.near_miss()?.exceptions) == [2]
+}
+
+test "there's no year 0 in any layout" {
+  value = each(
+    "01/01/0000",
+    "1.1.0000 9:30",
+    "0000-01-01 00:00",
+    "0000-06-01T00:00:00Z",
+    "0000-12-31T23:30:00-01:00",
+  )
+  expect type_alone(value) == :text
+}
+
+test "the first and last years have leap seconds just where any other does" {
+  expect type_alone(each("9999-12-31T23:59:60Z", "0001-01-01T00:59:60+01:00")) == :timestamp
+  expect type_alone(each("9999-12-31T23:59:60-05:00", "0000-12-31T23:59:60Z")) == :text
+}
