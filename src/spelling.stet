@@ -138,7 +138,8 @@ spec fn spells_boolean(value: [u8]) -> Bool {
     or value.equals_no_case_ascii("n")
 }
 
-spec fn spells_date(value: [u8]) -> Bool { time.parsed_date(value) is not none }
+// The year is 0001 to 9999.
+spec fn spells_date(value: [u8]) -> Bool { time.parsed_date(value) is some(day) and day.year >= 1 }
 
 spec fn spells_date_and_time(value: [u8]) -> Bool {
   value.size > 10
@@ -151,6 +152,7 @@ spec fn spells_date_and_time(value: [u8]) -> Bool {
 spec fn local_day(value: [u8], layout: DateLayout) -> time.Date? {
   if layout == :iso { return none }
   (first, second, year) = try date_fields(value, layout.separator)
+  if year == 0 { return none }
   if layout == :month_first {
     time.Date.of(year, first, second)
   } else {
@@ -189,10 +191,11 @@ spec fn type_as_date(value: [u8], layout: DateLayout) -> Type {
 
 // As RFC 3339 has it, or as it would with :00 after the minutes. A fraction needs its seconds.
 spec fn spells_timestamp(value: [u8]) -> Bool {
-  time.is_valid_timestamp(value)
-    or (value.size > 16
-      and value[16] != '.'
-      and time.is_valid_timestamp(value[..16] + [':', '0', '0'] + value[16..]))
+  value.size > 16
+    and spells_date(value[..10])
+    and (time.parsed_timestamp(value) is not none
+      or (value[16] != '.'
+        and time.parsed_timestamp(value[..16] + [':', '0', '0'] + value[16..]) is not none))
 }
 
 // HH:MM, then perhaps :SS, and then perhaps a fraction.

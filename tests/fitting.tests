@@ -140,6 +140,7 @@ test "values that are nearly timestamps" {
       "2016-12-31T23:59:60Z",
       "2015-07-01T00:59:60+01",
       "0000-01-01T01:00:00+01",
+      "0001-01-01T01:00:00+01",
       "9999-12-31T22:59:59-01",
     )
   )

@@ -133,7 +133,7 @@ fn is_date(value: [u8]) -> Bool {
     else => 0
   }
 
-  1 <= number(value[8..]) <= days
+  year >= 1 and 1 <= number(value[8..]) <= days
 }
 
 // Returns the day that a date or a datetime means in a layout, as YYYY-MM-DD.
@@ -187,10 +187,8 @@ fn is_timestamp(value: Str) -> Bool {
   if is_leap_second { clock[6] = '5' }
   if not is_time(clock) { return false }
 
-  // In UTC, it has to be in the years 0 to 9999, and a leap second has to end June or December.
+  // A leap second has to end June or December in UTC.
   utc_minute = 60 * number(clock[..2]) + number(clock[3..5]) - offset + Int(is_leap_second)
-  if value.starts_with("0000-01-01") and utc_minute < 0 { return false }
-  if value.starts_with("9999-12-31") and utc_minute >= 1440 { return false }
   not is_leap_second
     or (utc_minute == 1440 and value[5..10] is "06-30" | "12-31")
     or (utc_minute == 0 and value[5..10] is "07-01" | "01-01")

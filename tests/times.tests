@@ -1,6 +1,6 @@
 // The years and zones that a date, a datetime or a timestamp may have.
 
-import profiler { Type }
+import profiler { DateLayout, Layouts, Type }
 import ./columns { fitting, report_on, rows }
 
 fn type_alone(value: Str) -> Type? { report_on([value]).proposal?.kind }
@@ -37,4 +37,32 @@ test "there's no year 0 in any layout" {
 test "the first and last years have leap seconds just where any other does" {
   expect type_alone(each("9999-12-31T23:59:60Z", "0001-01-01T00:59:60+01:00")) == :timestamp
   expect type_alone(each("9999-12-31T23:59:60-05:00", "0000-12-31T23:59:60Z")) == :text
+}
+
+type Year = Int where 1 <= it <= 9999
+
+fn types_in_year(form: Str, year: Int) -> List<Type> {
+  value = form.replace("YYYY", year.zero_pad(4))
+  Type.all.filter(kind => DateLayout.all.any(date => kind.fits(value, Layouts { date })))
+}
+
+test "a value fits the same types in every year from 1 to 9999, and none in 0" (year: Year) {
+  var forms = List<Text>()
+  for day in ["1/1/YYYY", "12/31/YYYY", "31/12/YYYY", "31.12.YYYY"] {
+    forms.append([day, "{day} 0:00"])
+  }
+
+  for day in ["YYYY-01-01", "YYYY-06-30", "YYYY-12-31"] {
+    forms.push(day)
+    for clock in ["00:00", "00:59:60", "18:59:60.5", "23:59:59.999", "23:59:60"] {
+      for zone in ["", "Z", "+01", "-0500", "+14:00", "-14"] { forms.push("{day}T{clock}{zone}") }
+    }
+  }
+
+  for form in forms {
+    expect (form, types_in_year(form, 0)) == (form, [:text])
+    for other in [1, year, 9999] {
+      expect (form, types_in_year(form, other)) == (form, types_in_year(form, 2027))
+    }
+  }
 }
