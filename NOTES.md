@@ -1,7 +1,8 @@
 # Notes
 
 ## Open questions
-None.
+- Should `9999-12-31T23:59:60Z` be a timestamp? It's taken for one, since that leap second ends
+  December in UTC, and its year goes by how it's written, though it runs into the year 10000.
 
 ## What must always hold
 1. A column is given a type only when the share of its nonblank values that fit meets my tolerance.

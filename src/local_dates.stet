@@ -58,6 +58,6 @@ fn is_local_time(value: [u8]) -> Bool {
 fn LocalDate.type_in(self, layout: DateLayout) -> Type {
   if @separator != layout.separator { return :text }
   (month, day) = if layout == :month_first { (@first, @second) } else { (@second, @first) }
-  if time.Date.of(@year, month, day) is none { return :text }
+  if @year < first_year or time.Date.of(@year, month, day) is none { return :text }
   if @has_time { :datetime } else { :date }
 }

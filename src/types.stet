@@ -169,13 +169,17 @@ const boolean_words: [Str; 8] = ["true", "false", "t", "f", "yes", "no", "y", "n
 
 fn is_boolean(value: [u8]) -> Bool { boolean_words.any(word => value.equals_no_case_ascii(word)) }
 
+// std's dates start a year earlier, but there was no year 0.
+const first_year = 1
+
 const date_size = "YYYY-MM-DD".size
 
 // Returns the type of a value that starts with a date, or none if it has no such type.
 fn calendar_type(value: [u8]) -> Type? {
   claim (result == :datetime) == spells_date_and_time(value)
 
-  _ = try time.Date.parse(try value.slice(0, date_size))
+  date = try time.Date.parse(try value.slice(0, date_size))
+  if date.year < first_year { return none }
   separator = value.get(date_size) else return :date
   if separator is not 'T' | 't' | ' ' { return none }
   if time.TimeOfDay.parse(value[date_size + 1..]) is not none { return :datetime }
@@ -188,10 +192,11 @@ const max_zone_size = "+HH:MM".size
 
 // The seconds may be left out, but std's parser needs them.
 fn is_timestamp(value: [u8]) -> Bool {
+  proved require value.size > date_size and spells_date(value[..date_size])
   claim result == spells_timestamp(value)
 
   has_zone_after_minutes = value.get(minutes_end) is some('Z' | 'z' | '+' | '-')
-  if not has_zone_after_minutes { return time.parse(value) is not none }
+  if not has_zone_after_minutes { return is_rfc_3339(value) }
 
   zone = value[minutes_end..]
   if zone.size > max_zone_size { return false }
@@ -202,5 +207,13 @@ fn is_timestamp(value: [u8]) -> Bool {
   full[..minutes_end].copy_from(value[..minutes_end])
   full[minutes_end..seconds_end].copy_from(":00")
   full[seconds_end..size].copy_from(zone)
-  time.parse(full[..size]) is not none
+  is_rfc_3339(full[..size])
+}
+
+// It's too large for std only if it's past the year 9999 in UTC, which doesn't matter here.
+fn is_rfc_3339(value: [u8]) -> Bool {
+  claim result == (time.parsed_timestamp(value) is not none)
+
+  _ = time.Timestamp.parse(value.utf8() else return false) catch e { return e is :too_large }
+  true
 }
