@@ -66,3 +66,23 @@ test "a value fits the same types in every year from 1 to 9999, and none in 0" (
     }
   }
 }
+
+test "a shift isn't a timestamp, unless its end could be a zone" {
+  found = report_on(["2027-01-06 09:00-17:00", "2027-01-07 10:30-12:00"])
+  expect found.proposal?.kind == :text and fitting(found, :timestamp) == 1
+  expect rows(found.candidates[Int(Type.timestamp)].exceptions) == [1]
+}
+
+fn type_with_zone(zone: Str) -> Type? { type_alone("2027-01-06T09:30:00{zone}") }
+
+test type_with_zone {
+  "+14:00" => :timestamp
+  "-14:00" => :timestamp
+  "+14"    => :timestamp
+  "+1400"  => :timestamp
+  "+05:45" => :timestamp
+  "+14:01" => :text
+  "-1401"  => :text
+  "+15"    => :text
+  "-23:59" => :text
+}
