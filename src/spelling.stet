@@ -189,13 +189,28 @@ spec fn type_as_date(value: [u8], layout: DateLayout) -> Type {
   if value.size > "DD/MM/YYYY".size { :datetime } else { :date }
 }
 
-// As RFC 3339 has it, or as it would with :00 after the minutes. A fraction needs its seconds.
+// A date and a time, and then a zone.
 spec fn spells_timestamp(value: [u8]) -> Bool {
-  value.size > 16
+  any at in 16..value.size {
+    spells_zone(value[at..]) and (spells_date_and_time(value[..at]) or spells_leap_second(value))
+  }
+}
+
+// Z, or a sign and HH, HHMM or HH:MM, of at most 14:00.
+spec fn spells_zone(zone: [u8]) -> Bool {
+  if zone is ['Z' | 'z'] { return true }
+  if zone is not ['+' | '-', ..] or not has_two_digits(zone, 1, 14) { return false }
+  if zone.size == 3 { return true }
+  (zone.size == 5 or (zone.size == 6 and zone[3] == ':'))
+    and has_two_digits(zone, zone.size - 2, if has_two_digits(zone, 1, 13) { 59 } else { 0 })
+}
+
+// A timestamp whose seconds are 60, where RFC 3339 allows that.
+spec fn spells_leap_second(value: [u8]) -> Bool {
+  value.size > 19
     and spells_date(value[..10])
-    and (time.parsed_timestamp(value) is not none
-      or (value[16] != '.'
-        and time.parsed_timestamp(value[..16] + [':', '0', '0'] + value[16..]) is not none))
+    and value[16..19] == ":60"
+    and time.parsed_timestamp(value) is not none
 }
 
 // HH:MM, then perhaps :SS, and then perhaps a fraction.

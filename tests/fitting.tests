@@ -137,6 +137,8 @@ test "values that are nearly timestamps" {
       "2027-01-06T09:30:00Z",
       "2027-01-06 09:30:00.25+01:00",
       "2027-01-06t09:30:00-2359",
+      "2027-01-06t09:30:00-1359",
+      "2015-07-01T13:59:60.5+14:00",
       "2016-12-31T23:59:60Z",
       "2015-07-01T00:59:60+01",
       "0000-01-01T01:00:00+01",
@@ -152,6 +154,7 @@ test "values that are nearly timestamps without seconds" {
       "2027-01-06T09:30Z",
       "2027-01-06 09:30+01:00",
       "2027-01-06t09:30-2359",
+      "2027-01-06t09:30-1400",
       "2027-01-06T09:30.5Z",
       "2016-12-31T23:60Z",
       "0000-01-01T01:00+01",

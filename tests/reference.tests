@@ -171,7 +171,7 @@ fn zone_minutes(zone: [u8]) -> Int? {
   if zone is not ['+' | '-', ..] { return none }
   if not ["99", "9999", "99:99"].any(shape => has_shape(zone[1..], shape)) { return none }
   (hours, minutes) = (number(zone[1..3]), number(zone[3..].last_items(2)))
-  if hours > 23 or minutes > 59 { return none }
+  if minutes > 59 or 60 * hours + minutes > 14 * 60 { return none }
   (60 * hours + minutes) * if zone[0] == '-' { -1 } else { 1 }
 }
 

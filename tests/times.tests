@@ -86,3 +86,18 @@ test type_with_zone {
   "+15"    => :text
   "-23:59" => :text
 }
+
+test "a datetime is a timestamp with every zone of up to 14:00, and with no other" {
+  datetime = each("2027-01-06 09:00", "0001-01-01T00:00:00", "9999-12-31t23:59:59.999")
+  sign = each("+", "-")
+  for hours in 0..100 {
+    start = "{datetime}{sign}{hours.zero_pad(2)}"
+    expect (start, Type.timestamp.fits(start)) == (start, hours <= 14)
+    for minutes in 0..100 {
+      is_zone = (hours < 14 and minutes < 60) or (hours == 14 and minutes == 0)
+      for value in ["{start}:{minutes.zero_pad(2)}", "{start}{minutes.zero_pad(2)}"] {
+        expect (value, Type.timestamp.fits(value)) == (value, is_zone)
+      }
+    }
+  }
+}
