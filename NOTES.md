@@ -30,6 +30,8 @@
     profiles.
 15. If at least 16 patterns are tracked, `*` is shown only when every line is in use and none is
     minor.
+16. A `Y-M-D` datetime that has a time becomes a timestamp with any zone of up to 14:00, and with no
+    larger one.
 
 ## Other rules
 - Values aren't trimmed, so ` 42` is text, and its pattern shows the space. A leading zero is still

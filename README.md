@@ -83,6 +83,10 @@ Numbers and dates may also be in the other layouts below, and a negative number 
 In every layout, the year as it's written is 0001 to 9999, whatever it would be in UTC. So
 `9999-12-31T23:59:59-05:00` is a timestamp, and `0000-01-01` is text.
 
+A zone is at most 14:00 either way, and a value with a larger one is text, as the shift
+`2027-01-06 09:00-17:00` is. The rule goes by size alone, so `2027-01-07 10:30-12:00` is still taken
+for a timestamp.
+
 A single number with a leading zero, such as `02134`, rules out integer, decimal and float for its
 column, whatever the tolerance. A column with only blanks gets no proposal. If a column is left as
 text though most of its values fit another type that isn't ruled out, `near_miss()` gives that type
@@ -217,8 +221,8 @@ For any text, in rows that are added, skipped and merged in any way:
 - In the other two number layouts, a value fits a number type exactly when it's well grouped or not
   grouped, and would fit once it was rewritten in `1234.5`. So `+1,234,567,890` is taken for a phone
   number too.
-- A value fits timestamp exactly when its year isn't 0000 and Stet's RFC 3339 parser finds it well
-  formed, with `:00` added if it has no seconds.
+- A value fits timestamp exactly when it's a `Y-M-D` datetime that has a time, and then a zone of up
+  to 14:00. Its seconds may also be 60, where Stet's RFC 3339 parser allows a leap second.
 - A column that's left as text has a near miss exactly when another type fits more than half of its
   nonblank values, and no leading zero rules that type out. The near miss is the one of those types
   that fits most.

@@ -207,7 +207,8 @@ spec fn spells_zone(zone: [u8]) -> Bool {
 
 // A timestamp whose seconds are 60, where RFC 3339 allows that.
 spec fn spells_leap_second(value: [u8]) -> Bool {
-  value.size > 19
+  is_utf8(value)
+    and value.size > 19
     and spells_date(value[..10])
     and value[16..19] == ":60"
     and time.parsed_timestamp(value) is not none

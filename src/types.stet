@@ -173,6 +173,7 @@ fn is_boolean(value: [u8]) -> Bool { boolean_words.any(word => value.equals_no_c
 const first_year = 1
 
 const date_size = "YYYY-MM-DD".size
+const time_start = date_size + 1
 
 // Returns the type of a value that starts with a date, or none if it has no such type.
 fn calendar_type(value: [u8]) -> Type? {
@@ -182,38 +183,47 @@ fn calendar_type(value: [u8]) -> Type? {
   if date.year < first_year { return none }
   separator = value.get(date_size) else return :date
   if separator is not 'T' | 't' | ' ' { return none }
-  if time.TimeOfDay.parse(value[date_size + 1..]) is not none { return :datetime }
+  if time.TimeOfDay.parse(value[time_start..]) is not none { return :datetime }
   if is_timestamp(value) { :timestamp } else { none }
 }
 
 const minutes_end = "YYYY-MM-DDTHH:MM".size
-const seconds_end = "YYYY-MM-DDTHH:MM:SS".size
-const max_zone_size = "+HH:MM".size
 
-// The seconds may be left out, but std's parser needs them.
 fn is_timestamp(value: [u8]) -> Bool {
   proved require value.size > date_size and spells_date(value[..date_size])
+  proved require value[date_size] is 'T' | 't' | ' '
   claim result == spells_timestamp(value)
 
-  has_zone_after_minutes = value.get(minutes_end) is some('Z' | 'z' | '+' | '-')
-  if not has_zone_after_minutes { return is_rfc_3339(value) }
-
-  zone = value[minutes_end..]
-  if zone.size > max_zone_size { return false }
-  size = seconds_end + zone.size
-
-  // An array, since the proofs rely on `narrowest_type` never running out of memory.
-  var full = [u8(0); seconds_end + max_zone_size]
-  full[..minutes_end].copy_from(value[..minutes_end])
-  full[minutes_end..seconds_end].copy_from(":00")
-  full[seconds_end..size].copy_from(zone)
-  is_rfc_3339(full[..size])
+  zone_start = value.find_last_where(byte => byte is 'Z' | 'z' | '+' | '-') else return false
+  if zone_start < minutes_end or not is_zone(value[zone_start..]) { return false }
+  time.TimeOfDay.parse(value[time_start..zone_start]) is not none or is_leap_second(value)
 }
 
-// It's too large for std only if it's past the year 9999 in UTC, which doesn't matter here.
-fn is_rfc_3339(value: [u8]) -> Bool {
-  claim result == (time.parsed_timestamp(value) is not none)
+// No real zone is further from UTC, so the end of `09:00-17:00` isn't one.
+const max_zone_minutes = 14 * 60
 
+fn is_zone(zone: [u8]) -> Bool {
+  claim result == spells_zone(zone)
+
+  if zone is ['Z' | 'z'] { return true }
+  minutes = match zone {
+    ['+' | '-', _, _] => 0
+    ['+' | '-', _, _, _, _] | ['+' | '-', _, _, ':', _, _] =>
+      zone[zone.size - 2..].parse_digits(10) else return false
+    else => return false
+  }
+
+  hours = zone[1..3].parse_digits(10) else return false
+  minutes < 60 and 60 * hours + minutes <= max_zone_minutes
+}
+
+// std knows when there can be one. It's too large for std only if it's past the year 9999 in UTC,
+// which doesn't matter here.
+fn is_leap_second(value: [u8]) -> Bool {
+  proved require value.size > minutes_end and spells_date(value[..date_size])
+  claim result == spells_leap_second(value)
+
+  if not value[minutes_end..].starts_with(":60") { return false }
   _ = time.Timestamp.parse(value.utf8() else return false) catch e { return e is :too_large }
   true
 }
