@@ -75,7 +75,7 @@ test number_types {
   "1.500e305"       => "float float float"
   "1.500e306"       => "float float text"
   "1e1,000"         => "text text text"
-  "+1,234,567,890"  => "text text text"
+  "+1,234,567,890"  => "text integer text"
   "192.168.100.200" => "text text integer"
   "1 234"           => "text text text"
   "$1,234"          => "text text text"

@@ -110,6 +110,16 @@ test "a leading zero in a grouped number rules out numbers" {
   expect found.leading_zeros.count == 1 and rows(found.leading_zeros) == [3]
 }
 
+test "a grouped amount with a plus isn't a phone number" {
+  amounts: List<Text> = ["+1,200,000", "-3,400,000,000", "+1,234,567,890"]
+  found = report_on(amounts)
+  expect verdict(found) == "integer 1,234.5 Y-M-D" and fitting(found, :integer) == 3
+
+  with_phone = report_on(amounts + ["+1234567890"])
+  expect with_phone.proposal?.kind == :text and with_phone.near_miss()?.kind == :integer
+  expect rows(with_phone.near_miss()?.exceptions) == [4]
+}
+
 fn verdict_alone(value: Str) -> Text { verdict(report_on([value])) }
 
 test verdict_alone {
@@ -120,7 +130,8 @@ test verdict_alone {
   "1,5e-7"                    => "float 1.234,5 Y-M-D"
   "1,23,456"                  => "text 1234.5 Y-M-D"
   "1234,567.8"                => "text 1234.5 Y-M-D"
-  "+34.612.345.678"           => "text 1234.5 Y-M-D"
+  "+1.234.567.890"            => "integer 1.234,5 Y-M-D"
+  "+34.612.345.678"           => "integer 1.234,5 Y-M-D"
   "1/6/2027T09:30"            => "text 1234.5 Y-M-D"
   "1/6/2027 09:30Z"           => "text 1234.5 Y-M-D"
   "9:30"                      => "text 1234.5 Y-M-D"
