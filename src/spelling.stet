@@ -91,16 +91,22 @@ spec fn has_marks_in_place(value: [u8], layout: NumberLayout) -> Bool {
     or (spells_groups(number[..end], layout) and not has_group_mark(number[end..], layout))
 }
 
-// The type that a value has as a number in a layout, or text.
+// The type that a value has as a number in a layout, or text. A phone number goes by how it's
+// written, so it has no group marks.
 spec fn type_as_number(value: [u8], layout: NumberLayout) -> Type {
+  if spells_phone_number(value) { return :text }
   starts_with_zero = has_group_mark(value, layout) and unsigned(value).first() == '0'
   if starts_with_zero or not has_marks_in_place(value, layout) { return :text }
-  plain_type(respelled(value, layout))
+  numeral_type(respelled(value, layout))
 }
 
 spec fn plain_type(value: [u8]) -> Type {
+  if spells_phone_number(value) { :text } else { numeral_type(value) }
+}
+
+spec fn numeral_type(value: [u8]) -> Type {
   if value.size > Size.max_items() or not spells_number(value) { return :text }
-  if is_zero_padded_number(value) or spells_phone_number(value) { return :text }
+  if is_zero_padded_number(value) { return :text }
   if spells_integer(value) { return :integer }
 
   is_decimal = spells_mantissa(unsigned(value))

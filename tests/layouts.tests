@@ -1,6 +1,6 @@
 // Which layouts a column is judged in, and which others the report warns of.
 
-import profiler { Example, Layouts, NumberRival, Options, Profile }
+import profiler { Example, Layouts, NumberRival, Options, Profile, Type }
 import ./columns { fitting, one_column, report_on, rows, verdict }
 
 test "a named layout is used for every column, however few values fit it" {
@@ -118,6 +118,16 @@ test "a grouped amount with a plus isn't a phone number" {
   with_phone = report_on(amounts + ["+1234567890"])
   expect with_phone.proposal?.kind == :text and with_phone.near_miss()?.kind == :integer
   expect rows(with_phone.near_miss()?.exceptions) == [4]
+}
+
+test "a grouped whole number is an integer, whatever its sign and its length" (number: Int) {
+  digits = "{number}".trim_prefix("-") + "123456789012345678"
+  sign = each("", "+", "-")
+  for size in 4..=18 {
+    grouped = sign + (digits[..size].to_int() else panic("they're digits")).with_commas()
+    expect Type.integer.fits(grouped, Layouts { number: :comma_groups })
+    expect Type.integer.fits(grouped.replace(",", "."), Layouts { number: :decimal_comma })
+  }
 }
 
 fn verdict_alone(value: Str) -> Text { verdict(report_on([value])) }

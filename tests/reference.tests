@@ -7,8 +7,9 @@ import unicode
 pub fn fits(kind: Type, value: Str, layouts: Layouts = Layouts {}) -> Bool {
   match kind {
     :boolean => value.lower_ascii() is "true" | "false" | "t" | "f" | "yes" | "no" | "y" | "n"
-    :integer | :decimal | :float =>
-      as_plain(value, layouts.number) is some(plain) and fits_plain(kind, plain)
+    :integer | :decimal | :float => not is_phone(value)
+      and as_plain(value, layouts.number) is some(plain)
+      and fits_plain(kind, plain)
     :date => day(value, layouts.date) is not none and not value.has(':')
     :datetime => day(value, layouts.date) is not none
     :timestamp => is_timestamp(value)
@@ -18,8 +19,7 @@ pub fn fits(kind: Type, value: Str, layouts: Layouts = Layouts {}) -> Bool {
 }
 
 fn fits_plain(kind: Type, value: Str) -> Bool {
-  is_float =
-    is_numeral(value) and not is_padded(value) and not is_phone(value) and is_within_float(value)
+  is_float = is_numeral(value) and not is_padded(value) and is_within_float(value)
   match kind {
     :integer => is_float and is_digits(unsigned(value)) and is_within_64_bits(value)
     :decimal => is_float and not value.lower_ascii().has('e')
@@ -58,7 +58,7 @@ fn as_plain(written: Str, layout: NumberLayout) -> Text? {
 // and how many places they start before the point.
 pub fn magnitude(value: Str, layout: NumberLayout) -> (Text, Int)? {
   plain = try as_plain(value, layout)
-  if fits_plain(:float, plain) { plain_magnitude(plain) } else { none }
+  if fits(:float, value, Layouts { number: layout }) { plain_magnitude(plain) } else { none }
 }
 
 // Whether a value is a number with a leading zero in any layout, perhaps with whitespace around it.
