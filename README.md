@@ -95,7 +95,9 @@ and its exceptions.
 A plus and 10 to 15 digits, with nothing else, is taken for a phone number, as `+447700900123` is.
 It fits only text, since an import would drop its plus. It's an ordinary exception to the number
 types, which the tolerance can excuse. The rule goes by length alone, so a signed quantity of that
-length is taken for a phone number, and a shorter phone number for an integer.
+length is taken for a phone number, and a shorter phone number for an integer. A value with group
+marks is never a phone number, so `+1,234,567,890` is an integer, and `+34.612.345.678` is taken for
+one.
 
 Fitting float doesn't promise that a value is stored without rounding, even to zero: `1e-999` fits.
 
@@ -112,8 +114,9 @@ Fitting float doesn't promise that a value is stored without rounding, even to z
 
 If a number's whole part is grouped, the first group has one to three digits and doesn't start with
 0, and every other has three. The number has the type that it would with its group marks removed and
-its decimal comma made a point. Leading zeros are noticed in all three layouts, whichever is used,
-as in `01,5` and `012,345`. `0.500` and `0,500` have none, and neither is ever five hundred.
+its decimal comma made a point, though that never makes it a phone number. Leading zeros are noticed
+in all three layouts, whichever is used, as in `01,5` and `012,345`. `0.500` and `0,500` have none,
+and neither is ever five hundred.
 
 In the last three date layouts, the day and the month have one or two digits, and the year has four.
 With a space and a time, whose hour may have one digit, it's a datetime. It can't have a T or a
@@ -219,8 +222,8 @@ For any text, in rows that are added, skipped and merged in any way:
 - Only numbers fit float, and only those with no exponent fit decimal. In `1234.5`, every such
   number fits, unless it has a leading zero, is a phone number or is too large for a float.
 - In the other two number layouts, a value fits a number type exactly when it's well grouped or not
-  grouped, and would fit once it was rewritten in `1234.5`. So `+1,234,567,890` is taken for a phone
-  number too.
+  grouped, and would fit once it was rewritten in `1234.5`. But only a value that's a phone number
+  as it's written is taken for one, so `+1,234,567,890` fits.
 - A value fits timestamp exactly when it's a `Y-M-D` datetime that has a time, and then a zone of up
   to 14:00. Its seconds may also be 60, where Stet's RFC 3339 parser allows a leap second.
 - A column that's left as text has a near miss exactly when another type fits more than half of its

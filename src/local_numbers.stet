@@ -10,6 +10,7 @@ fn may_be_marked_number(value: [u8]) -> Bool {
 }
 
 fn number_type_in(value: [u8], layout: NumberLayout) -> Type {
+  proved require value.has('.') or value.has(',')  // So it isn't a phone number.
   claim result == type_as_number(value, layout)
 
   // 0,500 is never five hundred.
@@ -20,7 +21,7 @@ fn number_type_in(value: [u8], layout: NumberLayout) -> Type {
 }
 
 fn plain_number_type(value: [u8]) -> Type {
-  claim result == plain_type(value)
+  claim result == numeral_type(value)
 
   numeral = read_numeral(value) else return :text
   number_type(value, numeral)

@@ -156,7 +156,7 @@ proof fn one_point_groups_only_thousands(value: [u8]) {
 
 proof fn thousands_are_an_integer(value: [u8]) {
   require spells_mantissa(unsigned(value)), is_thousands(unsigned(value)), unsigned(value)[0] != '0'
-  claim plain_type(respelled(value, :decimal_comma)) == :integer
+  claim numeral_type(respelled(value, :decimal_comma)) == :integer
 
   (before, after) = (value[..value.size - 4], value[value.size - 3..])
   prove value == before + [u8('.')] + after
@@ -168,5 +168,5 @@ proof fn thousands_are_an_integer(value: [u8]) {
 
 proof fn few_digits_are_an_integer(value: [u8]) {
   require 1 <= unsigned(value).size <= 6, is_all_digits(unsigned(value)), unsigned(value)[0] != '0'
-  claim plain_type(value) == :integer
+  claim numeral_type(value) == :integer
 }

@@ -65,6 +65,7 @@ pub fn narrowest_type(value: [u8]) -> Type {
   claim never panics
   claim terminates
 
+  if is_phone_number(value) { return :text }
   if read_numeral(value) is some(numeral) { return number_type(value, numeral) }
   if is_boolean(value) { return :boolean }
   if time.TimeOfDay.parse(value) is not none { return :time }
@@ -149,7 +150,7 @@ fn skip_sign(value: [u8], at: Size) -> Int {
 const safe_float_digits = 308
 
 fn number_type(value: [u8], numeral: Numeral) -> Type {
-  if numeral.has_leading_zero or is_phone_number(value) { return :text }
+  if numeral.has_leading_zero { return :text }
   if value.to_int() is not none { return :integer }
 
   may_overflow = numeral.has_exponent or value.size > safe_float_digits
