@@ -185,6 +185,7 @@ fn calendar_type(value: [u8]) -> Type? {
   separator = value.get(date_size) else return :date
   if separator is not 'T' | 't' | ' ' { return none }
   if time.TimeOfDay.parse(value[time_start..]) is not none { return :datetime }
+  prove not spells_time(value[time_start..])  // This spares the prover a long search.
   if is_timestamp(value) { :timestamp } else { none }
 }
 
