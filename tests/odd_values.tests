@@ -50,6 +50,12 @@ test codes_and_strays {
   10 => "10 AA9999 @1, 3 A+9+ @11, 2 * @14"
 }
 
+test "a line that came out from under * can give way in its turn" {
+  codes = "AB12 ABC12 ".repeat(10) + "x1 x22 x333 ".repeat(4)
+  values = "{codes}12 12 12 1 123 1234 12345 - a".words().map(word => Text(word))
+  expect lines_of(one_column(values), 4) == ["32 A+9+ @1", "7 9+ @33", "1 - @40", "1 A @41"]
+}
+
 test "past 256 patterns, ordinary ones aren't shown as rare" {
   expect lines_of(one_column(addresses((1, 20), (1, 20)))) == ["4000 A+@A+.A+ @1"]
 }
