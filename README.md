@@ -46,6 +46,7 @@ demo/main.stet profiles a CSV stream of any length:
     tmp/demo 0.9 < demo/orders.csv
 
 Its header is row 1. An empty line isn't a row, except in a table of one column, where it's a blank.
+Empty lines before the header are dropped, even if one was meant as a lone column's empty name.
 It stops with an error at input that isn't valid CSV or UTF-8.
 
 | Call | What it does |
@@ -99,6 +100,9 @@ length is taken for a phone number, and a shorter phone number for an integer. A
 marks is never a phone number, so `+1,234,567,890` is an integer, and `+34.612.345.678` is taken for
 one.
 
+Codes, lists and versions that are spelled as numbers, such as `12E3`, `1,2` and `1.10`, are taken
+for numbers.
+
 Fitting float doesn't promise that a value is stored without rounding, even to zero: `1e-999` fits.
 
 ## Layouts
@@ -140,6 +144,9 @@ report shows the layout of the proposal or the near miss, if it has a rival or i
   layout      M/D/Y
               or D/M/Y, which differs at row 2: "03/04/2027"
 ```
+At a tolerance of 1, one mistyped value can decide a layout, with no rival. So `1,500`, `2,250` and
+`3,50` are decimals in `1.234,5`.
+
 If you know the source, name either layout or both, as in
 `profile.report(1, date_layout: :day_first)`. That takes no second pass. A named layout is used for
 every column, however few values fit it, and has no rivals. To test one value as the report did,
@@ -250,8 +257,10 @@ For any text, in rows that are added, skipped and merged in any way:
   miss when two fit equally many.
 - That each value is counted under a pattern that it matches, which patterns are generalized and how
   far, their examples, and that `max_missed` is large enough.
-- That a merge shows the same patterns, counts and examples as one pass, ties included, so long as
-  the column's patterns can all be tracked.
+- Which minor lines give way, and that with at least 16 patterns tracked, `*` is shown only when
+  every line is in use and none is minor.
+- That each pattern's count is exact, and that a merge shows the same patterns, counts and examples
+  as one pass, ties included, so long as the column's patterns can all be tracked.
 - That columns keep their names, the defaults, what the printed report says, and the demo.
 
 tests/reference.tests says what each value fits and matches, and shares no code with the package.
