@@ -18,11 +18,12 @@ pub Pattern is Equal
 
 pub const star = Pattern { detail: :anything, mask: "" }
 
+// Every mask that `classes_in` can give for a value that isn't empty.
 const class_masks: [Str; 15] = [
   "A", "9", " ", "#", "A9", "A ", "A#", "9 ", "9#", " #", "A9 ", "A9#", "A #", "9 #", "A9 #",
 ]
 
-// How many patterns of classes there are, for values that aren't empty.
+// How many patterns of classes a column can have.
 pub const class_patterns = class_masks.size
 
 pub spec fn Pattern.is_of_empty_value(self) -> Bool { @detail != :anything and @mask.size == 0 }

@@ -141,7 +141,7 @@ fn PatternCounts.generalize(edit self, coarsest: Detail, is_rare: fn(Tally) -> B
     Int(pattern.detail) >= Int(coarsest) or not is_rare(tally)
   }
 
-  claim every pattern, _ in old @tallies { covers(@tallies, pattern) }
+  claim every pattern, _ in old @tallies { accounts_for(@tallies, pattern) }
   claim @steps_left() <= (old self).steps_left()
   claim if any pattern, tally in old @tallies {
     Int(pattern.detail) < Int(coarsest) and is_rare(tally)
@@ -151,7 +151,7 @@ fn PatternCounts.generalize(edit self, coarsest: Detail, is_rare: fn(Tally) -> B
 
   for done in 0..Int(coarsest) {
     invariant every pattern, tally in @tallies { Int(pattern.detail) >= done or not is_rare(tally) }
-    invariant every pattern, _ in old @tallies { covers(@tallies, pattern) }
+    invariant every pattern, _ in old @tallies { accounts_for(@tallies, pattern) }
     invariant identical(self, old self) or @steps_left() < (old self).steps_left()
 
     rare = @tallies.filter_map((pattern, tally) => {
@@ -175,7 +175,7 @@ fn PatternCounts.generalize(edit self, coarsest: Detail, is_rare: fn(Tally) -> B
         }
       }
 
-      invariant every other, _ in old @tallies { covers(@tallies, other) }
+      invariant every other, _ in old @tallies { accounts_for(@tallies, other) }
       invariant every later in at..rare.size { @tallies.has(rare[later]) }
       invariant if at == 0 { identical(self, before) } else { @steps_left() < before.steps_left() }
 
@@ -198,7 +198,7 @@ fn PatternCounts.hand_on(edit self, pattern: Pattern) {
 
   claim every other, _ in old @tallies { other == pattern or @tallies.has(other) }
   claim every other: Pattern {
-    if covers(old @tallies, other) { covers(@tallies, other) }
+    if accounts_for(old @tallies, other) { accounts_for(@tallies, other) }
   }
 
   claim never panics
@@ -318,12 +318,12 @@ fn PatternCounts.include(edit self, pattern: Pattern, tally: Tally) {
 
 // Returns the pattern that this one's values have been handed on to, which may be itself.
 fn PatternCounts.counted_under(self, pattern: Pattern) -> Pattern {
-  proved require covers(@tallies, pattern)
+  proved require accounts_for(@tallies, pattern)
   claim @tallies.has(result)
 
   var general = pattern
   while not @tallies.has(general) {
-    invariant covers(@tallies, general)
+    invariant accounts_for(@tallies, general)
     decreases Int(Detail.anything) - Int(general.detail)
 
     general = general.generalized()
@@ -333,7 +333,7 @@ fn PatternCounts.counted_under(self, pattern: Pattern) -> Pattern {
 }
 
 // Whether a pattern has a tally, or can be generalized to one that has.
-spec fn covers(tallies: Map<Pattern, Tally>, pattern: Pattern) -> Bool {
+spec fn accounts_for(tallies: Map<Pattern, Tally>, pattern: Pattern) -> Bool {
   tallies.has(star)
     or tallies.has(pattern)
     or (if pattern.generalized() returns next {
@@ -391,7 +391,7 @@ fn least_enough(most: Size, is_enough: fn(Size) -> Bool) -> Size {
 
 fn PatternCounts.generalized_at(self, cutoff: Cutoff) -> PatternCounts {
   claim result.total == @total and result.tallies.size <= @tallies.size
-  claim every pattern, _ in @tallies { covers(result.tallies, pattern) }
+  claim every pattern, _ in @tallies { accounts_for(result.tallies, pattern) }
   claim if cutoff == Cutoff { count: @total } { result.tallies.size <= 1 }
 
   var counts = copy self
