@@ -39,6 +39,12 @@ test "lengths count the characters of nonblank values" {
     == [LengthCount { length: 2, count: 1 }, LengthCount { length: 5, count: 2 }]
 }
 
+test "a mark adds to the length, and is a letter unless it encloses" {
+  profile = one_column(["\u{2764}\u{fe0f}", "e\u{301}", "1\u{20e3}"])
+  expect profile.report(1).columns[0].lengths == [LengthCount { length: 2, count: 3 }]
+  expect pattern_lines(profile) == ["1 \u{2764}A @1", "1 AA @2", "1 9\u{20e3} @3"]
+}
+
 test "rare patterns are generalized, and blanks have none" {
   profile = one_column(["AB1234", "", "CD5678", "x-1", "EF9012", "yy-22"])
   expect profile.report(1).columns[0].patterns.map(line => "{line.count} {line.pattern}")
@@ -211,6 +217,18 @@ test "a phone number is an ordinary exception, which the tolerance can excuse" {
   expect profile.report(1).columns[0].near_miss() == integer
 }
 
+test "a phone number with a leading zero rules out numbers, which no tolerance excuses" {
+  with_zero = one_column(["12", "34", "56", "+0123456789"]).report(0.75).columns[0]
+  expect with_zero.proposal?.kind == :text and with_zero.near_miss() is none
+  expect with_zero.leading_zeros
+    == Sample { count: 1, first: [Example { row: 4, value: "+0123456789" }] }
+
+  without = one_column(["12", "34", "56", "+1234567890"]).report(0.75).columns[0]
+  expect without.proposal?.kind == :integer and without.leading_zeros == Sample {}
+  expect without.proposal?.exceptions
+    == Sample { count: 1, first: [Example { row: 4, value: "+1234567890" }] }
+}
+
 fn fitting(found: ColumnReport, kind: Type) -> Int { found.candidates[Int(kind)].fitting }
 
 test "a timestamp may leave out its seconds" {
@@ -276,6 +294,19 @@ test "profiles of different tables or options aren't merged" {
   expect profile.merge(one_column(["2"], Options { max_examples: 1 })) fails :different_options
   expect profile.report(1) == before
 }
+
+test "profiles whose blank markers are in different orders aren't merged" {
+  var profile = one_column(["1", "NULL"], Options { blank_markers: ["NULL", "n/a"] })
+  before = profile.report(1)
+  later = one_column(["2"], Options { blank_markers: ["n/a", "NULL"] })
+  expect profile.merge(later) fails :different_options
+  expect profile.report(1) == before
+}
+
+expect "{Mismatch.different_options}" == "the profiles were made with different options"
+
+expect "{Mismatch.different_columns}"
+  == "the profiles don't have the same columns in the same order"
 
 test "columns keep their order, and aren't merged in another" {
   var profile = Profile.new(["b", "a", "a"])

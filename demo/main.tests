@@ -47,6 +47,43 @@ test "in a table of one column, an empty line is a blank" with scenarios {
   })
 }
 
+fn numbers_and_a_stray(last: Size) -> Text {
+  "n\n{List.filled_by(last, index => "{index + 1}\n").join("")}x\n"
+}
+
+test "the default tolerance excuses one value in a hundred, and no more" with scenarios {
+  scenarios.run(main, autostart: false, () => {
+    excused = run_command("", input: numbers_and_a_stray(99)).stdout
+    expect excused.contains(`"n": integer`)
+    expect excused.contains("exceptions  1 of 100 would fail integer\n              row 101: ")
+
+    refused = run_command("", input: numbers_and_a_stray(98)).stdout
+    expect refused.contains(`"n": text`)
+    expect refused.contains("near miss   1 of 99 would fail integer\n              row 100: ")
+  })
+}
+
+test "empty lines before the header are dropped, and take no row numbers" with scenarios {
+  scenarios.run(main, autostart: false, () => {
+    expect run_command("", input: "\n\nqty\n1\n\n2\n").stdout == """
+      3 rows, 1 column (1 row skipped)
+
+      "qty": integer
+        blanks      1
+        lengths     always 1
+        patterns    2  9  row 2: "1"
+
+      """
+  })
+}
+
+test "input that isn't UTF-8 gets no report" with scenarios {
+  scenarios.run(main, autostart: false, () => {
+    result = run_command("", input: concat(["a\n", [u8(0xff)], "\n"]))
+    expect result.exit_code == 1 and result.stdout == ""
+  })
+}
+
 // A cell, and one way that a CSV file may have it.
 table Cell   | value: Str | written: Str {
   empty      | ""         | ""

@@ -84,6 +84,22 @@ test "a name or one more value settles what a point means" {
   expect verdict(with_half) == "decimal 1234.5 Y-M-D" and with_half.leading_zeros.count == 0
 }
 
+test "one mistyped value can decide a layout, with no rival at a tolerance of 1" {
+  amounts: List<Text> = ["1,500", "2,250", "3,50"]
+  expect verdict(report_on(amounts)) == "decimal 1.234,5 Y-M-D"
+  expect verdict(report_on(amounts, 0.6)) == "decimal 1.234,5 Y-M-D or 1,234.5 @1"
+}
+
+test "codes, lists and versions that are spelled as numbers are taken for numbers" {
+  codes = report_on(["1234", "12E3", "5678"])
+  lists = report_on(["1,2", "3", "4,7"])
+  versions = report_on(["1.9", "1.10", "1.1"])
+  expect verdict(codes) == "float 1234.5 Y-M-D"
+  expect verdict(lists) == "decimal 1.234,5 Y-M-D"
+  expect verdict(versions) == "decimal 1234.5 Y-M-D"
+  expect [codes, lists, versions].all(found => found.proposal?.exceptions.count == 0)
+}
+
 test "a rival has its value and row, even if no examples are kept" {
   found = one_column(["12", "1,500"], Options { max_examples: each(0, 5) }).report(1).columns[0]
   expect verdict(found) == "integer 1,234.5 Y-M-D or 1.234,5 @2"

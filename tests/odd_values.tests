@@ -1,6 +1,6 @@
 // A text column has no exceptions, so its patterns have to show its odd values.
 
-import profiler { PatternLimit, Profile }
+import profiler { Options, PatternLimit, Profile }
 import ./columns { one_column }
 
 fn lines_of(profile: Profile, max_patterns: PatternLimit = 8) -> List<Text> {
@@ -54,6 +54,12 @@ test "a line that came out from under * can give way in its turn" {
   codes = "AB12 ABC12 ".repeat(10) + "x1 x22 x333 ".repeat(4)
   values = "{codes}12 12 12 1 123 1234 12345 - a".words().map(word => Text(word))
   expect lines_of(one_column(values), 4) == ["32 A+9+ @1", "7 9+ @33", "1 - @40", "1 A @41"]
+}
+
+test "a minor line whose count isn't less than its max_missed keeps its line" {
+  profile = one_column(["11", "111", "1", "1"], Options { max_tracked_patterns: 2 })
+  expect lines_of(profile) == ["3 9+ @1", "1 9 @4"]
+  expect profile.report(1).columns[0].patterns[1].max_missed == 1
 }
 
 test "past 256 patterns, ordinary ones aren't shown as rare" {
