@@ -11,7 +11,6 @@ import ./src/column
 import ./src/layout_choice
 import ./src/layouts
 import ./src/pattern
-import ./src/pattern_counts
 import ./src/pattern_lines
 import ./src/report
 import ./src/sample { max_rows }
@@ -32,7 +31,7 @@ pub type ColumnReport = report.ColumnReport
 pub type Candidate = report.Candidate
 pub type LengthCount = report.LengthCount
 pub type PatternCount = pattern_lines.PatternCount
-pub type PatternLimit = pattern_counts.PatternLimit
+pub type PatternLimit = pattern.PatternLimit
 pub type Pattern = pattern.Pattern
 pub type Detail = pattern.Detail
 pub type Sample = sample.Sample

@@ -2,8 +2,9 @@
 
 import ./layout_choice { choose_layouts, date_rivals, number_rivals }
 import ./layouts { DateLayout, Layouts, NumberLayout }
-import ./pattern_counts { PatternCounts, PatternLimit }
-import ./pattern_lines
+import ./pattern { PatternLimit }
+import ./pattern_counts { PatternCounts }
+import ./pattern_lines { choose_lines }
 import ./report { Candidate, ColumnReport, LengthCount }
 import ./sample { Example, ends_by, max_rows, renumbered }
 import ./type_counts { Tolerance, TypeCounts, is_right_proposal, numbers_in_parentheses }
@@ -146,7 +147,7 @@ pub fn Column.report(
     candidates: Type.all.map(kind => @candidate(kind, layouts)),
     leading_zeros: @types.leading_zeros,
     lengths: @length_counts(),
-    patterns: @patterns.summary(max_patterns),
+    patterns: choose_lines(@patterns, max_patterns),
     layouts,
     number_rivals: if number_layout is none {
       number_rivals(@types, layouts.number, tolerance)

@@ -16,6 +16,9 @@ pub type Pattern { pub readonly detail: Detail, mask: Text }
 
 pub Pattern is Equal
 
+// The most general pattern matches everything, so any column can be described by one.
+pub type PatternLimit = Size where it >= 1
+
 pub const star = Pattern { detail: :anything, mask: "" }
 
 // Every mask that `classes_in` can give for a value that isn't empty.

@@ -1,4 +1,5 @@
 import random
+import ./pattern_lines { PatternCount, choose_lines }
 
 fn counts_of(values: [Text], tracked: PatternLimit) -> PatternCounts {
   var counts = PatternCounts.new()
@@ -8,7 +9,9 @@ fn counts_of(values: [Text], tracked: PatternLimit) -> PatternCounts {
 
 fn summarized(values: Str, limit: PatternLimit) -> Text {
   counts = counts_of(values.words().map(word => Text(word)), 100)
-  counts.summary(limit).map(line => "{line.count} {line.pattern} @{line.example.row}").join(", ")
+  choose_lines(counts, limit)
+    .map(line => "{line.count} {line.pattern} @{line.example.row}")
+    .join(", ")
 }
 
 test summarized {
@@ -31,7 +34,8 @@ fn noise(number: Int) -> Text {
 test "a pattern that's common from the start is counted exactly" {
   values = List.filled_by(600, index => if index % 3 == 0 { Text("AB1234") } else { noise(index) })
   counts = counts_of(values, 16)
-  line = counts.summary(16).first_where(each => each.pattern.detail == :exact and each.count > 9)
+  line =
+    choose_lines(counts, 16).first_where(each => each.pattern.detail == :exact and each.count > 9)
   expect line == PatternCount {
     pattern: Pattern.of("AB1234"),
     count: 200,
@@ -44,7 +48,8 @@ test "a pattern that becomes common late still shows" {
   // The table is full of patterns that have each been seen 20 times when the new one turns up.
   early = List.filled_by(320, index => noise(index % 16))
   late = List.filled_by(2000, index => if index % 2 == 0 { Text("AB1234") } else { noise(index) })
-  line = counts_of(early + late, 16).summary(3).first_where(each => "{each.pattern}" == "AA9999")
+  line = choose_lines(counts_of(early + late, 16), 3)
+      .first_where(each => "{each.pattern}" == "AA9999")
     else panic("the late pattern is missing")
   expect 900 <= line.count <= 1000 and line.count + line.max_missed >= 1000
 }
@@ -55,7 +60,7 @@ test "no more patterns are kept than the limit" {
   for row in 1..=200 {
     counts.add(row, noise(row % 50), limit)
     expect counts.tallies.size <= limit
-    expect counts.summary(limit).sum(line => line.count) == row
+    expect choose_lines(counts, limit).sum(line => line.count) == row
   }
 }
 

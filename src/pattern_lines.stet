@@ -1,10 +1,13 @@
-// The lines of a column's patterns in a report, and which of them give way.
+// Chooses the lines of a column's patterns in a report, and which of them give way.
 //
 // A line is covered by the next more general line that matches its values, other than `*`. It's
 // minor if that one counts more values.
 
-import ./pattern { Detail, Pattern }
+import ./pattern { Detail, Pattern, PatternLimit, star }
+import ./pattern_counts { PatternCounts }
+import ./pattern_groups { Groups, grouped, total_in }
 import ./sample { Example, max_rows }
+import ./tallies { Tallies, count_values, total_of }
 
 pub data PatternCount {
   pattern: Pattern,
@@ -26,25 +29,92 @@ pub spec fn is_commonest_first(lines: [PatternCount]) -> Bool {
   }
 }
 
+// Returns at most `limit` lines that account for every value, with the commonest first.
+pub fn choose_lines(counts: PatternCounts, limit: PatternLimit) -> List<PatternCount> {
+  claim result.sum(line => line.count) == counts.total
+  claim result.size <= limit
+  claim is_commonest_first(result)
+
+  var lines = Lines.new()
+  var under_star = lines.add_groups(grouped(counts.tallies, limit), counts)
+  loop {
+    invariant lines.total + total_of(under_star) == counts.total
+    invariant lines.size() + min(under_star.size, 1) <= limit
+    decreases under_star.size
+
+    lines.give_way(limit - under_star.size)
+    if under_star.is_empty() { return lines.commonest_first() }
+    under_star = lines.add_groups(grouped(under_star, limit - lines.size()), counts)
+  }
+}
+
 // The rarer of two lines has the greater rank.
 fn PatternCount.rank(self) -> (Int, Int) { (-@count, @example.row) }
 
 // It may have missed more values than it counts, so its pattern may not be rare at all.
 fn PatternCount.is_doubtful(self) -> Bool { @count < @max_missed }
 
-pub type Lines {
+type Lines {
   by_pattern: Map<Pattern, PatternCount>,
-  pub readonly total: Size,  // How many values they count.
+  total: Size,  // How many values they count.
 }
   claim @total == @by_pattern.values().sum(line => line.count)
   claim every pattern, line in @by_pattern { line.pattern == pattern }
 
-pub fn Lines.new() -> Lines { Lines { by_pattern: Map(), total: 0 } }
+fn Lines.new() -> Lines { Lines { by_pattern: Map(), total: 0 } }
 
-pub fn Lines.size(self) -> Size { @by_pattern.size }
+fn Lines.size(self) -> Size { @by_pattern.size }
+
+// Adds a line for each group. But one that would show as `*` is returned instead, since it may yet
+// get more lines. If it's the only group, it has already been offered all that there are.
+fn Lines.add_groups(edit self, take groups: Groups, counts: PatternCounts) -> Tallies {
+  proved require every _, group in groups { group.size > 0 }
+  proved require @total + total_in(groups) <= max_rows
+  claim @total + total_of(result) == old @total + total_in(old groups)
+  claim @size() + min(result.size, 1) <= (old self).size() + old groups.size
+  claim result.size == 0
+    or (old groups.size > 1 and identical((old groups).get(star), some(result)))
+
+  var under_star = Tallies()
+  if groups.size > 1
+      and groups.get(star) is some(group)
+      and line_for(group, counts).pattern == star {
+    under_star = groups.swap_remove(star) else never
+  }
+
+  for _, group in groups {
+    invariant @total + _rest.entry_list().sum(entry => total_of(entry.value))
+      == old @total + total_in(groups)
+    invariant @size() + _rest.size() <= (old self).size() + groups.size
+
+    @add(line_for(group, counts))
+  }
+
+  under_star
+}
+
+// A line has the most detailed pattern that its values share. A rare pattern that found nothing to
+// join has gone all the way to `*`, and saved no line by that.
+fn line_for(group: Tallies, counts: PatternCounts) -> PatternCount {
+  proved require group.size > 0, total_of(group) <= max_rows
+  claim result.count == total_of(group)
+
+  var pattern = copy group.key_at(0), example = group.value_at(0).example
+  for other, tally in group {
+    pattern = pattern.shared_with(other)
+    if tally.example.row < example.row { example = tally.example }
+  }
+
+  PatternCount {
+    pattern,
+    count: count_values(group),
+    max_missed: counts.max_missed_of(pattern),
+    example,
+  }
+}
 
 // Adds a line, or joins it to the one that has its pattern.
-pub fn Lines.add(edit self, take line: PatternCount) {
+fn Lines.add(edit self, take line: PatternCount) {
   proved require @total + line.count <= max_rows
   claim @total == old @total + (old line).count
   claim @size() == (old self).size() + Int(not (old @by_pattern).has((old line).pattern))
@@ -61,7 +131,7 @@ pub fn Lines.add(edit self, take line: PatternCount) {
 
 // Minor lines join the ones that cover them. The doubtful ones always do, and the others go rarest
 // first, until at most `room` lines are left.
-pub fn Lines.give_way(edit self, room: Int) {
+fn Lines.give_way(edit self, room: Int) {
   claim @total == old @total and @size() <= (old self).size()
 
   @join_doubtful()
@@ -131,7 +201,7 @@ fn Lines.join_cover(edit self, pattern: Pattern) {
   @add(PatternCount { ..line, pattern: cover })
 }
 
-pub fn Lines.commonest_first(self) -> List<PatternCount> {
+fn Lines.commonest_first(self) -> List<PatternCount> {
   claim result.sum(line => line.count) == @total and result.size == @size()
   claim is_commonest_first(result)
 
