@@ -2,7 +2,7 @@
 
 import ./pattern { Pattern, PatternLimit }
 import ./sample { max_rows }
-import ./tallies { Tallies, Tally, accounts_for, count_values, counted_under, generalize, total_of }
+import ./tallies { Rank, Tallies, accounts_for, count_values, counted_under, generalize, total_of }
 
 // The tallies that share each line, by the pattern that they were generalized to.
 pub type Groups = Map<Pattern, Tallies>
@@ -33,39 +33,36 @@ pub fn grouped(tallies: Tallies, limit: PatternLimit) -> Groups {
   groups
 }
 
-// Where a report starts to generalize. A pattern is rare if it has a lower count than this, or the
-// same count and no value before this row.
-data Cutoff { count: Size, row: Size = 0 }
-
-fn Cutoff.covers(self, tally: Tally) -> Bool {
-  tally.count < @count or (tally.count == @count and tally.example.row >= @row)
-}
-
-// Finds the cutoff that generalizes least and leaves few enough patterns: first its count, and then
-// its row. Each try starts afresh. Generalizing one pattern at a time would send each all the way
-// to `*` before the others like it had joined it.
-fn find_cutoff(tallies: Tallies, limit: PatternLimit) -> Cutoff {
+// Patterns are generalized if they're at least as rare as a cutoff. This finds the cutoff that
+// generalizes least and leaves few enough patterns: first its count, and then its row.
+//
+// Each try starts afresh. Generalizing one pattern at a time would send each all the way to `*`
+// before the others like it had joined it.
+fn find_cutoff(tallies: Tallies, limit: PatternLimit) -> Rank {
   proved require total_of(tallies) <= max_rows
   claim if generalized_at(tallies, result) returns left { left.size <= limit }
 
-  if tallies.size <= limit { return Cutoff { count: 0 } }
+  if tallies.size <= limit { return up_to(0) }
 
   // A try can take as long as a pass over a table of one-off patterns, so low counts go first. The
   // total is always enough, because only `*` is left once every count is generalized.
   total = count_values(tallies)
   var most: Size = min(1, total)
-  while most < total and not is_enough(tallies, Cutoff { count: most }, limit) {
+  while most < total and not is_enough(tallies, up_to(most), limit) {
     most = min(2 * most + 1, total)
   }
 
-  count = least_enough(tallies, limit, most, tried => Cutoff { count: tried }).count
+  (negated_count, _) = least_enough(tallies, limit, most, up_to)
 
   // The latest go first, and row 0 takes in every tie.
   rows = tallies.map((_, tally) => tally.example.row).sorted().reversed() + [0]
-  least_enough(tallies, limit, rows.size - 1, at => Cutoff { count, row: rows[at] })
+  least_enough(tallies, limit, rows.size - 1, at => (negated_count, rows[at]))
 }
 
-fn is_enough(tallies: Tallies, cutoff: Cutoff, limit: PatternLimit) -> Bool {
+// The cutoff that takes in every pattern with at most this count.
+fn up_to(count: Size) -> Rank { (-count, 0) }
+
+fn is_enough(tallies: Tallies, cutoff: Rank, limit: PatternLimit) -> Bool {
   proved require total_of(tallies) <= max_rows
 
   generalized_at(tallies, cutoff).size <= limit
@@ -76,8 +73,8 @@ fn least_enough(
   tallies: Tallies,
   limit: PatternLimit,
   most: Size,
-  cutoff_at: pure fn(Size) -> Cutoff,
-) -> Cutoff {
+  cutoff_at: pure fn(Size) -> Rank,
+) -> Rank {
   proved require total_of(tallies) <= max_rows
 
   var too_low = -1, enough = most
@@ -91,13 +88,13 @@ fn least_enough(
   cutoff_at(enough)
 }
 
-fn generalized_at(tallies: Tallies, cutoff: Cutoff) -> Tallies {
+fn generalized_at(tallies: Tallies, cutoff: Rank) -> Tallies {
   proved require total_of(tallies) <= max_rows
   claim result.size <= tallies.size
   claim every pattern, _ in tallies { accounts_for(result, pattern) }
-  claim if cutoff.count == total_of(tallies) and cutoff.row == 0 { result.size <= 1 }
+  claim if cutoff == (-total_of(tallies), 0) { result.size <= 1 }
 
   var left = copy tallies
-  generalize(edit left, :anything, tally => cutoff.covers(tally))
+  generalize(edit left, :anything, tally => tally.rank() >= cutoff)
   left
 }

@@ -7,7 +7,7 @@ import ./pattern { Detail, Pattern, PatternLimit, star }
 import ./pattern_counts { PatternCounts }
 import ./pattern_groups { Groups, grouped, total_in }
 import ./sample { Example, max_rows }
-import ./tallies { Tallies, count_values, total_of }
+import ./tallies { Tallies, Tally, count_values, total_of }
 
 pub data PatternCount {
   pattern: Pattern,
@@ -48,18 +48,14 @@ pub fn choose_lines(counts: PatternCounts, limit: PatternLimit) -> List<PatternC
   }
 }
 
-// The rarer of two lines has the greater rank.
-fn PatternCount.rank(self) -> (Int, Int) { (-@count, @example.row) }
-
 // It may have missed more values than it counts, so its pattern may not be rare at all.
-fn PatternCount.is_doubtful(self) -> Bool { @count < @max_missed }
+fn is_doubtful(line: Tally) -> Bool { line.count < line.max_missed }
 
 type Lines {
-  by_pattern: Map<Pattern, PatternCount>,
+  by_pattern: Tallies,
   total: Size,  // How many values they count.
 }
-  claim @total == @by_pattern.values().sum(line => line.count)
-  claim every pattern, line in @by_pattern { line.pattern == pattern }
+  claim @total == total_of(@by_pattern)
 
 fn Lines.new() -> Lines { Lines { by_pattern: Map(), total: 0 } }
 
@@ -76,9 +72,7 @@ fn Lines.add_groups(edit self, take groups: Groups, counts: PatternCounts) -> Ta
     or (old groups.size > 1 and identical((old groups).get(star), some(result)))
 
   var under_star = Tallies()
-  if groups.size > 1
-      and groups.get(star) is some(group)
-      and line_for(group, counts).pattern == star {
+  if groups.size > 1 and groups.get(star) is some(group) and shared_pattern(group) == star {
     under_star = groups.swap_remove(star) else never
   }
 
@@ -87,46 +81,49 @@ fn Lines.add_groups(edit self, take groups: Groups, counts: PatternCounts) -> Ta
       == old @total + total_in(groups)
     invariant @size() + _rest.size() <= (old self).size() + groups.size
 
-    @add(line_for(group, counts))
+    @add_group(group, counts)
   }
 
   under_star
 }
 
-// A line has the most detailed pattern that its values share. A rare pattern that found nothing to
-// join has gone all the way to `*`, and saved no line by that.
-fn line_for(group: Tallies, counts: PatternCounts) -> PatternCount {
-  proved require group.size > 0, total_of(group) <= max_rows
-  claim result.count == total_of(group)
+fn Lines.add_group(edit self, group: Tallies, counts: PatternCounts) {
+  proved require group.size > 0, @total + total_of(group) <= max_rows
+  claim @total == old @total + total_of(group) and @size() <= (old self).size() + 1
 
-  var pattern = copy group.key_at(0), example = group.value_at(0).example
-  for other, tally in group {
-    pattern = pattern.shared_with(other)
+  var example = group.value_at(0).example
+  for _, tally in group {
     if tally.example.row < example.row { example = tally.example }
   }
 
-  PatternCount {
-    pattern,
-    count: count_values(group),
-    max_missed: counts.max_missed_of(pattern),
-    example,
-  }
+  pattern = shared_pattern(group)
+  max_missed = counts.max_missed_of(pattern)
+  @add(pattern, Tally { count: count_values(group), max_missed, example })
+}
+
+// A line has the most detailed pattern that its values share. A rare pattern that found nothing to
+// join has gone all the way to `*`, and saved no line by that.
+fn shared_pattern(group: Tallies) -> Pattern {
+  proved require group.size > 0
+
+  var shared = copy group.key_at(0)
+  for pattern, _ in group { shared = shared.shared_with(pattern) }
+  shared
 }
 
 // Adds a line, or joins it to the one that has its pattern.
-fn Lines.add(edit self, take line: PatternCount) {
+fn Lines.add(edit self, take pattern: Pattern, take line: Tally) {
   proved require @total + line.count <= max_rows
   claim @total == old @total + (old line).count
-  claim @size() == (old self).size() + Int(not (old @by_pattern).has((old line).pattern))
+  claim @size() == (old self).size() + Int(not (old @by_pattern).has(old pattern))
 
   @total += line.count
-  if edit @by_pattern.get(line.pattern) is some(same) {
-    same.count += line.count
-    if line.example.row < same.example.row { same.example = line.example }
+  if edit @by_pattern.get(pattern) is some(same) {
+    same.absorb(line)
     return
   }
 
-  @by_pattern.put(line.pattern, line)
+  @by_pattern.put(pattern, line)
 }
 
 // Minor lines join the ones that cover them. The doubtful ones always do, and the others go rarest
@@ -138,7 +135,7 @@ fn Lines.give_way(edit self, room: Int) {
   while @size() > room {
     decreases @size()
 
-    rarest = @rarest_first(line => @is_minor(line)).first() else return
+    rarest = @rarest_first((pattern, line) => @is_minor(pattern, line)).first() else return
     @join_cover(rarest)
     @join_doubtful()
   }
@@ -153,8 +150,8 @@ fn Lines.join_doubtful(edit self) {
     decreases @size()
 
     size = @size()
-    for pattern in @rarest_first(line => line.is_doubtful()) {
-      if @by_pattern.get(pattern) is some(line) and line.is_doubtful() and @is_minor(line) {
+    for pattern in @rarest_first((_, line) => is_doubtful(line)) {
+      if @by_pattern.get(pattern) is some(line) and is_doubtful(line) and @is_minor(pattern, line) {
         @join_cover(pattern)
       }
     }
@@ -163,28 +160,36 @@ fn Lines.join_doubtful(edit self) {
   }
 }
 
-fn Lines.rarest_first(self, is_wanted: fn(PatternCount) -> Bool) -> List<Pattern> {
-  claim every pattern in result { @by_pattern.get(pattern) is some(line) and is_wanted(line) }
+fn Lines.rarest_first(self, is_wanted: fn(Pattern, Tally) -> Bool) -> List<Pattern> {
+  claim every pattern in result {
+    @by_pattern.get(pattern) is some(line) and is_wanted(pattern, line)
+  }
 
   @by_pattern
-    .filter_map((pattern, line) => if is_wanted(line) { (line.rank(), pattern) } else { none })
+    .filter_map((pattern, line) => if is_wanted(pattern, line) {
+      (line.rank(), pattern)
+    } else {
+      none
+    })
     .sorted_by(((rank, _)) => rank)
     .reversed()
     .map(((_, pattern)) => pattern)
 }
 
-fn Lines.is_minor(self, line: PatternCount) -> Bool {
-  @cover_of(line.pattern) is some(cover) and cover.count > line.count
+fn Lines.is_minor(self, pattern: Pattern, line: Tally) -> Bool {
+  @cover_of(pattern) is some(cover)
+    and @by_pattern.get(cover) is some(other)
+    and other.count > line.count
 }
 
-fn Lines.cover_of(self, pattern: Pattern) -> read PatternCount? {
-  claim if result is some(cover) { cover.pattern != pattern and @by_pattern.has(cover.pattern) }
+fn Lines.cover_of(self, pattern: Pattern) -> Pattern? {
+  claim if result is some(cover) { cover != pattern and @by_pattern.has(cover) }
 
   var general = pattern.generalized()
   while general.detail != :anything {
     decreases Int(Detail.anything) - Int(general.detail)
 
-    if @by_pattern.get(general) is some(line) { return line }
+    if @by_pattern.has(general) { return general }
     general = general.generalized()
   }
 
@@ -192,20 +197,25 @@ fn Lines.cover_of(self, pattern: Pattern) -> read PatternCount? {
 }
 
 fn Lines.join_cover(edit self, pattern: Pattern) {
-  proved require @by_pattern.get(pattern) is some(line) and @is_minor(line)
+  proved require @by_pattern.get(pattern) is some(line) and @is_minor(pattern, line)
   claim @total == old @total and @size() < (old self).size()
 
-  cover = @cover_of(pattern)?.pattern else never
+  cover = @cover_of(pattern) else never
   line = @by_pattern.swap_remove(pattern) else never
   @total -= line.count
-  @add(PatternCount { ..line, pattern: cover })
+  @add(cover, line)
 }
 
 fn Lines.commonest_first(self) -> List<PatternCount> {
   claim result.sum(line => line.count) == @total and result.size == @size()
   claim is_commonest_first(result)
 
-  var lines = @by_pattern.values()
-  lines.sort_by(line => line.rank())
-  lines
+  var lines = @by_pattern.entry_list()
+  lines.sort_by(line => line.value.rank())
+  lines.map(line => PatternCount {
+    pattern: line.key,
+    count: line.value.count,
+    max_missed: line.value.max_missed,
+    example: line.value.example,
+  })
 }

@@ -3,15 +3,25 @@
 // Each value is counted under exactly one pattern. A rare pattern hands its count on to a more
 // general one, so the total is always exact.
 
-import ./pattern { Detail, Pattern, star }
+import ./pattern { Detail, Pattern }
 import ./sample { Example, max_rows }
 
 // The values under one pattern. The fields mean what they do in a report's `PatternCount`.
 pub data Tally { count: Size, max_missed: Size, example: Example }
 
+// How rare a report takes a pattern to be: its count, negated, and then the row of its first value.
+// The rarer of two patterns has the greater rank.
+pub type Rank = (Int, Int)
+
+pub fn Tally.rank(self) -> Rank { (-@count, @example.row) }
+
 pub type Tallies = Map<Pattern, Tally>
 
-pub spec fn total_of(tallies: Tallies) -> Int { tallies.values().sum(tally => tally.count) }
+pub spec fn total_of(tallies: Tallies) -> Int {
+  claim result >= 0
+
+  tallies.values().sum(tally => tally.count)
+}
 
 pub fn count_values(tallies: Tallies) -> Size {
   proved require total_of(tallies) <= max_rows
@@ -54,11 +64,11 @@ pub spec fn steps_left(tallies: Tallies) -> Int {
 
 // Whether a pattern has a tally, or can be generalized to one that has.
 pub spec fn accounts_for(tallies: Tallies, pattern: Pattern) -> Bool {
-  tallies.has(star)
-    or tallies.has(pattern)
-    or (if pattern.generalized() returns next {
-      tallies.has(next) or (if next.generalized() returns last { tallies.has(last) })
-    })
+  decreases Int(Detail.anything) - Int(pattern.detail)
+
+  tallies.has(pattern)
+    or (pattern.detail != :anything
+      and if pattern.generalized() returns next { accounts_for(tallies, next) })
 }
 
 // Hands on the rare patterns, as far as `coarsest`. The most detailed go first, since several rare
@@ -152,6 +162,8 @@ fn hand_on(edit tallies: Tallies, pattern: Pattern, max_missed: Size) {
   claim every other, _ in old tallies { other == pattern or tallies.has(other) }
   claim every other: Pattern {
     if accounts_for(old tallies, other) { accounts_for(tallies, other) }
+  } by {
+    stays_accounted_for(old tallies, tallies, other)
   }
 
   claim never panics
@@ -164,6 +176,17 @@ fn hand_on(edit tallies: Tallies, pattern: Pattern, max_missed: Size) {
   }
 
   tallies.put(general, Tally { ..detailed, max_missed: max_missed_untracked(general, max_missed) })
+}
+
+// If each pattern keeps its tally or is handed on, all that were accounted for still are.
+proof fn stays_accounted_for(before: Tallies, after: Tallies, pattern: Pattern) {
+  require every each, _ in before { accounts_for(after, each) }
+  decreases Int(Detail.anything) - Int(pattern.detail)
+  claim if accounts_for(before, pattern) { accounts_for(after, pattern) }
+
+  if pattern.detail != :anything and pattern.generalized() returns next {
+    stays_accounted_for(before, after, next)
+  }
 }
 
 // Returns the pattern that this one's values have been handed on to, which may be itself.
