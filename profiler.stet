@@ -12,6 +12,7 @@ import ./src/layout_choice
 import ./src/layouts
 import ./src/pattern
 import ./src/pattern_lines
+import ./src/reading
 import ./src/report
 import ./src/sample { max_rows }
 import ./src/type_counts
@@ -231,34 +232,34 @@ pub fn Profile.report(
   // Whatever the tolerance, following a proposal never strips the zeros from a code such as 02134.
   claim every index, each in result.columns {
     if each.proposal?.kind is some(:integer | :decimal | :float) {
-      every value in @values(index) { not types.is_zero_padded_digits(value) }
+      every value in @values(index) { not reading.is_zero_padded_digits(value) }
     }
   }
 
   // Nor from one that has a sign, a fraction, an exponent or any whitespace around it.
   claim every index, each in result.columns {
     if each.proposal?.kind is some(:integer | :decimal | :float) {
-      every value in @values(index) { not types.holds_zero_padded_number(value) }
+      every value in @values(index) { not reading.holds_zero_padded_number(value) }
     }
   }
 
   // Nor does falling back on a near miss.
   claim every index, each in result.columns {
     if each.near_miss()?.kind is some(:integer | :decimal | :float) {
-      every value in @values(index) { not types.holds_zero_padded_number(value) }
+      every value in @values(index) { not reading.holds_zero_padded_number(value) }
     }
   }
 
   // At a tolerance of 1, following a proposal loses no row.
   claim every index, each in result.columns {
     if tolerance == 1 and each.proposal is some(proposal) {
-      every value in @values(index) { proposal.kind.includes(types.type_of(value, each.layouts)) }
+      every value in @values(index) { proposal.kind.includes(reading.type_of(value, each.layouts)) }
     }
   } by {
     // Going by the count spares the prover a long search.
     if tolerance == 1 and each.proposal is some(proposal) {
       prove @values(index)
-          .count(value => proposal.kind.includes(types.type_of(value, each.layouts)))
+          .count(value => proposal.kind.includes(reading.type_of(value, each.layouts)))
         == @values(index).size
     }
   }
@@ -271,7 +272,7 @@ pub fn Profile.report(
   // At a tolerance of 1, a number column has no parentheses that the report leaves out.
   claim every index, each in result.columns {
     if tolerance == 1 and each.proposal?.kind is some(:integer | :decimal | :float) {
-      each.in_parentheses.count == @values(index).count(value => types.is_in_parentheses(value))
+      each.in_parentheses.count == @values(index).count(value => reading.is_in_parentheses(value))
     }
   }
 

@@ -1,9 +1,10 @@
 // Chooses a column's layouts from its counts, and finds their rivals.
 
 import ./layouts { DateLayout, Layouts, NumberLayout, Rival }
+import ./reading { type_of }
 import ./sample { Example }
 import ./type_counts { Tolerance, TypeCounts, differing, meets }
-import ./types { Type, type_of }
+import ./types { Type }
 
 // Unless it's named, each layout is the one in which most values fit. A tie goes to the earlier.
 pub fn choose_layouts(

@@ -1,6 +1,11 @@
-// What a value would be in each layout.
+// Reads a value, to find what it would be in each layout. This file tells the kinds of value apart,
+// and its parts read each kind.
 
-part of types
+part reading/dates, reading/leading_zeros, reading/lemmas, reading/numbers, reading/spelling
+
+import time
+import ./layouts { DateLayout, Layouts, NumberLayout }
+import ./types { Type }
 
 pub data Reading { meaning: Meaning, in_parentheses: Bool = false }
 
@@ -67,19 +72,6 @@ pub proof fn parentheses_fit_what_a_minus_does(bracketed: Str, negative: Str) {
   only_a_number_is_negative(negative)
 }
 
-// The test of the second byte spares text such as (none) from being copied.
-fn may_be_parenthesized_number(value: [u8]) -> Bool {
-  value is ['(', '0'..='9' | '.' | ',', .., ')']
-}
-
-// Rewrites (12.50) as -12.50.
-fn with_minus(value: [u8]) -> List<u8> {
-  proved require may_be_parenthesized_number(value)
-  claim result == signed(value)
-
-  concat(["-", value[1..value.size - 1]])
-}
-
 // Most values have a type in the default layouts, which leaves little or nothing more to read.
 fn Meaning.of(value: [u8]) -> Meaning {
   claim result.type_in(Layouts {}) == narrowest_type(value)
@@ -113,6 +105,40 @@ fn Meaning.of(value: [u8]) -> Meaning {
     :text => local_meaning(value)
   }
 }
+
+// A value's narrowest type in the default layouts, 1234.5 and Y-M-D. A negative number needs its
+// minus here, which `Reading.of` puts in place of parentheses.
+fn narrowest_type(value: [u8]) -> Type {
+  claim (result == :boolean) == spells_boolean(value)
+  claim (result == :integer) == (spells_integer(value) and not spells_phone_number(value))
+  claim if result.is_number() { spells_number(value) }
+  claim if result == :decimal { spells_mantissa(unsigned(value)) }
+  claim if result == :float { not spells_mantissa(unsigned(value)) }
+  claim if spells_number(value) and not is_zero_padded_number(value) {
+    result.is_number() or value.to_float() is none or spells_phone_number(value)
+  }
+
+  claim plain_type(value) == if result.is_number() { result } else { :text }
+  claim if spells_phone_number(value) { result == :text }
+  claim (result == :date) == spells_date(value)
+  claim (result == :datetime) == spells_date_and_time(value)
+  claim (result == :timestamp) == spells_timestamp(value)
+  claim (result == :time) == spells_time(value)
+  claim if is_zero_padded_digits(value) { not result.is_number() }
+  claim if is_zero_padded_number(value) { not result.is_number() }
+  claim never panics
+  claim terminates
+
+  if is_phone_number(value) { return :text }
+  if read_numeral(value) is some(numeral) { return number_type(value, numeral) }
+  if is_boolean(value) { return :boolean }
+  if time.TimeOfDay.parse(value) is not none { return :time }
+  calendar_type(value) else :text
+}
+
+const boolean_words: [Str; 8] = ["true", "false", "t", "f", "yes", "no", "y", "n"]
+
+fn is_boolean(value: [u8]) -> Bool { boolean_words.any(word => value.equals_no_case_ascii(word)) }
 
 // Reads a value that's text in the default layouts.
 fn local_meaning(value: [u8]) -> Meaning {
@@ -175,6 +201,17 @@ fn Meaning.differs_between(self, a: Layouts, b: Layouts) -> Bool {
     :day(types) => a.date != b.date and not types.day_equals_month
   }
 }
+
+// The texts in a proof have no size limit, and real ones do. These answer for any size.
+pub spec fn reading_of(value: Text) -> Reading {
+  if value.size <= Size.max_items() {
+    Reading.of(value)
+  } else {
+    Reading { meaning: :fixed(:text) }
+  }
+}
+
+pub spec fn type_of(value: Text, layouts: Layouts) -> Type { reading_of(value).type_in(layouts) }
 
 spec fn is_right_type(kind: Type, value: [u8], layouts: Layouts) -> Bool {
   type_as_number(value, layouts.number) == (if kind.is_number() { kind } else { :text })

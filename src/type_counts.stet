@@ -1,10 +1,11 @@
 // Counts a column's nonblank values by type, and proposes a type for the column.
 
 import ./layouts { Layouts }
-import ./sample { Example, Sample, ends_by, is_in_row_order, max_rows, renumbered }
-import ./types {
-  Reading, Type, has_leading_zero, is_in_parentheses, reading_of, type_of, would_lose_zero,
+import ./reading {
+  Reading, has_leading_zero, is_in_parentheses, reading_of, type_of, would_lose_zero,
 }
+import ./sample { Example, Sample, ends_by, is_in_row_order, max_rows, renumbered }
+import ./types { Type }
 
 // The least share of a column's nonblank values that have to fit its type. 1 allows no exceptions.
 pub type Tolerance = Share where 0 < it <= 1

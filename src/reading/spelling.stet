@@ -1,6 +1,6 @@
-// How each type's values are spelled, for the claims in types.stet. No code uses these.
+// How each type's values are spelled, for the claims of this module. No code uses these.
 
-part of types
+part of reading
 
 // SPEC.md's "digit strings with leading zeros".
 pub spec fn is_zero_padded_digits(value: [u8]) -> Bool {

@@ -1,6 +1,58 @@
-// Numbers with group marks or a decimal comma, such as 1,008.15 and 1.008,15.
+// Reads numbers: first those in 1234.5, then those with group marks or a decimal comma, such as
+// 1,008.15 and 1.008,15, and last the negatives in parentheses.
 
-part of types
+part of reading
+
+// How a number is written.
+data Numeral { has_leading_zero: Bool, has_exponent: Bool }
+
+const digits = ascii_set("0123456789")
+
+// Reads an optional sign, digits with an optional point, and an optional exponent.
+fn read_numeral(value: [u8]) -> Numeral? {
+  claim (result is not none) == spells_number(value)
+  claim (result is some(numeral) and numeral.has_leading_zero) == is_zero_padded_number(value)
+
+  start = skip_sign(value, 0)
+  whole_end = value.skip(start, digits)
+  has_point = value.get(whole_end) == '.'
+  end = if has_point { value.skip(whole_end + 1, digits) } else { whole_end }
+  if end - start == Int(has_point) { return none }
+
+  has_exponent = end < value.size
+  if has_exponent and not is_exponent(value[end..]) { return none }
+  Numeral { has_leading_zero: whole_end - start > 1 and value[start] == '0', has_exponent }
+}
+
+fn is_exponent(rest: [u8]) -> Bool {
+  if rest.first() is not some('e' | 'E') { return false }
+  start = skip_sign(rest, 1)
+  start < rest.size and rest.skip(start, digits) == rest.size
+}
+
+fn skip_sign(value: [u8], at: Size) -> Int {
+  if value.get(at) is some('+' | '-') { at + 1 } else { at }
+}
+
+// A number with no exponent needs more digits than this to be too large for an F64.
+const safe_float_digits = 308
+
+fn number_type(value: [u8], numeral: Numeral) -> Type {
+  if numeral.has_leading_zero { return :text }
+  if value.to_int() is not none { return :integer }
+
+  may_overflow = numeral.has_exponent or value.size > safe_float_digits
+  if may_overflow and is_too_large(value) { return :text }
+  if numeral.has_exponent { :float } else { :decimal }
+}
+
+fn is_too_large(number: [u8]) -> Bool { number.to_float() is none }
+
+// An import would silently drop its plus. Only its length tells it from a signed integer.
+fn is_phone_number(value: [u8]) -> Bool {
+  number = value.strip_prefix("+") else return false
+  10 <= number.size <= 15 and number.skip(0, digits) == number.size
+}
 
 const number_bytes = ascii_set("0123456789+-.,eE")
 
@@ -48,23 +100,6 @@ fn types_with_point(value: [u8], kind: Type) -> NumberTypes {
   NumberTypes { plain: kind, comma_groups: kind, decimal_comma }
 }
 
-fn is_padded_in_any_layout(value: [u8]) -> Bool {
-  claim result == is_zero_padded_in_any_layout(value)
-
-  proof local_number_has_number_bytes(value, :comma_groups)
-  proof local_number_has_number_bytes(value, :decimal_comma)
-  if value[skip_sign(value, 0)..] is not ['0', '0'..='9', ..] { return false }
-  if read_numeral(value) is not none { return true }
-  may_be_marked_number(value)
-    and (is_numeral_in(value, :comma_groups) or is_numeral_in(value, :decimal_comma))
-}
-
-fn is_numeral_in(value: [u8], layout: NumberLayout) -> Bool {
-  claim result == (has_marks_in_place(value, layout) and spells_number(respelled(value, layout)))
-
-  in_plain_layout(value, layout) is some(plain) and read_numeral(plain) is not none
-}
-
 fn is_grouped(value: [u8], layout: NumberLayout) -> Bool {
   value.any(byte => byte == layout.group_mark)
 }
@@ -93,4 +128,17 @@ fn has_groups_of_three(number: [u8], layout: NumberLayout) -> Bool {
   }
 
   end % 4 != 0  // The first group can't be empty.
+}
+
+// The test of the second byte spares text such as (none) from being copied.
+fn may_be_parenthesized_number(value: [u8]) -> Bool {
+  value is ['(', '0'..='9' | '.' | ',', .., ')']
+}
+
+// Rewrites (12.50) as -12.50.
+fn with_minus(value: [u8]) -> List<u8> {
+  proved require may_be_parenthesized_number(value)
+  claim result == signed(value)
+
+  concat(["-", value[1..value.size - 1]])
 }
