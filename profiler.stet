@@ -232,21 +232,27 @@ pub fn Profile.report(
   // Whatever the tolerance, following a proposal never strips the zeros from a code such as 02134.
   claim every index, each in result.columns {
     if each.proposal?.kind is some(:integer | :decimal | :float) {
-      every value in @values(index) { not reading.is_zero_padded_digits(value) }
+      every value in @values(index) { not reading.is_digits_with_leading_zero(value) }
+    }
+  } by {
+    prove every value in @values(index) {
+      if reading.is_digits_with_leading_zero(value) { reading.holds_leading_zero(value) }
+    } by {
+      reading.digit_strings_hold_leading_zeros(value)
     }
   }
 
   // Nor from one that has a sign, a fraction, an exponent or any whitespace around it.
   claim every index, each in result.columns {
     if each.proposal?.kind is some(:integer | :decimal | :float) {
-      every value in @values(index) { not reading.holds_zero_padded_number(value) }
+      every value in @values(index) { not reading.holds_leading_zero(value) }
     }
   }
 
   // Nor does falling back on a near miss.
   claim every index, each in result.columns {
     if each.near_miss()?.kind is some(:integer | :decimal | :float) {
-      every value in @values(index) { not reading.holds_zero_padded_number(value) }
+      every value in @values(index) { not reading.holds_leading_zero(value) }
     }
   }
 

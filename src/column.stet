@@ -189,7 +189,7 @@ fn Column.candidate(self, kind: Type, layouts: Layouts) -> Candidate {
 // The rules for a column's counts and examples, in terms of all its nonblank values and their rows.
 pub spec fn has_right_counts(found: ColumnReport, entries: [Example], max_examples: Size) -> Bool {
   found.nonblanks == entries.size
-    and found.leading_zeros.is_of(type_counts.zero_padded(entries), max_examples)
+    and found.leading_zeros.is_of(type_counts.with_leading_zeros(entries), max_examples)
     and found.candidates.map(each => each.kind) == Type.all
     and every each in found.candidates {
       is_right_candidate(each, entries, found.layouts, max_examples)

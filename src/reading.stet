@@ -27,14 +27,17 @@ pub data DateTypes {
 
 // Only a number can start with a minus, so no other kind of value gains by its parentheses.
 pub fn Reading.of(value: Str) -> Reading {
-  claim if not is_in_parentheses(value) { result.type_in(Layouts {}) == narrowest_type(value) }
+  claim if not is_in_parentheses(value) {
+    result.type_in(Layouts {}) == type_in_default_spelling(value)
+  }
+
   claim every layouts: Layouts {
     is_right_type(result.type_in(layouts), signed(value), layouts)
   }
 
   claim every layouts: Layouts {
     every kind in [Type.boolean, Type.timestamp, Type.time] {
-      (result.type_in(layouts) == kind) == (narrowest_type(value) == kind)
+      (result.type_in(layouts) == kind) == (type_in_default_spelling(value) == kind)
     }
   }
 
@@ -52,11 +55,10 @@ pub fn Reading.of(value: Str) -> Reading {
   proof parentheses_are_nothing_as_written(value)
   proof only_a_number_is_negative(signed(value))
   proof other_parentheses_hold_no_number(value)
-  if may_be_parenthesized_number(value) {
-    return Reading { meaning: Meaning.of(with_minus(value)), in_parentheses: true }
+  Reading {
+    meaning: read_with_minus(value, signed_value => Meaning.of(signed_value)),
+    in_parentheses: may_be_parenthesized_number(value),
   }
-
-  Reading { meaning: Meaning.of(value) }
 }
 
 // NOTES.md's rule for parentheses, in terms of the call that users make.
@@ -72,20 +74,20 @@ pub proof fn parentheses_fit_what_a_minus_does(bracketed: Str, negative: Str) {
   only_a_number_is_negative(negative)
 }
 
-// Most values have a type in the default layouts, which leaves little or nothing more to read.
+// Most values have a type in the default spelling, which leaves little or nothing more to read.
 fn Meaning.of(value: [u8]) -> Meaning {
-  claim result.type_in(Layouts {}) == narrowest_type(value)
+  claim result.type_in(Layouts {}) == type_in_default_spelling(value)
   claim every layouts: Layouts { is_right_type(result.type_in(layouts), value, layouts) }
   claim every layouts: Layouts {
     every kind in [Type.boolean, Type.timestamp, Type.time] {
-      (result.type_in(layouts) == kind) == (narrowest_type(value) == kind)
+      (result.type_in(layouts) == kind) == (type_in_default_spelling(value) == kind)
     }
   }
 
   claim misses_no_difference(result, value)
 
-  kind = narrowest_type(value)
-  proof unmarked_has_plain_type(value)
+  kind = type_in_default_spelling(value)
+  proof unmarked_reads_as_plain(value)
   proof number_has_number_bytes(value)
   proof local_date_is_no_number(value)
   prove if kind == :date { is_no_number(value) and is_no_local_date(value) } by {
@@ -106,31 +108,31 @@ fn Meaning.of(value: [u8]) -> Meaning {
   }
 }
 
-// A value's narrowest type in the default layouts, 1234.5 and Y-M-D. A negative number needs its
-// minus here, which `Reading.of` puts in place of parentheses.
-fn narrowest_type(value: [u8]) -> Type {
+// The type that a value has if it's spelled the default way: in 1234.5 or Y-M-D, and with a minus
+// if it's negative. So 1,008.15 and (5) are text here. `Reading.of` gives the whole answer.
+fn type_in_default_spelling(value: [u8]) -> Type {
   claim (result == :boolean) == spells_boolean(value)
   claim (result == :integer) == (spells_integer(value) and not spells_phone_number(value))
   claim if result.is_number() { spells_number(value) }
   claim if result == :decimal { spells_mantissa(unsigned(value)) }
   claim if result == :float { not spells_mantissa(unsigned(value)) }
-  claim if spells_number(value) and not is_zero_padded_number(value) {
+  claim if spells_number(value) and not spells_leading_zero(value) {
     result.is_number() or value.to_float() is none or spells_phone_number(value)
   }
 
-  claim plain_type(value) == if result.is_number() { result } else { :text }
+  claim type_as_plain_number(value) == if result.is_number() { result } else { :text }
   claim if spells_phone_number(value) { result == :text }
   claim (result == :date) == spells_date(value)
   claim (result == :datetime) == spells_date_and_time(value)
   claim (result == :timestamp) == spells_timestamp(value)
   claim (result == :time) == spells_time(value)
-  claim if is_zero_padded_digits(value) { not result.is_number() }
-  claim if is_zero_padded_number(value) { not result.is_number() }
+  claim if is_digits_with_leading_zero(value) { not result.is_number() }
+  claim if spells_leading_zero(value) { not result.is_number() }
   claim never panics
   claim terminates
 
   if is_phone_number(value) { return :text }
-  if read_numeral(value) is some(numeral) { return number_type(value, numeral) }
+  if read_numeral(value) is some(numeral) { return numeral.type_of(value) }
   if is_boolean(value) { return :boolean }
   if time.TimeOfDay.parse(value) is not none { return :time }
   calendar_type(value) else :text
@@ -140,14 +142,14 @@ const boolean_words: [Str; 8] = ["true", "false", "t", "f", "yes", "no", "y", "n
 
 fn is_boolean(value: [u8]) -> Bool { boolean_words.any(word => value.equals_no_case_ascii(word)) }
 
-// Reads a value that's text in the default layouts.
+// Reads a value that's text in the default spelling.
 fn local_meaning(value: [u8]) -> Meaning {
-  proved require plain_type(value) == :text, type_as_date(value, :iso) == :text
+  proved require type_as_plain_number(value) == :text, type_as_date(value, :iso) == :text
   claim every layouts: Layouts { is_right_type(result.type_in(layouts), value, layouts) }
   claim every layouts: Layouts { result.type_in(layouts) is not :boolean | :timestamp | :time }
   claim misses_no_difference(result, value)
 
-  proof unmarked_has_plain_type(value)
+  proof unmarked_reads_as_plain(value)
   proof other_bytes_make_no_number(value)
   proof local_date_is_no_number(value)
   if read_local_date(value) is some(date) {

@@ -1,4 +1,4 @@
-test narrowest_type {
+test type_in_default_spelling {
   "true"                        => :boolean
   "No"                          => :boolean
   "F"                           => :boolean
@@ -141,14 +141,14 @@ test has_leading_zero {
 }
 
 test "a number has to be within a float's range" {
-  expect narrowest_type("9".repeat(308)) == :decimal
-  expect narrowest_type("1" + "0".repeat(308)) == :decimal
-  expect narrowest_type("9".repeat(309)) == :text
-  expect narrowest_type("0." + "3".repeat(400)) == :decimal
+  expect type_in_default_spelling("9".repeat(308)) == :decimal
+  expect type_in_default_spelling("1" + "0".repeat(308)) == :decimal
+  expect type_in_default_spelling("9".repeat(309)) == :text
+  expect type_in_default_spelling("0." + "3".repeat(400)) == :decimal
 }
 
-test "every Int is an integer, until it's padded" (number: Int) {
-  expect narrowest_type("{number}") == :integer
+test "every Int is an integer, until it has a leading zero" (number: Int) {
+  expect type_in_default_spelling("{number}") == :integer
   expect Type.all.filter(each => each.fits("0{number}")) == [:text]
 }
 
@@ -160,12 +160,13 @@ test "short numerals agree with the standard parsers" {
         for d in alphabet {
           value = "{a}{b}{c}{d}"
           unsigned = value.trim_chars(ascii_set("+-"))
-          is_padded = unsigned.starts_with("00") or unsigned.starts_with("07")
+          starts_with_zero = unsigned.starts_with("00") or unsigned.starts_with("07")
           is_float = value.to_float() is not none
-          expect has_leading_zero(value) == (is_float and is_padded)
-          expect Type.integer.fits(value) == (value.to_int() is not none and not is_padded)
-          expect Type.decimal.fits(value) == (is_float and not is_padded and not value.has('e'))
-          expect Type.float.fits(value) == (is_float and not is_padded)
+          expect has_leading_zero(value) == (is_float and starts_with_zero)
+          expect Type.integer.fits(value) == (value.to_int() is not none and not starts_with_zero)
+          expect Type.decimal.fits(value)
+            == (is_float and not starts_with_zero and not value.has('e'))
+          expect Type.float.fits(value) == (is_float and not starts_with_zero)
         }
       }
     }

@@ -2,7 +2,7 @@
 
 import ./layouts { Layouts }
 import ./reading {
-  Reading, has_leading_zero, is_in_parentheses, reading_of, type_of, would_lose_zero,
+  Reading, has_leading_zero, is_in_parentheses, reading_of, type_of, holds_leading_zero,
 }
 import ./sample { Example, Sample, ends_by, is_in_row_order, max_rows, renumbered }
 import ./types { Type }
@@ -26,7 +26,7 @@ pub type TypeCounts {
 }
   claim @total == @entries.size and is_in_row_order(@entries)
   claim every entry in @entries { entry.row >= 1 }
-  claim @leading_zeros.is_of(zero_padded(@entries), @max_examples)
+  claim @leading_zeros.is_of(with_leading_zeros(@entries), @max_examples)
   claim every entry in @entries { @by_reading.has(reading_of(entry.value)) }
   claim every reading: Reading {
     sample_of(@by_reading, reading).is_of(read_as(@entries, reading), kept(@max_examples))
@@ -59,8 +59,8 @@ pub spec fn numbers_in_parentheses(entries: [Example], layouts: Layouts) -> [Exa
   )
 }
 
-pub spec fn zero_padded(entries: [Example]) -> [Example] {
-  entries.filter(entry => would_lose_zero(entry.value))
+pub spec fn with_leading_zeros(entries: [Example]) -> [Example] {
+  entries.filter(entry => holds_leading_zero(entry.value))
 }
 
 pub fn TypeCounts.new(max_examples: Size) -> TypeCounts {
@@ -116,7 +116,7 @@ pub fn TypeCounts.merge(edit self, later: TypeCounts, earlier_rows: Size) {
     later.leading_zeros,
     old @entries,
     later.entries,
-    value => would_lose_zero(value),
+    value => holds_leading_zero(value),
     earlier_rows,
     @max_examples,
   )
@@ -285,5 +285,5 @@ pub spec fn is_right_proposal(
 pub spec fn would_do(kind: Type, values: [Text], tolerance: Tolerance, layouts: Layouts) -> Bool {
   values.count(value => kind.includes(type_of(value, layouts))) * 1_000_000_000
       >= values.size * tolerance.units
-    and not (kind.is_number() and any value in values { would_lose_zero(value) })
+    and not (kind.is_number() and any value in values { holds_leading_zero(value) })
 }

@@ -2,11 +2,11 @@
 
 part of reading
 
-// Whether a value looks like a number, but would lose a zero from its front if it were read as one.
+// Whether a value looks like a number, but has a leading zero, which an import would drop.
 // Whitespace around it is ignored here, since many importers trim that.
 pub fn has_leading_zero(value: Str) -> Bool {
-  claim if is_zero_padded_digits(value) { result }
-  claim result == holds_zero_padded_number(value)
+  claim if is_digits_with_leading_zero(value) { result }
+  claim result == holds_leading_zero(value)
   claim never panics
   claim terminates
 
@@ -14,22 +14,15 @@ pub fn has_leading_zero(value: Str) -> Bool {
   proof number_lies_between_whitespace(value)
   start = value.bytes.find_where(is_visible_ascii) else return false
   end = (value.bytes.find_last_where(is_visible_ascii) else never) + 1
-  if not is_padded_number(value.bytes[start..end]) { return false }
+  if not read_with_minus(value.bytes[start..end], has_leading_zero_in_any_layout) { return false }
   proof utf8_part(value, 0, start)
   prove (value[..start].is_blank() and value[end..].is_blank())
-    == is_zero_padded_between(value, start, end)
+    == holds_leading_zero_between(value, start, end)
   value[..start].is_blank() and value[end..].is_blank()
 }
 
-fn is_padded_number(value: [u8]) -> Bool {
-  claim result == is_zero_padded_in_any_layout(signed(value))
-
-  if may_be_parenthesized_number(value) { return is_padded_in_any_layout(with_minus(value)) }
-  is_padded_in_any_layout(value)
-}
-
-fn is_padded_in_any_layout(value: [u8]) -> Bool {
-  claim result == is_zero_padded_in_any_layout(value)
+fn has_leading_zero_in_any_layout(value: [u8]) -> Bool {
+  claim result == spells_leading_zero_in_any_layout(value)
 
   proof local_number_has_number_bytes(value, :comma_groups)
   proof local_number_has_number_bytes(value, :decimal_comma)
@@ -46,7 +39,3 @@ fn is_numeral_in(value: [u8], layout: NumberLayout) -> Bool {
 }
 
 fn is_visible_ascii(byte: u8) -> Bool { byte is '!'..='~' }
-
-pub spec fn would_lose_zero(value: Text) -> Bool {
-  value.size > Size.max_items() or has_leading_zero(value)
-}

@@ -32,15 +32,16 @@ proof fn unmarked_is_unchanged(value: [u8], layout: NumberLayout) {
   }
 }
 
-proof fn unmarked_has_plain_type(value: [u8]) {
-  claim type_as_number(value, :plain) == plain_type(value) and respelled(value, :plain) == value
+proof fn unmarked_reads_as_plain(value: [u8]) {
+  claim type_as_number(value, :plain) == type_as_plain_number(value)
+    and respelled(value, :plain) == value
   claim if not value.has(',') {
-    type_as_number(value, :comma_groups) == plain_type(value)
+    type_as_number(value, :comma_groups) == type_as_plain_number(value)
       and respelled(value, :comma_groups) == value
   }
 
   claim if not value.has(',') and not value.has('.') {
-    type_as_number(value, :decimal_comma) == plain_type(value)
+    type_as_number(value, :decimal_comma) == type_as_plain_number(value)
       and respelled(value, :decimal_comma) == value
   }
 
@@ -71,12 +72,12 @@ spec fn is_thousands(number: [u8]) -> Bool {
 }
 
 proof fn decimal_as_grouped(value: [u8]) {
-  claim if plain_type(value) == :decimal and value.has('.') {
+  claim if type_as_plain_number(value) == :decimal and value.has('.') {
     type_as_number(value, :decimal_comma)
       == if is_thousands(unsigned(value)) and unsigned(value)[0] != '0' { :integer } else { :text }
   }
 
-  if plain_type(value) == :decimal and value.has('.') {
+  if type_as_plain_number(value) == :decimal and value.has('.') {
     one_point_groups_only_thousands(value)
     if is_thousands(unsigned(value)) and unsigned(value)[0] != '0' {
       thousands_are_an_integer(value)
@@ -91,7 +92,7 @@ proof fn one_point_groups_only_thousands(value: [u8]) {
 
 proof fn thousands_are_an_integer(value: [u8]) {
   require spells_mantissa(unsigned(value)), is_thousands(unsigned(value)), unsigned(value)[0] != '0'
-  claim numeral_type(respelled(value, :decimal_comma)) == :integer
+  claim type_as_numeral(respelled(value, :decimal_comma)) == :integer
 
   (before, after) = (value[..value.size - 4], value[value.size - 3..])
   prove value == before + [u8('.')] + after
@@ -103,7 +104,7 @@ proof fn thousands_are_an_integer(value: [u8]) {
 
 proof fn few_digits_are_an_integer(value: [u8]) {
   require 1 <= unsigned(value).size <= 6, is_all_digits(unsigned(value)), unsigned(value)[0] != '0'
-  claim numeral_type(value) == :integer
+  claim type_as_numeral(value) == :integer
 }
 
 // Why a word, a date or a time is nothing else.
@@ -132,7 +133,7 @@ proof fn local_date_is_no_number(value: [u8]) {
   other_bytes_make_no_number(value)
   if date_fields(value, '.') is not none {
     local_date_has_no_comma(value)
-    unmarked_has_plain_type(value)
+    unmarked_reads_as_plain(value)
     number_has_one_point(value)  // A date has two.
 
     // A year has four digits, and a group has three.
@@ -147,7 +148,7 @@ proof fn iso_date_is_nothing_else(value: [u8]) {
   prove not value.has(',') and not value.has('.') and not value.has('/')
   prove not spells_number(value)
 
-  unmarked_has_plain_type(value)
+  unmarked_reads_as_plain(value)
 }
 
 proof fn word_or_time_is_nothing_else(value: [u8]) {
@@ -201,7 +202,13 @@ proof fn negative_starts_with_digit_or_mark(value: [u8]) {
   }
 }
 
-// Why a leading zero is looked for only between the first visible ASCII byte and the last.
+// Where a leading zero can be. It's looked for only from the first visible ASCII byte to the last.
+
+pub proof fn digit_strings_hold_leading_zeros(value: [u8]) {
+  claim if is_digits_with_leading_zero(value) { holds_leading_zero(value) }
+
+  prove if is_digits_with_leading_zero(value) { holds_leading_zero_between(value, 0, value.size) }
+}
 
 proof fn whitespace_is_invisible(value: [u8]) {
   require is_whitespace(value)
@@ -215,7 +222,7 @@ proof fn whitespace_is_invisible(value: [u8]) {
 }
 
 proof fn number_ends_are_visible(value: [u8]) {
-  require is_zero_padded_in_any_layout(signed(value))
+  require spells_leading_zero_in_any_layout(signed(value))
   claim value.size > 0 and is_visible_ascii(value[0]) and is_visible_ascii(value[value.size - 1])
 
   local_number_has_number_bytes(value, :comma_groups)
@@ -224,13 +231,13 @@ proof fn number_ends_are_visible(value: [u8]) {
 proof fn number_lies_between_whitespace(value: [u8]) {
   claim every start in 0..=value.size {
     every end in start..=value.size {
-      if is_zero_padded_between(value, start, end) {
+      if holds_leading_zero_between(value, start, end) {
         value.find_where(is_visible_ascii) == start
           and value.find_last_where(is_visible_ascii) == end - 1
       }
     }
   } by {
-    if is_zero_padded_between(value, start, end) {
+    if holds_leading_zero_between(value, start, end) {
       whitespace_is_invisible(value[..start])
       whitespace_is_invisible(value[end..])
       number_ends_are_visible(value[start..end])

@@ -11,7 +11,7 @@ const digits = ascii_set("0123456789")
 // Reads an optional sign, digits with an optional point, and an optional exponent.
 fn read_numeral(value: [u8]) -> Numeral? {
   claim (result is not none) == spells_number(value)
-  claim (result is some(numeral) and numeral.has_leading_zero) == is_zero_padded_number(value)
+  claim (result is some(numeral) and numeral.has_leading_zero) == spells_leading_zero(value)
 
   start = skip_sign(value, 0)
   whole_end = value.skip(start, digits)
@@ -37,13 +37,13 @@ fn skip_sign(value: [u8], at: Size) -> Int {
 // A number with no exponent needs more digits than this to be too large for an F64.
 const safe_float_digits = 308
 
-fn number_type(value: [u8], numeral: Numeral) -> Type {
-  if numeral.has_leading_zero { return :text }
+fn Numeral.type_of(self, value: [u8]) -> Type {
+  if @has_leading_zero { return :text }
   if value.to_int() is not none { return :integer }
 
-  may_overflow = numeral.has_exponent or value.size > safe_float_digits
+  may_overflow = @has_exponent or value.size > safe_float_digits
   if may_overflow and is_too_large(value) { return :text }
-  if numeral.has_exponent { :float } else { :decimal }
+  if @has_exponent { :float } else { :decimal }
 }
 
 fn is_too_large(number: [u8]) -> Bool { number.to_float() is none }
@@ -61,6 +61,7 @@ fn may_be_marked_number(value: [u8]) -> Bool {
   value.all(byte => number_bytes.has(byte)) and value.any(byte => byte is '.' | ',')
 }
 
+// The type of a value that has a point or a comma, as a number in a layout, or text.
 fn number_type_in(value: [u8], layout: NumberLayout) -> Type {
   proved require value.has('.') or value.has(',')  // So it isn't a phone number.
   claim result == type_as_number(value, layout)
@@ -69,19 +70,20 @@ fn number_type_in(value: [u8], layout: NumberLayout) -> Type {
   if value.get(skip_sign(value, 0)) == '0' and is_grouped(value, layout) { return :text }
 
   plain = in_plain_layout(value, layout) else return :text
-  plain_number_type(plain)
+  numeral_type(plain)
 }
 
-fn plain_number_type(value: [u8]) -> Type {
-  claim result == numeral_type(value)
+// A value's type as a number in 1234.5, or text. It doesn't look for a phone number.
+fn numeral_type(value: [u8]) -> Type {
+  claim result == type_as_numeral(value)
 
   numeral = read_numeral(value) else return :text
-  number_type(value, numeral)
+  numeral.type_of(value)
 }
 
 // The types of a number that has a point, and is of this kind in the default layout.
 fn types_with_point(value: [u8], kind: Type) -> NumberTypes {
-  proved require kind is :decimal | :float, kind == plain_type(value), value.has('.')
+  proved require kind is :decimal | :float, kind == type_as_plain_number(value), value.has('.')
   claim result.plain == kind and result.comma_groups == kind
   claim result.decimal_comma == type_as_number(value, :decimal_comma)
 
@@ -133,6 +135,12 @@ fn has_groups_of_three(number: [u8], layout: NumberLayout) -> Bool {
 // The test of the second byte spares text such as (none) from being copied.
 fn may_be_parenthesized_number(value: [u8]) -> Bool {
   value is ['(', '0'..='9' | '.' | ',', .., ')']
+}
+
+// Gives a value to `reader`, with a minus in place of any parentheses that may hold a number. Only
+// such a value is copied.
+fn read_with_minus<Answer: Plain>(value: [u8], reader: pure fn([u8]) -> Answer) -> Answer {
+  if may_be_parenthesized_number(value) { reader(with_minus(value)) } else { reader(value) }
 }
 
 // Rewrites (12.50) as -12.50.

@@ -3,24 +3,24 @@
 part of reading
 
 // SPEC.md's "digit strings with leading zeros".
-pub spec fn is_zero_padded_digits(value: [u8]) -> Bool {
+pub spec fn is_digits_with_leading_zero(value: [u8]) -> Bool {
   value.size >= 2 and value[0] == '0' and every byte in value { '0' <= byte <= '9' }
 }
 
 // NOTES.md's wider rule, which takes in -01, 01.5 and 01e3.
-pub spec fn is_zero_padded_number(value: [u8]) -> Bool {
+pub spec fn spells_leading_zero(value: [u8]) -> Bool {
   number = unsigned(value)
   number.size >= 2 and number[0] == '0' and '0' <= number[1] <= '9' and spells_number(value)
 }
 
 // The same in any layout, which takes in 01,5 and 012,345.
-spec fn is_zero_padded_in_any_layout(value: [u8]) -> Bool {
-  is_zero_padded_number(value)
-    or is_zero_padded_in(value, :comma_groups)
-    or is_zero_padded_in(value, :decimal_comma)
+spec fn spells_leading_zero_in_any_layout(value: [u8]) -> Bool {
+  spells_leading_zero(value)
+    or spells_leading_zero_in(value, :comma_groups)
+    or spells_leading_zero_in(value, :decimal_comma)
 }
 
-spec fn is_zero_padded_in(value: [u8], layout: NumberLayout) -> Bool {
+spec fn spells_leading_zero_in(value: [u8], layout: NumberLayout) -> Bool {
   number = unsigned(value)
   number.size >= 2
     and number[0] == '0'
@@ -31,16 +31,16 @@ spec fn is_zero_padded_in(value: [u8], layout: NumberLayout) -> Bool {
 
 // The same, perhaps in parentheses, and with anything around it that would be blank by itself,
 // since an importer may trim that.
-pub spec fn holds_zero_padded_number(value: [u8]) -> Bool {
+pub spec fn holds_leading_zero(value: [u8]) -> Bool {
   any start in 0..=value.size {
-    any end in start..=value.size { is_zero_padded_between(value, start, end) }
+    any end in start..=value.size { holds_leading_zero_between(value, start, end) }
   }
 }
 
-spec fn is_zero_padded_between(value: [u8], start: Int, end: Int) -> Bool {
+spec fn holds_leading_zero_between(value: [u8], start: Int, end: Int) -> Bool {
   0 <= start <= end <= value.size
     and is_whitespace(value[..start])
-    and is_zero_padded_in_any_layout(signed(value[start..end]))
+    and spells_leading_zero_in_any_layout(signed(value[start..end]))
     and is_whitespace(value[end..])
 }
 
@@ -97,16 +97,19 @@ spec fn type_as_number(value: [u8], layout: NumberLayout) -> Type {
   if spells_phone_number(value) { return :text }
   starts_with_zero = has_group_mark(value, layout) and unsigned(value).first() == '0'
   if starts_with_zero or not has_marks_in_place(value, layout) { return :text }
-  numeral_type(respelled(value, layout))
+  type_as_numeral(respelled(value, layout))
 }
 
-spec fn plain_type(value: [u8]) -> Type {
-  if spells_phone_number(value) { :text } else { numeral_type(value) }
+// The same in 1234.5, which has no group marks to look at.
+spec fn type_as_plain_number(value: [u8]) -> Type {
+  if spells_phone_number(value) { :text } else { type_as_numeral(value) }
 }
 
-spec fn numeral_type(value: [u8]) -> Type {
+// The type that a value has as a number in 1234.5, or text, whether or not it could be a phone
+// number. It's also for respelled values, as +1,234,567,890 is an integer without its commas too.
+spec fn type_as_numeral(value: [u8]) -> Type {
   if value.size > Size.max_items() or not spells_number(value) { return :text }
-  if is_zero_padded_number(value) { return :text }
+  if spells_leading_zero(value) { return :text }
   if spells_integer(value) { return :integer }
 
   is_decimal = spells_mantissa(unsigned(value))
