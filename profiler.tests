@@ -1,8 +1,4 @@
-fn one_column(values: [Text], options: Options = Options {}) -> Profile {
-  var profile = Profile.new(["only"], options)
-  for value in values { profile.add([value]) }
-  profile
-}
+import ./tests/columns { fitting, one_column, pattern_lines, report_on, split_at, words }
 
 test "each column gets its own type, and the rows that would fail it" {
   var profile = Profile.new(["count", "zip", "note"])
@@ -22,7 +18,7 @@ test "each column gets its own type, and the rows that would fail it" {
 
 test "whitespace and the user's markers are blank" {
   values: List<Text> = ["", " \t", "\u{a0}", "NULL", "null", "1"]
-  expect one_column(values).report(1).columns[0].blanks == 3
+  expect report_on(values).blanks == 3
   expect one_column(values, Options { blank_markers: ["NULL"] }).report(1).columns[0].blanks == 4
 }
 
@@ -35,7 +31,7 @@ test "any of the markers is blank, but only as a whole value" {
 }
 
 test "lengths count the characters of nonblank values" {
-  expect one_column(["héllo", "", "ab", "  ", "world"]).report(1).columns[0].lengths
+  expect report_on(["héllo", "", "ab", "  ", "world"]).lengths
     == [LengthCount { length: 2, count: 1 }, LengthCount { length: 5, count: 2 }]
 }
 
@@ -47,11 +43,8 @@ test "a mark adds to the length, and is a letter unless it encloses" {
 
 test "rare patterns are generalized, and blanks have none" {
   profile = one_column(["AB1234", "", "CD5678", "x-1", "EF9012", "yy-22"])
-  expect profile.report(1).columns[0].patterns.map(line => "{line.count} {line.pattern}")
-    == ["3 AA9999", "1 A-9", "1 AA-99"]
-  expect profile.report(1, max_patterns: 2).columns[0].patterns
-      .map(line => "{line.count} {line.pattern}")
-    == ["3 AA9999", "2 A+-9+"]
+  expect pattern_lines(profile) == ["3 AA9999 @1", "1 A-9 @4", "1 AA-99 @6"]
+  expect pattern_lines(profile, 2) == ["3 AA9999 @1", "2 A+-9+ @4"]
 }
 
 test "a rare pattern isn't generalized if there's nothing for it to join" {
@@ -64,16 +57,9 @@ test "a rare pattern isn't generalized if there's nothing for it to join" {
     == `2 * @8, 1 9 @1, 1 99 @2, 1 999 @3, 1 9999 @4, 1 99999 @5, 1 9{6} @6, 1 9{7} @7`
 }
 
-fn pattern_lines(profile: Profile, max_patterns: PatternLimit = 8) -> List<Text> {
-  profile.report(1, max_patterns).columns[0].patterns
-    .map(line => "{line.count} {line.pattern} @{line.example.row}")
-}
-
 test "of equally rare patterns, the latest is generalized, wherever the table is split" {
   values: List<Text> = ["AB12", "AB-12", "12.5", "AB12", "AB-12", "12.5", "?"]
-  split = each(0..=7)
-  var merged = one_column(values[..split])
-  merged.merge(one_column(values[split..]))
+  merged = split_at(each(0..=7), values)
   expect pattern_lines(merged, 3) == ["3 * @3", "2 AA99 @1", "2 AA-99 @2"]
   expect merged.report(1, 3) == one_column(values).report(1, 3)
 }
@@ -93,8 +79,7 @@ test "a stray value costs only the last of eight tied patterns" {
 }
 
 fn near_miss_of(values: Str, tolerance: Tolerance) -> Type? {
-  profile = one_column(values.words().map(word => Text(word)))
-  profile.report(tolerance).columns[0].near_miss()?.kind
+  report_on(words(values), tolerance).near_miss()?.kind
 }
 
 test near_miss_of {
@@ -114,7 +99,7 @@ test near_miss_of {
 }
 
 test "a column of codes has no number as its near miss, but keeps its candidates" {
-  found = one_column(["90210", "02134", "60601"]).report(1).columns[0]
+  found = report_on(["90210", "02134", "60601"])
   padded = Sample { count: 1, first: [Example { row: 2, value: "02134" }] }
   expect found.proposal?.kind == :text and found.near_miss() is none
   expect found.leading_zeros == padded
@@ -122,16 +107,14 @@ test "a column of codes has no number as its near miss, but keeps its candidates
 }
 
 test "a leading zero is an ordinary exception to any other near miss" {
-  found = one_column(["2027-01-06", "007", "2027-01-08"]).report(1).columns[0]
+  found = report_on(["2027-01-06", "007", "2027-01-08"])
   padded = Sample { count: 1, first: [Example { row: 2, value: "007" }] }
   expect found.proposal?.kind == :text and found.leading_zeros == padded
   expect found.near_miss() == Candidate { kind: :date, fitting: 2, exceptions: padded }
 }
 
 test "a leading zero rules out a near miss after a merge, and with no example of it" {
-  options = Options { max_examples: 0 }
-  var profile = one_column(["90210", "60601"], options)
-  profile.merge(one_column(["02134"], options))
+  profile = split_at(2, ["90210", "60601", "02134"], Options { max_examples: 0 })
   expect profile.report(1).columns[0].near_miss() is none
 }
 
@@ -175,8 +158,7 @@ test "merged rows are numbered after the earlier ones" {
   report = profile.report(0.5)
   expect report.rows == 7 and report.skipped_rows == 1
   expect report.columns[0].proposal?.exceptions.first.map(each => each.row) == [3, 7, 8]
-  expect report.columns[0].patterns.map(line => "{line.count} {line.pattern} @{line.example.row}")
-    == ["3 9 @1", "2 AAAA @3", "1 AAAAA @7"]
+  expect pattern_lines(profile) == ["3 9 @1", "2 AAAA @3", "1 AAAAA @7"]
 }
 
 test "a leading zero in either profile rules out integer" {
@@ -202,7 +184,7 @@ test "a leading zero is noticed behind a no-break space or a byte-order mark" {
 }
 
 test "a column of phone numbers is text" {
-  found = one_column(["+447700900123", "+4512345678", "+123456789012345"]).report(1).columns[0]
+  found = report_on(["+447700900123", "+4512345678", "+123456789012345"])
   expect found.proposal?.kind == :text and found.near_miss() is none
   expect found.leading_zeros == Sample {}
   expect found.candidates.filter(each => each.fitting > 0).map(each => each.kind) == [:text]
@@ -218,40 +200,38 @@ test "a phone number is an ordinary exception, which the tolerance can excuse" {
 }
 
 test "a phone number with a leading zero rules out numbers, which no tolerance excuses" {
-  with_zero = one_column(["12", "34", "56", "+0123456789"]).report(0.75).columns[0]
+  with_zero = report_on(["12", "34", "56", "+0123456789"], 0.75)
   expect with_zero.proposal?.kind == :text and with_zero.near_miss() is none
   expect with_zero.leading_zeros
     == Sample { count: 1, first: [Example { row: 4, value: "+0123456789" }] }
 
-  without = one_column(["12", "34", "56", "+1234567890"]).report(0.75).columns[0]
+  without = report_on(["12", "34", "56", "+1234567890"], 0.75)
   expect without.proposal?.kind == :integer and without.leading_zeros == Sample {}
   expect without.proposal?.exceptions
     == Sample { count: 1, first: [Example { row: 4, value: "+1234567890" }] }
 }
 
-fn fitting(found: ColumnReport, kind: Type) -> Int { found.candidates[Int(kind)].fitting }
-
 test "a timestamp may leave out its seconds" {
-  found = one_column([
+  found = report_on([
     "2027-01-06T09:30Z",
     "2027-01-06T09:30:15Z",
     "2027-01-06 09:30+01:00",
     "2027-01-06t09:30z",
     "2027-01-06T09:30-08",
     "2027-01-06T09:30+0100",
-  ]).report(1).columns[0]
+  ])
   expect found.proposal?.kind == :timestamp
   expect fitting(found, :timestamp) == 6 and fitting(found, :datetime) == 0
 }
 
 test "without seconds, a timestamp needs a real day and minute, a zone and no fraction" {
-  found = one_column([
+  found = report_on([
     "2027-01-06T09Z",
     "2027-01-06T09:30.5Z",
     "2027-02-30T09:30Z",
     "2027-01-06T09:60Z",
     "2027-01-06T09:30",
-  ]).report(1).columns[0]
+  ])
   expect found.proposal?.kind == :text and fitting(found, :timestamp) == 0
   expect found.candidates[Int(Type.datetime)].exceptions.first.map(each => each.row) == [1, 2, 3, 4]
 }
@@ -316,7 +296,7 @@ test "columns keep their order, and aren't merged in another" {
 }
 
 test "a table can have no rows, or no columns" {
-  expect one_column([]).report(1).columns[0].proposal is none
+  expect report_on([]).proposal is none
 
   var profile = Profile.new([])
   profile.add([])

@@ -1,6 +1,8 @@
 // Helpers for the tests that report on a single column.
 
-import profiler { ColumnReport, Options, Profile, Sample, Tolerance, Type }
+import profiler { ColumnReport, Options, PatternLimit, Profile, Sample, Tolerance, Type }
+
+pub fn words(values: Str) -> List<Text> { values.words().map(word => Text(word)) }
 
 pub fn one_column(values: [Text], options: Options = Options {}) -> Profile {
   var profile = Profile.new(["only"], options)
@@ -8,18 +10,37 @@ pub fn one_column(values: [Text], options: Options = Options {}) -> Profile {
   profile
 }
 
-pub fn fitting(found: ColumnReport, kind: Type) -> Int { found.candidates[Int(kind)].fitting }
+// Profiles a column in two parts, and merges them.
+pub fn split_at(at: Size, values: [Text], options: Options = Options {}) -> Profile {
+  var profile = one_column(values[..at], options)
+  profile.merge(one_column(values[at..], options))
+  profile
+}
 
 pub fn report_on(values: [Text], tolerance: Tolerance = 1) -> ColumnReport {
   one_column(values).report(tolerance).columns[0]
 }
 
-// The proposal and both layouts, and then each rival with its row.
+pub fn fitting(found: ColumnReport, kind: Type) -> Int { found.candidates[Int(kind)].fitting }
+
+pub fn rows(sample: Sample?) -> List<Int>? { (try sample).first.map(example => Int(example.row)) }
+
+// The proposal, each layout that isn't 1234.5 or Y-M-D, each rival with its row, and how many
+// numbers are in parentheses, if any are.
 pub fn verdict(found: ColumnReport) -> Text {
-  var text = "{found.proposal?.kind.name else "none"} {found.layouts.number} {found.layouts.date}"
+  var text = "{found.proposal?.kind.name else "none"}"
+  if found.layouts.number != :plain { text.add(" {found.layouts.number}") }
+  if found.layouts.date != :iso { text.add(" {found.layouts.date}") }
   for rival in found.number_rivals { text.add(" or {rival.layout} @{rival.example.row}") }
   for rival in found.date_rivals { text.add(" or {rival.layout} @{rival.example.row}") }
+  if found.in_parentheses.count > 0 { text.add(", {found.in_parentheses.count} in parentheses") }
   text
 }
 
-pub fn rows(sample: Sample?) -> List<Int>? { (try sample).first.map(example => Int(example.row)) }
+pub fn verdict_alone(value: Str) -> Text { verdict(report_on([value])) }
+
+// Each line's count and pattern, and its example's row.
+pub fn pattern_lines(profile: Profile, max_patterns: PatternLimit = 8) -> List<Text> {
+  profile.report(1, max_patterns).columns[0].patterns
+    .map(line => "{line.count} {line.pattern} @{line.example.row}")
+}

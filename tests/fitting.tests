@@ -1,6 +1,7 @@
 // Compares which types a value fits, as a user sees it in a report, with tests/reference.tests.
 
-import profiler { DateLayout, Layouts, NumberLayout, Profile, Type }
+import profiler { DateLayout, Layouts, NumberLayout, Type }
+import ./columns { report_on, verdict_alone }
 import ./reference
 
 // Between them, these have every layout but the defaults.
@@ -11,10 +12,7 @@ const other_layouts = [
 ]
 
 fn check_value(value: Str) {
-  var profile = Profile.new(["only"])
-  profile.add([value])
-  report = profile.report(1)
-  column = report.columns[0]
+  column = report_on([value])
   if column.blanks == 1 {
     expect value.is_blank()
     return
@@ -166,9 +164,7 @@ test "values that are nearly timestamps without seconds" {
 test "a date and a separator don't make a timestamp of what follows" {
   rest =
     each("and then some words", "09:30:00 UTC", "09:30:00 +01:00", "09:30 +01:00", "09:30:00 AM")
-  var profile = Profile.new(["only"])
-  profile.add(["2027-01-06{each(" ", "T")}{rest}"])
-  expect profile.report(1).columns[0].proposal?.kind == :text
+  expect verdict_alone("2027-01-06{each(" ", "T")}{rest}") == "text"
 }
 
 test "only the days that exist are dates" {

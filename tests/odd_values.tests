@@ -1,12 +1,7 @@
 // A text column has no exceptions, so its patterns have to show its odd values.
 
-import profiler { Options, PatternLimit, Profile }
-import ./columns { one_column }
-
-fn lines_of(profile: Profile, max_patterns: PatternLimit = 8) -> List<Text> {
-  profile.report(1, max_patterns).columns[0].patterns
-    .map(line => "{line.count} {line.pattern} @{line.example.row}")
-}
+import profiler { Options }
+import ./columns { one_column, pattern_lines, split_at, words }
 
 // Ten rounds of an address for each pair of lengths, with the user's changing fastest.
 fn addresses(users: (Size, Size), hosts: (Size, Size)) -> List<Text> {
@@ -24,10 +19,8 @@ const oddities: List<Text> = ["N/A", "555-1234", "unknown"]
 
 test "good addresses give up lines to bad ones, wherever the table is split" {
   values = addresses((3, 7), (4, 7)) + oddities
-  split = each(0, 7, 201, 203)
-  var profile = one_column(values[..split])
-  profile.merge(one_column(values[split..]))
-  expect lines_of(profile) == [
+  profile = split_at(each(0, 7, 201, 203), values)
+  expect pattern_lines(profile) == [
     "160 A+@A+.A+ @5",
     "10 AAA@AAAA.AAA @1",
     "10 AAAA@AAAA.AAA @2",
@@ -41,7 +34,7 @@ test "good addresses give up lines to bad ones, wherever the table is split" {
 
 fn codes_and_strays(codes: Size) -> Text {
   values = List.filled(codes, Text("AB1234")) + ["x1", "x22", "x333", "N/A", "555-1234"]
-  lines_of(one_column(values), 3).join(", ")
+  pattern_lines(one_column(values), 3).join(", ")
 }
 
 test codes_and_strays {
@@ -52,26 +45,24 @@ test codes_and_strays {
 
 test "a line that came out from under * can give way in its turn" {
   codes = "AB12 ABC12 ".repeat(10) + "x1 x22 x333 ".repeat(4)
-  values = "{codes}12 12 12 1 123 1234 12345 - a".words().map(word => Text(word))
-  expect lines_of(one_column(values), 4) == ["32 A+9+ @1", "7 9+ @33", "1 - @40", "1 A @41"]
+  values = words("{codes}12 12 12 1 123 1234 12345 - a")
+  expect pattern_lines(one_column(values), 4) == ["32 A+9+ @1", "7 9+ @33", "1 - @40", "1 A @41"]
 }
 
 test "a minor line whose count isn't less than its max_missed keeps its line" {
   profile = one_column(["11", "111", "1", "1"], Options { max_tracked_patterns: 2 })
-  expect lines_of(profile) == ["3 9+ @1", "1 9 @4"]
+  expect pattern_lines(profile) == ["3 9+ @1", "1 9 @4"]
   expect profile.report(1).columns[0].patterns[1].max_missed == 1
 }
 
 test "past 256 patterns, ordinary ones aren't shown as rare" {
-  expect lines_of(one_column(addresses((1, 20), (1, 20)))) == ["4000 A+@A+.A+ @1"]
+  expect pattern_lines(one_column(addresses((1, 20), (1, 20)))) == ["4000 A+@A+.A+ @1"]
 }
 
 test "past 256 patterns, bad values still get a line each, wherever the table is split" {
   good = addresses((1, 20), (1, 20))
   values = good[..2000] + oddities + good[2000..]
-  split = each(0, 200, 2000, 2002, 2003, 3900)
-  var profile = one_column(values[..split])
-  profile.merge(one_column(values[split..]))
+  profile = split_at(each(0, 200, 2000, 2002, 2003, 3900), values)
   lines = profile.report(1).columns[0].patterns
   expect lines.map(line => "{line.count} @{line.example.row}")
     == ["4000 @1", "1 @2001", "1 @2002", "1 @2003"]

@@ -1,15 +1,13 @@
 import profiler { Layouts, Options, Profile, Tolerance }
-import ./columns { one_column }
+import ./columns { one_column, words }
 
 fn printed(values: [Text], tolerance: Tolerance, options: Options = Options {}) -> Text {
-  var profile = Profile.new(["cell"], options)
-  for value in values { profile.add([value]) }
-  "{profile.report(tolerance).columns[0]}"
+  "{one_column(values, options).report(tolerance).columns[0]}"
 }
 
 test "a type is shown with the rows that would fail it" {
   expect printed(["10", "", "n/a", "25", "7"], 0.75) == """
-    "cell": integer
+    "only": integer
       blanks      1
       lengths     1 to 3, most often 2
       exceptions  1 of 4 would fail integer
@@ -22,7 +20,7 @@ test "a type is shown with the rows that would fail it" {
 
 test "a text column shows what kept it from a narrower type" {
   expect printed(["90210", "other", "60601"], 1) == """
-    "cell": text
+    "only": text
       blanks      0
       lengths     always 5
       near miss   1 of 3 would fail integer
@@ -34,7 +32,7 @@ test "a text column shows what kept it from a narrower type" {
 
 test "a column of codes shows its leading zeros, and no near miss" {
   expect printed(["90210", "02134", "60601"], each(0.5, 1)) == """
-    "cell": text
+    "only": text
       blanks      0
       lengths     always 5
       leading 0   1 value would lose zeros as a number
@@ -45,7 +43,7 @@ test "a column of codes shows its leading zeros, and no near miss" {
 
 test "a layout follows the lengths, with a line for its rival" {
   expect printed(["01/01/2027", "03/04/2027", "05/06/2027"], 1) == """
-    "cell": date
+    "only": date
       blanks      0
       lengths     always 10
       layout      M/D/Y
@@ -56,7 +54,7 @@ test "a layout follows the lengths, with a line for its rival" {
 
 test "a near miss shows its layout" {
   expect printed(["13/01/2027", "01/14/2027", "15/01/2027", "2027-01-16", "17/01/2027"], 1) == """
-    "cell": text
+    "only": text
       blanks      0
       lengths     always 10
       layout      D/M/Y
@@ -70,7 +68,7 @@ test "a near miss shows its layout" {
 
 // The lines of the layout section, joined by a bar.
 fn printed_layout(values: Str, tolerance: Tolerance) -> Text? {
-  text = printed(values.words().map(word => Text(word)), tolerance)
+  text = printed(words(values), tolerance)
   sections = text.replace("\n{" ".repeat(14)}", " | ")
   (try sections.cut_text("\n  layout      ").1).cut('\n').0
 }
@@ -97,7 +95,7 @@ test "a datetime shows its layout, and each rival has a line" {
 
 test "negatives in parentheses follow the lengths" {
   expect printed(["133.53", "(12.50)", "-4.25", "(7)"], 1) == """
-    "cell": decimal
+    "only": decimal
       blanks      0
       lengths     3 to 7, most often 3
       negatives   2 in parentheses, first at row 2: "(12.50)"

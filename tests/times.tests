@@ -1,9 +1,7 @@
 // The years and zones that a date, a datetime or a timestamp may have.
 
 import profiler { DateLayout, Layouts, Type }
-import ./columns { fitting, report_on, rows }
-
-fn type_alone(value: Str) -> Type? { report_on([value]).proposal?.kind }
+import ./columns { fitting, report_on, rows, verdict_alone }
 
 test "a timestamp's year goes by how it's written, and not by UTC" {
   found = report_on([
@@ -31,12 +29,12 @@ test "there's no year 0 in any layout" {
     "0000-06-01T00:00:00Z",
     "0000-12-31T23:30:00-01:00",
   )
-  expect type_alone(value) == :text
+  expect verdict_alone(value) == "text"
 }
 
 test "the first and last years have leap seconds just where any other does" {
-  expect type_alone(each("9999-12-31T23:59:60Z", "0001-01-01T00:59:60+01:00")) == :timestamp
-  expect type_alone(each("9999-12-31T23:59:60-05:00", "0000-12-31T23:59:60Z")) == :text
+  expect verdict_alone(each("9999-12-31T23:59:60Z", "0001-01-01T00:59:60+01:00")) == "timestamp"
+  expect verdict_alone(each("9999-12-31T23:59:60-05:00", "0000-12-31T23:59:60Z")) == "text"
 }
 
 type Year = Int where 1 <= it <= 9999
@@ -73,18 +71,18 @@ test "a shift isn't a timestamp, unless its end could be a zone" {
   expect rows(found.candidates[Int(Type.timestamp)].exceptions) == [1]
 }
 
-fn type_with_zone(zone: Str) -> Type? { type_alone("2027-01-06T09:30:00{zone}") }
+fn verdict_with_zone(zone: Str) -> Text { verdict_alone("2027-01-06T09:30:00{zone}") }
 
-test type_with_zone {
-  "+14:00" => :timestamp
-  "-14:00" => :timestamp
-  "+14"    => :timestamp
-  "+1400"  => :timestamp
-  "+05:45" => :timestamp
-  "+14:01" => :text
-  "-1401"  => :text
-  "+15"    => :text
-  "-23:59" => :text
+test verdict_with_zone {
+  "+14:00" => "timestamp"
+  "-14:00" => "timestamp"
+  "+14"    => "timestamp"
+  "+1400"  => "timestamp"
+  "+05:45" => "timestamp"
+  "+14:01" => "text"
+  "-1401"  => "text"
+  "+15"    => "text"
+  "-23:59" => "text"
 }
 
 test "a datetime is a timestamp with every zone of up to 14:00, and with no other" {
