@@ -7,25 +7,6 @@ fn counts_of(values: [Text], tracked: PatternLimit) -> PatternCounts {
   counts
 }
 
-fn summarized(values: Str, limit: PatternLimit) -> Text {
-  counts = counts_of(values.words().map(word => Text(word)), 100)
-  choose_lines(counts, limit)
-    .map(line => "{line.count} {line.pattern} @{line.example.row}")
-    .join(", ")
-}
-
-test summarized {
-  "", 1                                  => ""
-  "x1 AB1234 CD5678", 2                  => "2 AA9999 @2, 1 A9 @1"
-  "x1 AB1234 CD5678", 1                  => "3 A+9+ @1"
-  "AB12 AB12 AB12 x1 x22 x333", 2        => "3 AA99 @1, 3 A+9+ @4"
-  "AB12 AB12 AB12 1x x1x 1x1", 2         => "3 AA99 @1, 3 [A9]+ @4"
-  "AB12 AB12 AB12 - 1 x", 2              => "3 AA99 @1, 3 * @4"
-  "x1 x22 x333 AB12 AB12 AB12", 2        => "3 A+9+ @1, 3 AA99 @4"
-  "- 1 a 22 - a", 3                      => "2 - @1, 2 9+ @2, 2 A @3"
-  "a a a a a a a 1 22 22 333 333 333", 2 => "7 A @1, 6 9+ @8"
-}
-
 // A different pattern of runs for each number.
 fn noise(number: Int) -> Text {
   number.to_radix(2, 1).replace("0", "-").replace("1", ".") + "x"

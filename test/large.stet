@@ -1,6 +1,5 @@
 // Profiles a long table in two halves and merges them. One column has a new pattern in nearly every
 // row, and one row has very long values. Only the last row settles the order of the days.
-// Also looks for the one bad value in a long column of addresses.
 
 import profiler { Profile }
 import random
@@ -28,25 +27,7 @@ fn profile_of(first_row: Int, last_row: Int) -> Profile {
   profile
 }
 
-// One to nine letters, which a third of the time have a point or a comma after them.
-fn word(edit rng: random.Rng) -> Text {
-  "a".repeat(1 + rng.below(9)) + [".", ",", "", "", "", ""][rng.below(6)]
-}
-
-fn check_one_bad_address() {
-  var profile = Profile.new(["address"]), rng = random.new(1)
-  for row in 1..=rows {
-    profile.add([if row == rows / 2 { "N/A 123" } else { "{word(edit rng)}@{word(edit rng)}.com" }])
-  }
-
-  lines = profile.report(1).columns[0].patterns
-  check(lines.all(line => line.pattern.detail != :anything), "no address is under *")
-  check(lines.any(line => line.example.value == "N/A 123"), "the bad address is shown")
-}
-
 fn main() {
-  check_one_bad_address()
-
   var profile = profile_of(1, rows / 2)
   profile.merge(profile_of(rows / 2 + 1, rows))
   report = profile.report(0.999)

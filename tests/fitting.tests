@@ -1,7 +1,7 @@
 // Compares which types a value fits, as a user sees it in a report, with tests/reference.tests.
 
 import profiler { DateLayout, Layouts, NumberLayout, Type }
-import ./columns { report_on, verdict_alone }
+import ./columns { report_on }
 import ./reference
 
 // Between them, these have every layout but the defaults.
@@ -159,12 +159,6 @@ test "values that are nearly timestamps without seconds" {
       "9999-12-31T22:59-01",
     )
   )
-}
-
-test "a date and a separator don't make a timestamp of what follows" {
-  rest =
-    each("and then some words", "09:30:00 UTC", "09:30:00 +01:00", "09:30 +01:00", "09:30:00 AM")
-  expect verdict_alone("2027-01-06{each(" ", "T")}{rest}") == "text"
 }
 
 test "only the days that exist are dates" {

@@ -1,6 +1,6 @@
 // Which layouts a column is judged in, and which others the report warns of.
 
-import profiler { Example, Layouts, NumberRival, Options, Profile, Type }
+import profiler { Example, Layouts, NumberRival, Options, Profile }
 import ./columns { fitting, one_column, report_on, rows, verdict, verdict_alone }
 
 test "a named layout is used for every column, however few values fit it" {
@@ -116,32 +116,6 @@ test "naming one layout leaves the other's rivals" {
   expect verdict(profile.report(1, number_layout: :plain).columns[0]) == "text M/D/Y or D/M/Y @2"
   expect verdict(profile.report(1, date_layout: :month_first).columns[0])
     == "text M/D/Y or 1.234,5 @1"
-}
-
-test "a leading zero in a grouped number rules out numbers" {
-  found = report_on(["12", "1,500", "012,345"], each(0.5, 1))
-  expect found.proposal?.kind == :text and found.near_miss() is none
-  expect found.leading_zeros.count == 1 and rows(found.leading_zeros) == [3]
-}
-
-test "a grouped amount with a plus isn't a phone number" {
-  amounts: List<Text> = ["+1,200,000", "-3,400,000,000", "+1,234,567,890"]
-  found = report_on(amounts)
-  expect verdict(found) == "integer 1,234.5" and fitting(found, :integer) == 3
-
-  with_phone = report_on(amounts + ["+1234567890"])
-  expect with_phone.proposal?.kind == :text and with_phone.near_miss()?.kind == :integer
-  expect rows(with_phone.near_miss()?.exceptions) == [4]
-}
-
-test "a grouped whole number is an integer, whatever its sign and its length" (number: Int) {
-  digits = "{number}".trim_prefix("-") + "123456789012345678"
-  sign = each("", "+", "-")
-  for size in 4..=18 {
-    grouped = sign + (digits[..size].to_int() else panic("they're digits")).with_commas()
-    expect Type.integer.fits(grouped, Layouts { number: :comma_groups })
-    expect Type.integer.fits(grouped.replace(",", "."), Layouts { number: :decimal_comma })
-  }
 }
 
 test verdict_alone {

@@ -1,7 +1,38 @@
-// The years and zones that a date, a datetime or a timestamp may have.
+// How a timestamp is written, and the years and zones that a date or a time may have.
 
 import profiler { DateLayout, Layouts, Type }
 import ./columns { fitting, report_on, rows, verdict_alone }
+
+test "a timestamp may leave out its seconds" {
+  found = report_on([
+    "2027-01-06T09:30Z",
+    "2027-01-06T09:30:15Z",
+    "2027-01-06 09:30+01:00",
+    "2027-01-06t09:30z",
+    "2027-01-06T09:30-08",
+    "2027-01-06T09:30+0100",
+  ])
+  expect found.proposal?.kind == :timestamp
+  expect fitting(found, :timestamp) == 6 and fitting(found, :datetime) == 0
+}
+
+test "without seconds, a timestamp needs a real day and minute, a zone and no fraction" {
+  found = report_on([
+    "2027-01-06T09Z",
+    "2027-01-06T09:30.5Z",
+    "2027-02-30T09:30Z",
+    "2027-01-06T09:60Z",
+    "2027-01-06T09:30",
+  ])
+  expect found.proposal?.kind == :text and fitting(found, :timestamp) == 0
+  expect found.candidates[Int(Type.datetime)].exceptions.first.map(each => each.row) == [1, 2, 3, 4]
+}
+
+test "a date and a separator don't make a timestamp of what follows" {
+  rest =
+    each("and then some words", "09:30:00 UTC", "09:30:00 +01:00", "09:30 +01:00", "09:30:00 AM")
+  expect verdict_alone("2027-01-06{each(" ", "T")}{rest}") == "text"
+}
 
 test "a timestamp's year goes by how it's written, and not by UTC" {
   found = report_on([
