@@ -10,11 +10,15 @@ pub fn one_column(values: [Text], options: Options = Options {}) -> Profile {
   profile
 }
 
-// Profiles a column in two parts, and merges them.
-pub fn split_at(at: Size, values: [Text], options: Options = Options {}) -> Profile {
-  var profile = one_column(values[..at], options)
-  profile.merge(one_column(values[at..], options))
+// Profiles each part of a column by itself, and merges them in order.
+pub fn in_parts(parts: [List<Text>], options: Options = Options {}) -> Profile {
+  var profile = one_column([], options)
+  for part in parts { profile.merge(one_column(part, options)) }
   profile
+}
+
+pub fn split_at(at: Size, values: [Text], options: Options = Options {}) -> Profile {
+  in_parts([values[..at], values[at..]], options)
 }
 
 pub fn report_on(values: [Text], tolerance: Tolerance = 1) -> ColumnReport {

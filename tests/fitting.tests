@@ -30,7 +30,7 @@ fn check_value(value: Str) {
   expect (value, column.layouts) == (value, first)
   fitting = column.candidates.filter(each => each.fitting == 1).map(each => each.kind)
   expect (value, fitting) == (value, Type.all.filter(kind => reference.fits(kind, value, first)))
-  expect (value, column.leading_zeros.count == 1) == (value, reference.is_padded(value))
+  expect (value, column.leading_zeros.count == 1) == (value, reference.has_leading_zero(value))
   for layouts in other_layouts {
     expect (value, layouts, Type.all.filter(kind => kind.fits(value, layouts)))
       == (value, layouts, Type.all.filter(kind => reference.fits(kind, value, layouts)))

@@ -1,8 +1,20 @@
 // A value's types and patterns, written from README.md and NOTES.md. It's slow and plain, and uses
 // neither the package's code nor the parsers of numbers and times that the package calls.
 
-import profiler { DateLayout, Layouts, NumberLayout, Type }
+import profiler { DateLayout, Example, Layouts, NumberLayout, Type }
 import unicode
+
+// A nonblank value, and what the reference says of it.
+pub data Entry { example: Example, types: List<Type>, has_leading_zero: Bool, patterns: List<Text> }
+
+pub fn Entry.of(example: Example, layouts: Layouts = Layouts {}) -> Entry {
+  Entry {
+    example,
+    types: Type.all.filter(kind => fits(kind, example.value, layouts)),
+    has_leading_zero: has_leading_zero(example.value),
+    patterns: patterns(example.value),
+  }
+}
 
 pub fn fits(kind: Type, value: Str, layouts: Layouts = Layouts {}) -> Bool {
   match kind {
@@ -19,7 +31,7 @@ pub fn fits(kind: Type, value: Str, layouts: Layouts = Layouts {}) -> Bool {
 }
 
 fn fits_plain(kind: Type, value: Str) -> Bool {
-  is_float = is_numeral(value) and not is_padded(value) and is_within_float(value)
+  is_float = is_numeral(value) and not has_leading_zero(value) and is_within_float(value)
   match kind {
     :integer => is_float and is_digits(unsigned(value)) and is_within_64_bits(value)
     :decimal => is_float and not value.lower_ascii().has('e')
@@ -62,7 +74,7 @@ pub fn magnitude(value: Str, layout: NumberLayout) -> (Text, Int)? {
 }
 
 // Whether a value is a number with a leading zero in any layout, perhaps with whitespace around it.
-pub fn is_padded(value: Str) -> Bool {
+pub fn has_leading_zero(value: Str) -> Bool {
   trimmed = signed(unicode.trim_where(value, char => "{char}".is_blank()))
   if unsigned(trimmed).bytes is not ['0', '0'..='9', ..] { return false }
   without_zero = "1{unsigned(trimmed)[1..]}"
