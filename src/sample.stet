@@ -55,16 +55,16 @@ internal fn Sample.add(edit self, row: Size, value: Str, max_examples: Size) {
 }
 
 // Adds a sample of rows that come after the first `earlier_rows`.
-internal fn Sample.append(edit self, later: Sample, earlier_rows: Size, max_examples: Size) {
+internal fn Sample.merge(edit self, later: Sample, earlier_rows: Size, max_examples: Size) {
   proved require @count + later.count <= max_rows, ends_by(later.first, max_rows - earlier_rows)
-  claim @is_joined(old self, later, earlier_rows, max_examples)
+  claim @is_merged(old self, later, earlier_rows, max_examples)
 
   @count += later.count
   @first.append(later.first.map(example => example.after(earlier_rows)))
   @first.truncate(max_examples)
 }
 
-internal spec fn Sample.is_joined(
+internal spec fn Sample.is_merged(
   self,
   earlier: Sample,
   later: Sample,
@@ -76,7 +76,7 @@ internal spec fn Sample.is_joined(
 }
 
 // Adds another sample's values, whose rows may lie anywhere among this one's.
-internal fn Sample.merge(
+internal fn Sample.interleave(
   edit self,
   other: Sample,
   max_examples: Size,

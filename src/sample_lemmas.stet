@@ -65,9 +65,9 @@ internal proof fn parts_have_first(
   }
 }
 
-// Joining the samples of a table's two parts gives the sample of the whole table.
-internal proof fn joining_keeps_first(
-  joined: Sample,
+// Merging the samples of a table's two parts gives the sample of the whole table.
+internal proof fn merging_keeps_first(
+  merged: Sample,
   a: Sample,
   b: Sample,
   earlier: [Example],
@@ -78,8 +78,8 @@ internal proof fn joining_keeps_first(
 ) {
   require a.is_of(earlier.filter(entry => keep(entry.value)), count)
   require b.is_of(later.filter(entry => keep(entry.value)), count)
-  require joined.is_joined(a, b, earlier_rows, count)
-  claim joined.is_of(
+  require merged.is_merged(a, b, earlier_rows, count)
+  claim merged.is_of(
     (earlier + renumbered(later, earlier_rows)).filter(entry => keep(entry.value)),
     count,
   )

@@ -91,7 +91,7 @@ pub fn TypeCounts.merge(edit self, later: TypeCounts, earlier_rows: Size) {
     invariant every each: Reading {
       if later.by_reading.has(each) and not _rest.has(each) {
         @by_reading.has(each)
-          and sample_of(@by_reading, each).is_joined(
+          and sample_of(@by_reading, each).is_merged(
             sample_of(old @by_reading, each),
             sample_of(later.by_reading, each),
             earlier_rows,
@@ -103,14 +103,14 @@ pub fn TypeCounts.merge(edit self, later: TypeCounts, earlier_rows: Size) {
     }
 
     prove other.is_of(read_as(later.entries, reading), kept(@max_examples))
-    @by_reading.get_or_insert(reading, Sample {}).append(other, earlier_rows, kept(@max_examples))
+    @by_reading.get_or_insert(reading, Sample {}).merge(other, earlier_rows, kept(@max_examples))
   }
 
-  @leading_zeros.append(later.leading_zeros, earlier_rows, @max_examples)
+  @leading_zeros.merge(later.leading_zeros, earlier_rows, @max_examples)
   @total += later.total
   @entries = proof_only(@entries + renumbered(later.entries, earlier_rows))
 
-  proof sample.joining_keeps_first(
+  proof sample.merging_keeps_first(
     @leading_zeros,
     old @leading_zeros,
     later.leading_zeros,
@@ -123,7 +123,7 @@ pub fn TypeCounts.merge(edit self, later: TypeCounts, earlier_rows: Size) {
   prove every reading: Reading {
     sample_of(@by_reading, reading).is_of(read_as(@entries, reading), kept(@max_examples))
   } by {
-    sample.joining_keeps_first(
+    sample.merging_keeps_first(
       sample_of(@by_reading, reading),
       sample_of(old @by_reading, reading),
       sample_of(later.by_reading, reading),
@@ -214,7 +214,7 @@ fn TypeCounts.sample_where(self, keep: pure fn(Reading) -> Bool) -> Sample {
         entry => reading_of(entry.value) == reading,
         kept(@max_examples),
       )
-      found.merge(each, kept(@max_examples), proof_only(both))
+      found.interleave(each, kept(@max_examples), proof_only(both))
     }
   }
 
