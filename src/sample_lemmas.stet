@@ -37,7 +37,8 @@ proof fn early_stays_early(entries: [Example], keep: fn(Example) -> Bool, count:
   }
 }
 
-// If two samples share out the entries, they have the first few between them.
+// If two samples share out the entries, they have the first few between them. The second may keep
+// more examples than are wanted.
 internal proof fn parts_have_first(
   a: Sample,
   b: Sample,
@@ -46,9 +47,11 @@ internal proof fn parts_have_first(
   count: Size,
 ) {
   require is_in_row_order(entries)
-  require a.is_of(entries.filter(entry => not is_in_b(entry)), count),
-    b.is_of(entries.filter(is_in_b), count)
-  claim has_first_of(a.first + b.first, entries, count) and a.count + b.count == entries.size
+  require a.is_of(entries.filter(entry => not is_in_b(entry)), count)
+  require b.count == entries.filter(is_in_b).size
+  require b.first.first_items(count) == entries.filter(is_in_b).first_items(count)
+  claim has_first_of(a.first + b.first.first_items(count), entries, count)
+    and a.count + b.count == entries.size
 
   early_stays_early(entries, is_in_b, count)
   early_stays_early(entries, entry => not is_in_b(entry), count)
@@ -57,11 +60,11 @@ internal proof fn parts_have_first(
 
   // Each sample's examples are from its own part.
   prove every example in a.first { entries.has(example) and not is_in_b(example) }
-  prove every example in b.first { entries.has(example) and is_in_b(example) }
+  prove every example in b.first.first_items(count) { entries.has(example) and is_in_b(example) }
 
   // So the two have no row in common.
   prove every x in a.first {
-    every y in b.first { x.row != y.row }
+    every y in b.first.first_items(count) { x.row != y.row }
   }
 }
 

@@ -140,44 +140,21 @@ pub fn TypeCounts.merge(edit self, later: TypeCounts, earlier_rows: Size) {
 pub fn TypeCounts.fitting(self, candidate: Type, layouts: Layouts) -> Int {
   claim result == @values().count(value => candidate.includes(type_of(value, layouts)))
 
-  var count = 0
-  spec var taken: [Reading] = []
-  for reading, each in @by_reading {
-    invariant every other: Reading {
-      taken.has(other)
-        == (candidate.includes(other.type_in(layouts))
-          and @by_reading.has(other)
-          and not _rest.has(other))
-    }
-
-    invariant count == read_among(@entries, taken).size
-
-    if candidate.includes(reading.type_in(layouts)) {
-      proof one_more_reading(@entries, taken, reading)
-      spec taken = taken + [reading]
-      count += each.count
-    }
-  }
-
-  prove read_among(@entries, taken)
-    == @entries.filter(entry => candidate.includes(type_of(entry.value, layouts)))
-  count
+  @sample_where(0, reading => candidate.includes(reading.type_in(layouts))).count
 }
 
 // The values that don't fit a type.
 pub fn TypeCounts.exceptions(self, candidate: Type, layouts: Layouts) -> Sample {
   claim result.is_of(failing(@entries, candidate, layouts), @max_examples)
 
-  var exceptions = @sample_where(reading => not candidate.includes(reading.type_in(layouts)))
-  exceptions.first.truncate(@max_examples)
-  exceptions
+  @sample_where(@max_examples, reading => not candidate.includes(reading.type_in(layouts)))
 }
 
 // The first value that fits both, but means a different number or day in each.
 pub fn TypeCounts.first_difference(self, a: Layouts, b: Layouts) -> Example? {
   claim result == differing(@entries, a, b).first()
 
-  found = @sample_where(reading => reading.differs_between(a, b))
+  found = @sample_where(1, reading => reading.differs_between(a, b))
   found.first.first()
 }
 
@@ -185,14 +162,13 @@ pub fn TypeCounts.first_difference(self, a: Layouts, b: Layouts) -> Example? {
 pub fn TypeCounts.in_parentheses(self, layouts: Layouts) -> Sample {
   claim result.is_of(numbers_in_parentheses(@entries, layouts), 1)
 
-  var found =
-    @sample_where(reading => reading.in_parentheses and reading.type_in(layouts).is_number())
-  found.first.truncate(1)
-  found
+  @sample_where(1, reading => reading.in_parentheses and reading.type_in(layouts).is_number())
 }
 
-fn TypeCounts.sample_where(self, keep: pure fn(Reading) -> Bool) -> Sample {
-  claim result.is_of(@entries.filter(entry => keep(reading_of(entry.value))), kept(@max_examples))
+// Counts the values whose readings pass a test, and copies only the first few.
+fn TypeCounts.sample_where(self, max_examples: Size, keep: pure fn(Reading) -> Bool) -> Sample {
+  proved require max_examples <= kept(@max_examples)
+  claim result.is_of(@entries.filter(entry => keep(reading_of(entry.value))), max_examples)
 
   var found = Sample {}
   spec var taken: [Reading] = []
@@ -201,7 +177,7 @@ fn TypeCounts.sample_where(self, keep: pure fn(Reading) -> Bool) -> Sample {
       taken.has(other) == (keep(other) and @by_reading.has(other) and not _rest.has(other))
     }
 
-    invariant found.is_of(read_among(@entries, taken), kept(@max_examples))
+    invariant found.is_of(read_among(@entries, taken), max_examples)
 
     if keep(reading) {
       proof one_more_reading(@entries, taken, reading)
@@ -212,9 +188,9 @@ fn TypeCounts.sample_where(self, keep: pure fn(Reading) -> Bool) -> Sample {
         each,
         both,
         entry => reading_of(entry.value) == reading,
-        kept(@max_examples),
+        max_examples,
       )
-      found.interleave(each, kept(@max_examples), proof_only(both))
+      found.interleave(each, max_examples, proof_only(both))
     }
   }
 
@@ -247,6 +223,10 @@ pub fn TypeCounts.propose(self, tolerance: Tolerance, layouts: Layouts) -> Type?
   if @total == 0 { return none }
   allowed = Type.all.filter(each => @allows(each, tolerance, layouts))
   narrowest = allowed.filter(each => not allowed.any(other => other.is_narrower_than(each)))
+
+  // Text is always allowed, so some type is left. These steps spare the prover a long search.
+  prove allowed.has(:text)
+  prove narrowest.size > 0
 
   // At a tolerance of a half or less, unrelated types such as integer and date can both be left.
   narrowest.max_by(each => @fitting(each, layouts))
