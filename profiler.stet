@@ -8,7 +8,6 @@ must only panic explicitly
 must terminate
 
 import ./src/column
-import ./src/layout_choice
 import ./src/layouts
 import ./src/pattern
 import ./src/pattern_lines
@@ -222,11 +221,7 @@ pub fn Profile.report(
   }
 
   claim every index, each in result.columns {
-    layout_choice.are_right_layouts(each.layouts, @values(index), number_layout, date_layout)
-  }
-
-  claim every index, each in result.columns {
-    column.has_right_rivals(each, @entries(index), tolerance, number_layout, date_layout)
+    column.has_right_layouts(each, @entries(index), tolerance, number_layout, date_layout)
   }
 
   // Whatever the tolerance, following a proposal never strips the zeros from a code such as 02134.

@@ -1,6 +1,8 @@
 // What's known about one column, and its part of the report.
 
-import ./layout_choice { choose_layouts, date_rivals, number_rivals }
+import ./layout_choice {
+  choose_date_layout, choose_number_layout, is_right_date_choice, is_right_number_choice,
+}
 import ./layouts { DateLayout, Layouts, NumberLayout }
 import ./pattern { PatternLimit }
 import ./pattern_counts { PatternCounts }
@@ -134,11 +136,12 @@ pub fn Column.report(
   claim is_right_proposal(result.proposal?.kind, @values(), tolerance, result.layouts)
   claim are_right_lengths(result.lengths, @entries())
   claim has_right_counts(result, @entries(), @max_examples())
-  claim layout_choice.are_right_layouts(result.layouts, @values(), number_layout, date_layout)
-  claim has_right_rivals(result, @entries(), tolerance, number_layout, date_layout)
+  claim has_right_layouts(result, @entries(), tolerance, number_layout, date_layout)
   claim result.in_parentheses.is_of(numbers_in_parentheses(@entries(), result.layouts), 1)
 
-  layouts = choose_layouts(@types, number_layout, date_layout)
+  numbers = choose_number_layout(@types, tolerance, number_layout)
+  dates = choose_date_layout(@types, tolerance, date_layout)
+  layouts = Layouts { number: numbers.layout, date: dates.layout }
   ColumnReport {
     name: @name,
     blanks: @blanks,
@@ -149,16 +152,8 @@ pub fn Column.report(
     lengths: @length_counts(),
     patterns: choose_lines(@patterns, max_patterns),
     layouts,
-    number_rivals: if number_layout is none {
-      number_rivals(@types, layouts.number, tolerance)
-    } else {
-      []
-    },
-    date_rivals: if date_layout is none {
-      date_rivals(@types, layouts.date, tolerance)
-    } else {
-      []
-    },
+    number_rivals: numbers.rivals,
+    date_rivals: dates.rivals,
     in_parentheses: @types.in_parentheses(layouts),
   }
 }
@@ -212,26 +207,16 @@ spec fn is_right_candidate(
     and candidate.exceptions.is_of(failing, max_examples)
 }
 
-pub spec fn has_right_rivals(
+pub spec fn has_right_layouts(
   found: ColumnReport,
   entries: [Example],
   tolerance: Tolerance,
   number_layout: NumberLayout?,
   date_layout: DateLayout?,
 ) -> Bool {
-  for_numbers = if number_layout is none {
-    layout_choice.are_number_rivals(found.number_rivals, entries, found.layouts.number, tolerance)
-  } else {
-    found.number_rivals.size == 0
-  }
-
-  for_dates = if date_layout is none {
-    layout_choice.are_date_rivals(found.date_rivals, entries, found.layouts.date, tolerance)
-  } else {
-    found.date_rivals.size == 0
-  }
-
-  for_numbers and for_dates
+  Layouts { number, date } = found.layouts
+  is_right_number_choice(number, found.number_rivals, entries, tolerance, number_layout)
+    and is_right_date_choice(date, found.date_rivals, entries, tolerance, date_layout)
 }
 
 pub spec fn are_right_lengths(lengths: [LengthCount], entries: [Example]) -> Bool {

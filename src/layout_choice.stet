@@ -1,4 +1,6 @@
-// Chooses a column's layouts from its counts, and finds their rivals.
+// Chooses a column's layouts from its counts, and finds their rivals. Numbers and dates go by the
+// same rules, so each function is told which layouts there are, the type that they're judged by,
+// and how to make a whole `Layouts` of one.
 
 import ./layouts { DateLayout, Layouts, NumberLayout, Rival }
 import ./reading { type_of }
@@ -6,54 +8,52 @@ import ./sample { Example }
 import ./type_counts { Tolerance, TypeCounts, differing, meets }
 import ./types { Type }
 
-// Unless it's named, each layout is the one in which most values fit. A tie goes to the earlier.
-pub fn choose_layouts(
+pub data Choice<Layout: Plain> { layout: Layout, rivals: List<Rival<Layout>> }
+
+pub fn choose_number_layout(
   counts: TypeCounts,
-  number_layout: NumberLayout?,
-  date_layout: DateLayout?,
-) -> Layouts {
-  claim are_right_layouts(result, counts.values(), number_layout, date_layout)
-
-  Layouts {
-    number: number_layout else best_number_layout(counts),
-    date: date_layout else best_date_layout(counts),
-  }
-}
-
-fn best_number_layout(counts: TypeCounts) -> NumberLayout {
-  NumberLayout.all.max_by(number => counts.fitting(:float, Layouts { number })) else never
-}
-
-fn best_date_layout(counts: TypeCounts) -> DateLayout {
-  DateLayout.all.max_by(date => counts.fitting(:datetime, Layouts { date })) else never
-}
-
-pub fn number_rivals(
-  counts: TypeCounts,
-  chosen: NumberLayout,
   tolerance: Tolerance,
-) -> List<Rival<NumberLayout>> {
-  claim are_number_rivals(result, counts.entries, chosen, tolerance)
+  named: NumberLayout?,
+) -> Choice<NumberLayout> {
+  claim is_right_number_choice(result.layout, result.rivals, counts.entries, tolerance, named)
 
-  NumberLayout.all.filter_map(layout => {
-    example =
-      try dispute(counts, :float, Layouts { number: chosen }, Layouts { number: layout }, tolerance)
+  choose(counts, tolerance, named, NumberLayout.all, :float, number => Layouts { number })
+}
+
+pub fn choose_date_layout(
+  counts: TypeCounts,
+  tolerance: Tolerance,
+  named: DateLayout?,
+) -> Choice<DateLayout> {
+  claim is_right_date_choice(result.layout, result.rivals, counts.entries, tolerance, named)
+
+  choose(counts, tolerance, named, DateLayout.all, :datetime, date => Layouts { date })
+}
+
+// A named layout has no rivals. Otherwise it's the one in which most values fit, and a tie goes to
+// the earlier.
+fn choose<Layout: Plain + Equal>(
+  counts: TypeCounts,
+  tolerance: Tolerance,
+  named: Layout?,
+  all: [Layout],
+  kind: Type,
+  as_layouts: pure fn(Layout) -> Layouts,
+) -> Choice<Layout> {
+  proved require all.size > 0
+  claim is_right_choice(
+    result.layout, result.rivals, counts.entries, tolerance, named, all, kind, as_layouts,
+  )
+
+  if named is some(layout) { return Choice { layout, rivals: [] } }
+
+  chosen = all.max_by(layout => counts.fitting(kind, as_layouts(layout))) else never
+  rivals = all.filter_map(layout => {
+    example = try dispute(counts, kind, as_layouts(chosen), as_layouts(layout), tolerance)
     some(Rival { layout, example })
   })
-}
 
-pub fn date_rivals(
-  counts: TypeCounts,
-  chosen: DateLayout,
-  tolerance: Tolerance,
-) -> List<Rival<DateLayout>> {
-  claim are_date_rivals(result, counts.entries, chosen, tolerance)
-
-  DateLayout.all.filter_map(layout => {
-    example =
-      try dispute(counts, :datetime, Layouts { date: chosen }, Layouts { date: layout }, tolerance)
-    some(Rival { layout, example })
-  })
+  Choice { layout: chosen, rivals }
 }
 
 // If `other` is a rival of `chosen` for this type, returns the first value that they disagree on.
@@ -74,87 +74,79 @@ fn dispute(
   counts.first_difference(chosen, other)
 }
 
-// The rules for layouts and rivals, in terms of all the nonblank values that have gone by.
-pub spec fn are_right_layouts(
-  found: Layouts,
-  values: [Text],
-  number_layout: NumberLayout?,
-  date_layout: DateLayout?,
-) -> Bool {
-  (if number_layout is some(named) {
-    found.number == named
-  } else {
-    is_best_number_layout(found.number, values)
-  })
-    and (if date_layout is some(named) {
-      found.date == named
-    } else {
-      is_best_date_layout(found.date, values)
-    })
-}
-
-spec fn is_best_number_layout(chosen: NumberLayout, values: [Text]) -> Bool {
-  most = count_fitting(values, :float, Layouts { number: chosen })
-  every number: NumberLayout {
-    count_fitting(values, :float, Layouts { number })
-      <= if Int(number) < Int(chosen) { most - 1 } else { most }
-  }
-}
-
-spec fn is_best_date_layout(chosen: DateLayout, values: [Text]) -> Bool {
-  most = count_fitting(values, :datetime, Layouts { date: chosen })
-  every date: DateLayout {
-    count_fitting(values, :datetime, Layouts { date })
-      <= if Int(date) < Int(chosen) { most - 1 } else { most }
-  }
-}
-
-spec fn count_fitting(values: [Text], kind: Type, layouts: Layouts) -> Int {
-  values.count(value => kind.includes(type_of(value, layouts)))
-}
-
-pub spec fn are_number_rivals(
+// The rules for layouts and rivals, in terms of all the nonblank values that have gone by. They say
+// again what each choice is judged by, so that a slip in the code can't change them too.
+pub spec fn is_right_number_choice(
+  chosen: NumberLayout,
   rivals: [Rival<NumberLayout>],
   entries: [Example],
-  chosen: NumberLayout,
   tolerance: Tolerance,
+  named: NumberLayout?,
 ) -> Bool {
-  every rival in rivals {
-    rival.example == rival_example(
-      entries,
-      :float,
-      Layouts { number: chosen },
-      Layouts { number: rival.layout },
-      tolerance,
-    )
-  }
-    and every number: NumberLayout {
-      rivals.any(rival => rival.layout == number)
-        or rival_example(entries, :float, Layouts { number: chosen }, Layouts { number }, tolerance)
-          is none
-    }
+  is_right_choice(
+    chosen,
+    rivals,
+    entries,
+    tolerance,
+    named,
+    NumberLayout.all,
+    :float,
+    number => Layouts { number },
+  )
 }
 
-pub spec fn are_date_rivals(
+pub spec fn is_right_date_choice(
+  chosen: DateLayout,
   rivals: [Rival<DateLayout>],
   entries: [Example],
-  chosen: DateLayout,
   tolerance: Tolerance,
+  named: DateLayout?,
 ) -> Bool {
-  every rival in rivals {
-    rival.example == rival_example(
-      entries,
-      :datetime,
-      Layouts { date: chosen },
-      Layouts { date: rival.layout },
-      tolerance,
-    )
+  is_right_choice(
+    chosen,
+    rivals,
+    entries,
+    tolerance,
+    named,
+    DateLayout.all,
+    :datetime,
+    date => Layouts { date },
+  )
+}
+
+spec fn is_right_choice<Layout: Plain + Equal>(
+  chosen: Layout,
+  rivals: [Rival<Layout>],
+  entries: [Example],
+  tolerance: Tolerance,
+  named: Layout?,
+  all: [Layout],
+  kind: Type,
+  as_layouts: pure fn(Layout) -> Layouts,
+) -> Bool {
+  if named is some(layout) { return chosen == layout and rivals.size == 0 }
+
+  place = all.find(chosen) else return false
+  most = count_fitting(entries, kind, as_layouts(chosen))
+  is_earliest_best = every at, other in all {
+    count_fitting(entries, kind, as_layouts(other)) <= if at < place { most - 1 } else { most }
   }
-    and every date: DateLayout {
-      rivals.any(rival => rival.layout == date)
-        or rival_example(entries, :datetime, Layouts { date: chosen }, Layouts { date }, tolerance)
-          is none
-    }
+
+  are_rivals = every rival in rivals {
+    rival.example
+      == rival_example(entries, kind, as_layouts(chosen), as_layouts(rival.layout), tolerance)
+  }
+
+  misses_no_rival = every other in all {
+    rivals.any(rival => rival.layout == other)
+      or rival_example(entries, kind, as_layouts(chosen), as_layouts(other), tolerance) is none
+  }
+
+  is_earliest_best and are_rivals and misses_no_rival
+}
+
+spec fn count_fitting(entries: [Example], kind: Type, layouts: Layouts) -> Int {
+  entries.map(entry => entry.value).count(value => kind.includes(type_of(value, layouts)))
 }
 
 spec fn rival_example(
@@ -164,9 +156,8 @@ spec fn rival_example(
   other: Layouts,
   tolerance: Tolerance,
 ) -> Example? {
-  values = entries.map(entry => entry.value)
-  count = count_fitting(values, kind, other)
-  fits_enough = count >= count_fitting(values, kind, chosen)
-    or count * 1_000_000_000 >= values.size * tolerance.units
+  count = count_fitting(entries, kind, other)
+  fits_enough = count >= count_fitting(entries, kind, chosen)
+    or count * 1_000_000_000 >= entries.size * tolerance.units
   if fits_enough { differing(entries, chosen, other).first() } else { none }
 }
