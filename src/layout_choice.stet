@@ -66,6 +66,8 @@ fn dispute(
 ) -> Example? {
   claim result == rival_example(counts.entries, kind, chosen, other, tolerance)
 
+  if other == chosen { return none }
+
   fitting = counts.fitting(kind, other)
   if fitting < counts.fitting(kind, chosen) and not meets(tolerance, fitting, counts.total) {
     return none

@@ -206,16 +206,13 @@ fn Lines.join_cover(edit self, pattern: Pattern) {
   @add(cover, line)
 }
 
-fn Lines.commonest_first(self) -> List<PatternCount> {
-  claim result.sum(line => line.count) == @total and result.size == @size()
+fn Lines.commonest_first(take self) -> List<PatternCount> {
+  claim result.sum(line => line.count) == old @total and result.size == (old self).size()
   claim is_commonest_first(result)
 
-  var lines = @by_pattern.entry_list()
-  lines.sort_by(line => line.value.rank())
-  lines.map(line => PatternCount {
-    pattern: line.key,
-    count: line.value.count,
-    max_missed: line.value.max_missed,
-    example: line.value.example,
+  var lines = @by_pattern.into_list()
+  lines.sort_by(((_, line)) => line.rank())
+  lines.map(((pattern, line)) => {
+    PatternCount { pattern, count: line.count, max_missed: line.max_missed, example: line.example }
   })
 }

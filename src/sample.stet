@@ -85,11 +85,12 @@ internal fn Sample.interleave(
   proved require is_in_row_order(both)
     and @count + other.count == both.size
     and both.size <= max_rows
+  proved require @first.size <= max_examples
   proved require has_first_of(@first + other.first.first_items(max_examples), both, max_examples)
   claim @is_of(both, max_examples)
 
   @count += other.count
-  if max_examples == 0 and @first.is_empty() { return }  // A report often wants just the count.
+  if max_examples == 0 { return }  // A report often wants just the count.
 
   @first.extend(other.first.first_items(max_examples))
   spec unsorted = @first
