@@ -11,7 +11,7 @@ import ./src/column
 import ./src/layouts
 import ./src/pattern
 import ./src/pattern_lines
-import ./src/reading
+import ./src/reading { type_of }
 import ./src/report
 import ./src/sample { max_rows }
 import ./src/type_counts
@@ -51,15 +51,14 @@ pub type Profile {
 
 fn too_many_rows() -> never { panic("a profile can't have more than 2^56 rows") }
 
-// Every nonblank value that a column has been given. Only proofs can see these.
-pub spec fn Profile.values(self, index: Int) -> [Text] {
-  if 0 <= index < @columns.size { @columns[index].values() } else { [] }
-}
-
-// The same values, each with the number of its row.
+// Every nonblank value that a column has been given, with the number of its row. Only proofs can
+// see these. `new`, `add` and `merge` say what they are, and `report` makes its claims about them.
 pub spec fn Profile.entries(self, index: Int) -> [Example] {
   if 0 <= index < @columns.size { @columns[index].entries() } else { [] }
 }
+
+// The same values, without their rows.
+pub spec fn Profile.values(self, index: Int) -> [Text] { @entries(index).map(entry => entry.value) }
 
 // A row with too few or too many cells. There's no telling which columns its cells belong to.
 pub data WrongWidth { row: Int, cells: Size, columns: Size }
@@ -88,7 +87,7 @@ pub fn Profile.new(names: [Text], take options: Options = Options {}) -> Profile
   claim never panics
   claim result.rows == 0 and result.skipped_rows == 0 and result.columns.size == names.size
   claim result.options == old options
-  claim every index in 0..names.size { result.values(index) == [] and result.entries(index) == [] }
+  claim every index in 0..names.size { result.entries(index) == [] }
 
   columns = names.map(name => column.Column.new(name, options))
   Profile { options, columns, rows: 0, skipped_rows: 0 }
@@ -98,16 +97,13 @@ pub fn Profile.new(names: [Text], take options: Options = Options {}) -> Profile
 pub fn Profile.add(edit self, cells: [Text]) fails WrongWidth {
   claim never panics except [too_many_rows]
   claim before too_many_rows() { old @rows + old @skipped_rows == 1 << 56 }
+
+  // Only a row of the wrong width is refused.
   claim fails == (cells.size != old @columns.size)
   claim if succeeds { @rows == old @rows + 1 } else { identical(self, old self) }
-  claim if succeeds {
-    every index, cell in cells {
-      @values(index)
-        == (old self).values(index) + if column.is_blank(cell, @options) { [] } else { [cell] }
-    }
-  }
-
   claim @skipped_rows == old @skipped_rows and @options == old @options
+
+  // Each nonblank cell becomes its column's last entry.
   claim if succeeds {
     every index, cell in cells {
       @entries(index)
@@ -149,18 +145,14 @@ pub fn Profile.merge(edit self, later: Profile) fails Mismatch {
     old @rows + old @skipped_rows + later.rows + later.skipped_rows > 1 << 56
   }
 
+  // Only a profile with other names or options is refused.
   claim fails == ((old self).names() != later.names() or old @options != later.options)
   claim if succeeds { @rows == old @rows + later.rows } else { identical(self, old self) }
-  claim if succeeds {
-    every index in 0..@columns.size {
-      @values(index) == (old self).values(index) + later.values(index)
-    }
-  }
-
   claim if succeeds {
     @skipped_rows == old @skipped_rows + later.skipped_rows and @options == old @options
   }
 
+  // NOTES.md's rule 11, but for patterns: each column has the entries that one pass would give it.
   claim if succeeds {
     every index in 0..@columns.size {
       @entries(index)
@@ -197,84 +189,88 @@ pub fn Profile.report(
   number_layout: NumberLayout? = none,
   date_layout: DateLayout? = none,
 ) -> Report {
-  claim never panics
+  // The rules are numbered as in NOTES.md. Rule 7 and the first half of rule 6 are about one value,
+  // so src/reading.stet claims them. Rule 11 is claimed by `merge`. Rules 9 and 10 are only tested.
+
+  // The report is of all the rows and columns.
   claim result.rows == @rows and result.skipped_rows == @skipped_rows
   claim result.columns.size == @columns.size
-  claim every index, each in result.columns { each.blanks == @rows - @entries(index).size }
-  claim every each in result.columns {
-    each.patterns.sum(line => line.count) + each.blanks == result.rows
-  }
 
-  claim every each in result.columns { each.patterns.size <= max_patterns }
-  claim every each in result.columns { pattern_lines.is_commonest_first(each.patterns) }
+  // Rules 1 and 2: the proposal meets the tolerance, and no narrower type would do.
   claim every index, each in result.columns {
     type_counts.is_right_proposal(each.proposal?.kind, @values(index), tolerance, each.layouts)
   }
 
-  // The exceptions are the first rows that would fail, and the counts beside them are exact.
-  claim every index, each in result.columns {
-    column.has_right_counts(each, @entries(index), @options.max_examples)
-  }
-
-  claim every index, each in result.columns {
-    column.are_right_lengths(each.lengths, @entries(index))
-  }
-
-  claim every index, each in result.columns {
-    column.has_right_layouts(each, @entries(index), tolerance, number_layout, date_layout)
-  }
-
-  // Whatever the tolerance, following a proposal never strips the zeros from a code such as 02134.
-  claim every index, each in result.columns {
-    if each.proposal?.kind is some(:integer | :decimal | :float) {
-      every value in @values(index) { not reading.is_digits_with_leading_zero(value) }
-    }
-  } by {
-    prove every value in @values(index) {
-      if reading.is_digits_with_leading_zero(value) { reading.holds_leading_zero(value) }
-    } by {
-      reading.digit_strings_hold_leading_zeros(value)
-    }
-  }
-
-  // Nor from one that has a sign, a fraction, an exponent or any whitespace around it.
-  claim every index, each in result.columns {
-    if each.proposal?.kind is some(:integer | :decimal | :float) {
-      every value in @values(index) { not reading.holds_leading_zero(value) }
-    }
-  }
-
-  // Nor does falling back on a near miss.
-  claim every index, each in result.columns {
-    if each.near_miss()?.kind is some(:integer | :decimal | :float) {
-      every value in @values(index) { not reading.holds_leading_zero(value) }
-    }
-  }
-
-  // At a tolerance of 1, following a proposal loses no row.
+  // So at a tolerance of 1, following the proposal loses no row.
   claim every index, each in result.columns {
     if tolerance == 1 and each.proposal is some(proposal) {
-      every value in @values(index) { proposal.kind.includes(reading.type_of(value, each.layouts)) }
+      every value in @values(index) { proposal.kind.includes(type_of(value, each.layouts)) }
     }
   } by {
     // Going by the count spares the prover a long search.
     if tolerance == 1 and each.proposal is some(proposal) {
-      prove @values(index)
-          .count(value => proposal.kind.includes(reading.type_of(value, each.layouts)))
+      prove @values(index).count(value => proposal.kind.includes(type_of(value, each.layouts)))
         == @values(index).size
     }
   }
 
-  // The numbers in parentheses are counted exactly, and the first is shown whatever the options.
+  // Rule 3: neither the proposal nor the near miss would strip a leading zero.
+  claim every index, each in result.columns {
+    if is_number(each.proposal) or is_number(each.near_miss()) {
+      every value in @values(index) { not reading.holds_leading_zero(value) }
+    }
+  }
+
+  // Rule 3 in SPEC.md's own words, which don't rest on how a number is spelled.
+  claim every index, each in result.columns {
+    if is_number(each.proposal) {
+      every value in @values(index) { not reading.is_digits_with_leading_zero(value) }
+    }
+  } by {
+    reading.digit_strings_hold_leading_zeros(@values(index))
+  }
+
+  // Rule 4: the exceptions are the first rows that would fail, and the counts are exact.
+  claim every index, each in result.columns {
+    column.has_right_counts(each, @entries(index), @options.max_examples)
+  }
+
+  // Rules 4 and 5: the layouts are those that were named or fit best, and no rival is left out.
+  claim every index, each in result.columns {
+    column.has_right_layouts(each, @entries(index), tolerance, number_layout, date_layout)
+  }
+
+  // Rule 6: the numbers in parentheses are counted, and the first is shown whatever the options.
   claim every index, each in result.columns {
     each.in_parentheses.is_of(type_counts.numbers_in_parentheses(@entries(index), each.layouts), 1)
   }
 
-  // At a tolerance of 1, a number column has no parentheses that the report leaves out.
+  // So at a tolerance of 1, a number column has no parentheses that the report leaves out.
   claim every index, each in result.columns {
-    if tolerance == 1 and each.proposal?.kind is some(:integer | :decimal | :float) {
+    if tolerance == 1 and is_number(each.proposal) {
       each.in_parentheses.count == @values(index).count(value => reading.is_in_parentheses(value))
     }
+  } by {
+    // This spares the prover a long search.
+    if each.proposal is some(proposal) {
+      type_counts.all_parentheses_are_numbers(@entries(index), proposal.kind, each.layouts)
+    }
+  }
+
+  // Rule 8: every row is blank or under a pattern.
+  claim every each in result.columns {
+    each.patterns.sum(line => line.count) + each.blanks == result.rows
+  }
+
+  // Rule 12, with the two `must` lines at the top of this file.
+  claim never panics
+
+  // README.md also promises exact blanks and lengths, and a few patterns with the commonest first.
+  claim every index, each in result.columns {
+    each.blanks == @rows - @entries(index).size
+      and column.are_right_lengths(each.lengths, @entries(index))
+      and each.patterns.size <= max_patterns
+      and pattern_lines.is_commonest_first(each.patterns)
   }
 
   Report {
@@ -282,4 +278,8 @@ pub fn Profile.report(
     skipped_rows: @skipped_rows,
     columns: @columns.map(each => each.report(tolerance, max_patterns, number_layout, date_layout)),
   }
+}
+
+spec fn is_number(offered: Candidate?) -> Bool {
+  offered?.kind is some(:integer | :decimal | :float)
 }

@@ -71,7 +71,6 @@ pub fn Column.add(edit self, row: Size, value: Str, options: Options) {
   proved require @ends_by(row - 1), @rows() < max_rows
   claim @ends_by(row) and @max_examples() == (old self).max_examples()
   claim @rows() == (old self).rows() + 1
-  claim @values() == (old self).values() + if is_blank(value, options) { [] } else { [value] }
   claim @entries()
     == (old self).entries() + if is_blank(value, options) { [] } else { [Example { row, value }] }
 
@@ -100,7 +99,6 @@ pub fn Column.merge(edit self, later: Column, earlier_rows: Size, options: Optio
 
   claim @rows() == (old self).rows() + later.rows()
   claim @entries() == (old self).entries() + renumbered(later.entries(), earlier_rows)
-  claim @values() == (old self).values() + later.values()
 
   @blanks += later.blanks
   for length, count in later.lengths {

@@ -61,7 +61,7 @@ pub fn Reading.of(value: Str) -> Reading {
   }
 }
 
-// NOTES.md's rule for parentheses, in terms of the call that users make.
+// The first half of NOTES.md's rule 6, in terms of the call that users make.
 pub proof fn parentheses_fit_what_a_minus_does(bracketed: Str, negative: Str) {
   require negative.size >= 1 and negative[0] == '-'
   require bracketed.bytes == [u8('(')] + negative.bytes[1..] + [u8(')')]
@@ -124,9 +124,8 @@ fn type_in_default_spelling(value: [u8]) -> Type {
   claim if spells_phone_number(value) { result == :text }
   claim (result == :date) == spells_date(value)
   claim (result == :datetime) == spells_date_and_time(value)
-  claim (result == :timestamp) == spells_timestamp(value)
+  claim (result == :timestamp) == spells_timestamp(value)  // NOTES.md's rule 7.
   claim (result == :time) == spells_time(value)
-  claim if is_digits_with_leading_zero(value) { not result.is_number() }
   claim if spells_leading_zero(value) { not result.is_number() }
   claim never panics
   claim terminates

@@ -267,3 +267,17 @@ pub spec fn would_do(kind: Type, values: [Text], tolerance: Tolerance, layouts: 
       >= values.size * tolerance.units
     and not (kind.is_number() and any value in values { holds_leading_zero(value) })
 }
+
+// If every value fits a number type, so does every value in parentheses.
+pub proof fn all_parentheses_are_numbers(entries: [Example], kind: Type, layouts: Layouts) {
+  spec values = entries.map(entry => entry.value)
+
+  claim if kind.is_number() and would_do(kind, values, 1, layouts) {
+    numbers_in_parentheses(entries, layouts).size == values.count(value => is_in_parentheses(value))
+  }
+
+  if kind.is_number() and would_do(kind, values, 1, layouts) {
+    prove values.count(value => kind.includes(type_of(value, layouts))) == values.size
+    prove every entry in entries { Type.float.includes(type_of(entry.value, layouts)) }
+  }
+}

@@ -5,7 +5,6 @@ part of reading
 // Whether a value looks like a number, but has a leading zero, which an import would drop.
 // Whitespace around it is ignored here, since many importers trim that.
 pub fn has_leading_zero(value: Str) -> Bool {
-  claim if is_digits_with_leading_zero(value) { result }
   claim result == holds_leading_zero(value)
   claim never panics
   claim terminates

@@ -204,10 +204,12 @@ proof fn negative_starts_with_digit_or_mark(value: [u8]) {
 
 // Where a leading zero can be. It's looked for only from the first visible ASCII byte to the last.
 
-pub proof fn digit_strings_hold_leading_zeros(value: [u8]) {
-  claim if is_digits_with_leading_zero(value) { holds_leading_zero(value) }
-
-  prove if is_digits_with_leading_zero(value) { holds_leading_zero_between(value, 0, value.size) }
+pub proof fn digit_strings_hold_leading_zeros(values: [Text]) {
+  claim every value in values {
+    if is_digits_with_leading_zero(value) { holds_leading_zero(value) }
+  } by {
+    prove if is_digits_with_leading_zero(value) { holds_leading_zero_between(value, 0, value.size) }
+  }
 }
 
 proof fn whitespace_is_invisible(value: [u8]) {

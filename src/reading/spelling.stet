@@ -8,7 +8,7 @@ pub spec fn is_digits_with_leading_zero(value: [u8]) -> Bool {
 }
 
 // NOTES.md's wider rule, which takes in -01, 01.5 and 01e3.
-pub spec fn spells_leading_zero(value: [u8]) -> Bool {
+spec fn spells_leading_zero(value: [u8]) -> Bool {
   number = unsigned(value)
   number.size >= 2 and number[0] == '0' and '0' <= number[1] <= '9' and spells_number(value)
 }
