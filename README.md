@@ -1,9 +1,16 @@
 # profiler
-Finds out what's really in a table before you import it. Rows of text pass through once. For each
-column, the report proposes the narrowest type, shows the first rows that would fail it, and counts
-blanks, lengths and character patterns.
+This Stet package finds out what's really in a table before you import it. You give it the rows as
+text, and they pass through just once, so the table needn't fit in memory. For each column, it
+proposes the narrowest type and shows the first rows that would fail that type. It also counts the
+column's blanks, lengths and character patterns.
 
-Add the package with `stet add PATH/TO/THIS/FOLDER local/profiler`, and then:
+Real tables have stray values, so you choose a *tolerance*. That's the least share of a column's
+nonblank values that have to fit a type for it to be proposed. It's above 0 and at most 1. A
+tolerance of 1 allows no exceptions, and 0.99 allows one value in a hundred.
+
+## Profiling a table
+Add the package to your project with `stet add PATH/TO/THIS/FOLDER local/profiler`. That can take
+several minutes. Then start a profile, add the rows and ask for a report:
 
 ```stet
 import local/profiler { Profile }
@@ -20,6 +27,7 @@ fn main() {
   Console.print("{report}")
 }
 ```
+That prints:
 ```text
 4 rows, 2 columns
 
@@ -40,31 +48,34 @@ fn main() {
 ```
 A report is also plain data (src/report.stet), as in `report.columns[1].proposal?.kind == :integer`.
 
-demo/main.stet profiles a CSV stream of any length:
-
-    stet build demo/main.stet -o tmp/demo
-    tmp/demo 0.9 < demo/orders.csv
-
-Its header is row 1. An empty line isn't a row, except in a table of one column, where it's a blank.
-Empty lines before the header are dropped, even if one was meant as a lone column's empty name.
-It stops with an error at input that isn't valid CSV or UTF-8.
-
 | Call | What it does |
 |-|-|
 | `Profile.new(names, options)` | Starts a profile. The options can be left out. |
 | `add(cells)` | Counts the next row. It fails with `WrongWidth` if there are too few or too many cells. |
 | `skip()` | Passes over a header or a refused row, so that later rows keep their numbers. |
 | `merge(later)` | Adds a profile of the rows that come next, and renumbers them. It fails with `Mismatch` unless the names and options are the same. |
-| `report(tolerance, max_patterns, number_layout, date_layout)` | Reports on the rows so far, with at most 8 patterns for a column by default. The tolerance is the least share that has to fit: above 0, and at most 1. A layout that you leave out is chosen for each column. |
+| `report(tolerance, max_patterns, number_layout, date_layout)` | Reports on the rows so far, with at most 8 patterns for a column by default. A layout that you leave out is chosen for each column. |
 
-| Option | Default | |
+| Option | Default | What it sets |
 |-|-|-|
 | `max_examples` | 5 | How many failing rows are kept for each type. |
 | `max_tracked_patterns` | 256 | How many patterns a column keeps count of as rows go by. |
 | `blank_markers` | none | Values that count as blank, such as `"NULL"`. Empty values and mere whitespace always do. |
 
-A profile keeps only those examples and patterns, and a count for each length. The demo gets through
-2 million rows of 8 columns (277 MB) in about 4 seconds and 14 MB of memory.
+A profile keeps only those examples and patterns, and a count for each length.
+
+## Profiling a CSV file
+demo/main.stet profiles a CSV stream of any length. Build and run it from this folder:
+
+    stet build demo/main.stet -o tmp/demo
+    tmp/demo 0.9 < demo/orders.csv
+
+Its one argument is the tolerance, which is 0.99 if you leave it out. It gets through 2 million rows
+of 8 columns (277 MB) in about 4 seconds and 14 MB of memory.
+
+The header is row 1. An empty line isn't a row, except in a table of one column, where it's a blank.
+Empty lines before the header are dropped, even if one was meant as a lone column's empty name. The
+demo stops with an error at input that isn't valid CSV or UTF-8.
 
 ## Types
 | Type | What fits it |
@@ -103,7 +114,8 @@ one.
 Codes, lists and versions that are spelled as numbers, such as `12E3`, `1,2` and `1.10`, are taken
 for numbers.
 
-Fitting float doesn't promise that a value is stored without rounding, even to zero: `1e-999` fits.
+A number that's too large for a 64-bit float is text. But fitting float doesn't promise that a value
+is stored without rounding, even to zero, so `1e-999` fits.
 
 ## Layouts
 | Layout | Case | Examples |
@@ -138,7 +150,7 @@ If the values don't settle the layout, `number_rivals` or `date_rivals` says so.
 many values, or enough to meet the tolerance, and some value fits both layouts but means a different
 number or day in each. The rival's `example` is the first such value, with its row. The printed
 report shows the layout of the proposal or the near miss, if it has a rival or isn't `1234.5` or
-`Y-M-D`:
+`Y-M-D`. For a column of `01/01/2027`, `03/04/2027` and `05/06/2027`, it says:
 
 ```text
   layout      M/D/Y
@@ -165,7 +177,8 @@ patterns and examples go by the value as it's written.
 Your import has to handle the parentheses, so every column's `in_parentheses` tells of them. Its
 `count` is how many values in parentheses fit float in the column's number layout. Its `first` holds
 the first of them with its row, even if `max_examples` is 0. If there are any, and the proposal or
-the near miss is a number type, the printed report says so:
+the near miss is a number type, the printed report says so. For a column of `133.53`, `(12.50)`,
+`-4.25` and `(7)`, it says:
 
 ```text
   negatives   2 in parentheses, first at row 2: "(12.50)"
@@ -201,31 +214,47 @@ If `max_tracked_patterns` is at least 16, a value is generalized no further than
 go by, or in a merge. Then `*` is shown only when every line is in use and none is minor.
 
 ## What's proved
-For any text, in rows that are added, skipped and merged in any way:
-- Each column's pattern counts plus its blanks equal the row count.
-- A column's layouts are the ones that you named, or else the earliest of those that most of its
-  values fit. Its proposal, candidates and exceptions, as below, are all judged in those layouts.
-- A named layout has no rivals. Otherwise, no rival is left out. Each one fits as many values as the
-  chosen layout, or meets the tolerance. No value before its example means a different number or day
-  in the two layouts.
-- A column gets a proposal exactly when it has a nonblank value. The share of those values that fit
-  the proposed type meets the tolerance. No narrower type meets it, unless a leading zero rules that
+These promises hold for any text, in rows that are added, skipped and merged in any way:
+
+- **A proposal meets your tolerance.** No narrower type meets it, unless a leading zero rules that
   type out.
+- **A leading zero is never lost to a number type.** A column that holds a number such as `02134`
+  never has integer, decimal or float as its proposal or its near miss.
+- **The exceptions are the first rows that would fail,** and their count is exact.
+- **Every row is counted.** Each column's pattern counts plus its blanks equal the row count.
+- **No text can make profiling panic or loop forever,** so long as there's enough memory.
+
+The rest of this section gives the details.
+
+### Proposals and counts
+- A column gets a proposal exactly when it has a nonblank value.
 - For the proposal and every other candidate, `fitting` and `exceptions.count` are exact. The
   exceptions that are shown are the first `max_examples` that would fail, each with its own row's
   number. The same goes for `leading_zeros`.
-- The blanks and each length are counted exactly. So a merge gives the same blanks, lengths,
-  layouts, rivals and candidates as one pass.
+- The promise on leading zeros also covers `-01`, `(01)`, `01.5`, `01e3`, `01,5` and `012,345`, with
+  or without whitespace around them, Unicode's included. A value that you list in `blank_markers`
+  doesn't count.
+- A column that's left as text has a near miss exactly when another type fits more than half of its
+  nonblank values, and no leading zero rules that type out. The near miss is the one of those types
+  that fits most.
+- The blanks and each length are counted exactly.
 - `in_parentheses` counts exactly the values in parentheses that fit float in the column's number
   layout, and gives the first of them with its row, whatever `max_examples` is.
-- A column that holds a number with a leading zero never has integer, decimal or float as its
-  proposal or its near miss. That covers `02134`, `-01`, `(01)`, `01.5`, `01e3`, `01,5` and
-  `012,345`, with or without whitespace around them, Unicode's included. A value that you list in
-  `blank_markers` doesn't count.
+- A column shows at most `max_patterns` patterns, commonest first, and ties go by their examples'
+  rows.
+
+### Layouts and rivals
+- A column's layouts are the ones that you named, or else the earliest of those that most of its
+  values fit. Its proposal, candidates and exceptions are all judged in those layouts.
+- A named layout has no rivals. Otherwise, no rival is left out. Each one fits as many values as the
+  chosen layout, or meets the tolerance. No value before its example means a different number or day
+  in the two layouts.
+
+### Which values fit a type
 - In every layout, a value in parentheses fits exactly the types that it would with a minus in front
   instead, and those are only number types and text. So below, read `(5)` as `-5`.
 - A value fits boolean, integer, date, datetime or time exactly when it's spelled as one in the
-  column's layouts (src/spelling.stet). But a phone number fits only text.
+  column's layouts (src/reading/spelling.stet). But a phone number fits only text.
 - Only numbers fit float, and only those with no exponent fit decimal. In `1234.5`, every such
   number fits, unless it has a leading zero, is a phone number or is too large for a float.
 - In the other two number layouts, a value fits a number type exactly when it's well grouped or not
@@ -233,11 +262,9 @@ For any text, in rows that are added, skipped and merged in any way:
   as it's written is taken for one, so `+1,234,567,890` fits.
 - A value fits timestamp exactly when it's a `Y-M-D` datetime that has a time, and then a zone of up
   to 14:00. Its seconds may also be 60, where Stet's RFC 3339 parser allows a leap second.
-- A column that's left as text has a near miss exactly when another type fits more than half of its
-  nonblank values, and no leading zero rules that type out. The near miss is the one of those types
-  that fits most.
-- A column shows at most `max_patterns` patterns, commonest first, and ties go by their examples'
-  rows.
+
+### Merges, refusals and limits
+- A merge gives the same blanks, lengths, layouts, rivals and candidates as one pass.
 - A row is refused exactly when its width is wrong, and a merge exactly when the names or options
   differ. Either then changes nothing.
 - Every call ends. `new`, `add`, `skip`, `merge`, `report` and printing a report never panic, unless
@@ -248,6 +275,8 @@ For any text, in rows that are added, skipped and merged in any way:
 `stet prove deps` runs them. They assume the claims of Stet's own libraries.
 
 ## What's only tested
+These have tests, but no proof:
+
 - Which values are blank. The proofs above take that as given.
 - That a number which is too large for a float is text.
 - That `kind.fits(value, layouts)` judges a value as the report does.
@@ -265,4 +294,7 @@ For any text, in rows that are added, skipped and merged in any way:
 
 tests/reference.tests says what each value fits and matches, and shares no code with the package.
 tests/fitting.tests compares the two on values that are one typing mistake away from each type, and
-tests/model.tests compares merged profiles with a model that keeps every row.
+tests/model.tests compares merged profiles with models of types and patterns that keep every row.
+
+To check all of this yourself, run `stet prove --thorough` and `stet test --thorough --scripts` in
+this folder.
