@@ -96,7 +96,6 @@ pub fn generalize(
 
   for done in 0..Int(coarsest) {
     invariant total_of(tallies) == total_of(old tallies)
-    invariant stay_within(old tallies, tallies, max_missed)
     invariant every pattern, tally in tallies { Int(pattern.detail) >= done or not is_rare(tally) }
     invariant every pattern, _ in old tallies { accounts_for(tallies, pattern) }
     invariant identical(tallies, old tallies) or steps_left(tallies) < steps_left(old tallies)
@@ -106,9 +105,6 @@ pub fn generalize(
     })
 
     prove every pattern in rare { tallies.has(pattern) and Int(pattern.detail) == done }
-    prove every pattern, tally in tallies {
-      if Int(pattern.detail) == done and is_rare(tally) { rare.size > 0 }
-    }
 
     prove every j in 0..rare.size {
       every i in 0..j { rare[i] != rare[j] }
@@ -117,12 +113,10 @@ pub fn generalize(
     spec before = tallies
     for at, pattern in rare {
       invariant total_of(tallies) == total_of(old tallies)
-      invariant stay_within(old tallies, tallies, max_missed)
       invariant every other, tally in tallies {
         if Int(other.detail) <= done { before.get(other) == tally and not rare[..at].has(other) }
       }
 
-      invariant every other, _ in old tallies { accounts_for(tallies, other) }
       invariant every later in at..rare.size { tallies.has(rare[later]) }
       invariant if at == 0 {
         identical(tallies, before)

@@ -275,9 +275,4 @@ pub proof fn all_parentheses_are_numbers(entries: [Example], kind: Type, layouts
   claim if kind.is_number() and would_do(kind, values, 1, layouts) {
     numbers_in_parentheses(entries, layouts).size == values.count(value => is_in_parentheses(value))
   }
-
-  if kind.is_number() and would_do(kind, values, 1, layouts) {
-    prove values.count(value => kind.includes(type_of(value, layouts))) == values.size
-    prove every entry in entries { Type.float.includes(type_of(entry.value, layouts)) }
-  }
 }

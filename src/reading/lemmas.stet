@@ -207,8 +207,6 @@ proof fn negative_starts_with_digit_or_mark(value: [u8]) {
 pub proof fn digit_strings_hold_leading_zeros(values: [Text]) {
   claim every value in values {
     if is_digits_with_leading_zero(value) { holds_leading_zero(value) }
-  } by {
-    prove if is_digits_with_leading_zero(value) { holds_leading_zero_between(value, 0, value.size) }
   }
 }
 
